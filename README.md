@@ -1,0 +1,3 @@
+# Shared Index Editor
+
+An HTTP service where indexers edit a book's index together. SPEC.md describes it.

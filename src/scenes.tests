@@ -1,0 +1,21 @@
+// What the tests of the routes share. They run the real server on a simulated network and disk.
+import server/scenarios { Reply, TestClient, as_user }
+import ./main
+
+// Ann and Bo are indexers, and Eve and Flo are editors.
+pub fn with_server(scene: fn()) {
+  settings = [
+    "INDEXER_TOKENS=ann:{token("ann")},bo:{token("bo")}",
+    "EDITOR_TOKENS=eve:{token("eve")},flo:{token("flo")}",
+  ]
+
+  scenarios.run(main.main, settings: settings, scene)
+}
+
+pub fn token(name: Str) -> Text { "a-long-test-token-for-{name}" }
+
+pub fn person(name: Str) -> TestClient {
+  as_user(name).with_header("authorization", "Bearer {token(name)}")
+}
+
+pub fn refusal(reply: Reply) -> Text { "{reply.status()} {reply.text_at("error")}" }
