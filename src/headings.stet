@@ -7,13 +7,38 @@ import ./pages { Locator }
 import ./state { database, Entry, Heading }
 import ./terms { Term }
 
-pub fn add_routes(edit router: http.Router<Text>) { router.write("POST /headings", create) }
+pub fn add_routes(edit router: http.Router<Text>) {
+  router.read("GET /headings", list)
+  router.read("GET /headings/:id", show)
+  router.write("POST /headings", create)
+}
 
 data HeadingView is Json { id: Text, term: Term, locators: List<Locator>, see: List<Term> }
 
 fn view(id: Str, heading: Heading) -> HeadingView {
   Entry { term, locators, see } = heading.entry
   HeadingView { id, term, locators, see }
+}
+
+type PageSize = Int where 1 <= it <= 1000
+
+// `starting_at` skips the headings that sort before it, and `cursor` is an earlier reply's `next`.
+data Wanted is http.Query { starting_at: Term? = none, cursor: Text = "", limit: PageSize = 100 }
+
+data HeadingList { headings: List<HeadingView>, next: Text? }
+HeadingList is Json { writes_null = true }
+
+fn list(_: SignedIn<Text>, request: Request, wanted: Wanted) -> HeadingList {
+  start = wanted.starting_at.map(term => terms.sort_key(term).0) else ""
+  database.read(request, state => {
+    rows = state.headings.all_by(it => it.term).from((start, ""))
+    page = rows.page(wanted.cursor, wanted.limit, (id, heading) => view(id, heading))
+    HeadingList { headings: page.items, next: page.next }
+  })
+}
+
+fn show(_: SignedIn<Text>, request: Request, id: Str) -> HeadingView {
+  database.read(request, state => view(id, error.found(state.headings.get(id))))
 }
 
 // Puts what an indexer typed into the form that's stored.

@@ -39,3 +39,25 @@ test "a heading can't be added without a known token" {
     }
   })
 }
+
+test "colleagues read each other's headings, in alphabetical order and a page at a time" {
+  with_server(() => {
+    (ann, bo) = (person("ann"), person("bo"))
+    added = ["fig", "Éclair", "apple", "Fig"].map(term => {
+      ann.post("/headings", json.object().put("term", term).finish())
+    })
+
+    expect bo.get("/headings/{added[0].text_at("id")}").body == added[0].body
+    expect refusal(bo.get("/headings/nothing")) == "404 not_found"
+
+    first = bo.get("/headings?limit=3")
+    expect terms_in(first) == ["apple", "Éclair", "Fig"]
+    rest = bo.get("/headings?limit=3&cursor={first.text_at("next")}")
+    expect terms_in(rest) == ["fig"] and rest.json_at("next") == "null"
+    expect terms_in(bo.get("/headings?starting_at=fig")) == ["Fig", "fig"]
+  })
+}
+
+fn terms_in(reply: scenarios.Reply) -> List<Text> {
+  List.filled_by(reply.int_at("headings.size"), at => reply.text_at("headings.{at}.term"))
+}
