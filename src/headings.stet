@@ -3,6 +3,7 @@ import error
 import json { Json }
 import server/http { Created, Reply, Request, Response, SignedIn }
 import server/verbs { Verbs }
+import ./edits
 import ./pages { Locator }
 import ./state { database, Entry, Heading }
 import ./terms { Term }
@@ -11,13 +12,21 @@ pub fn add_routes(edit router: http.Router<Text>) {
   router.read("GET /headings", list)
   router.read("GET /headings/:id", show)
   router.write("POST /headings", create)
+  router.write("PUT /headings/:id", update)
+  router.write("DELETE /headings/:id", delete)
 }
 
-data HeadingView is Json { id: Text, term: Term, locators: List<Locator>, see: List<Term> }
+data HeadingView is Json {
+  id: Text,
+  version: Int,
+  term: Term,
+  locators: List<Locator>,
+  see: List<Term>,
+}
 
 fn view(id: Str, heading: Heading) -> HeadingView {
   Entry { term, locators, see } = heading.entry
-  HeadingView { id, term, locators, see }
+  HeadingView { id, version: heading.version, term, locators, see }
 }
 
 type PageSize = Int where 1 <= it <= 1000
@@ -59,12 +68,37 @@ fn create(caller: SignedIn<Text>, request: Request, new: NewHeading) -> Response
   entry = read_entry(new.term, new.locators, new.see)
   database.write(request, caller, (state, tx) => {
     id = tx.new_id()
-    heading = Heading { entry }
-    if state.headings.has_conflict(id, heading) {
-      fail error.conflict("another heading has this term", code: "term_taken")
-    }
-
-    state.headings.insert(id, heading)
+    heading = edits.add(edit state, id, entry)
     Created(view(id, heading)).respond()
+  })
+}
+
+// Nothing here has a default, so a client that forgets a list doesn't erase it. `id` is allowed so
+// that a client can send back the copy that it read.
+data EditedHeading is Json {
+  id: Text? = none,
+  version: Int,
+  term: Term,
+  locators: List<Locator>,
+  see: List<Term>,
+}
+
+fn update(caller: SignedIn<Text>, request: Request, id: Str, edited: EditedHeading) -> Response {
+  if edited.id is some(copied_id) and copied_id != id {
+    fail error.bad_request("this is a copy of another heading", code: "wrong_heading")
+  }
+
+  entry = read_entry(edited.term, edited.locators, edited.see)
+  database.write(request, caller, (state, _) => {
+    http.json_of(200, view(id, edits.rewrite(edit state, id, edited.version, entry)))
+  })
+}
+
+data Seen is http.Query { version: Int }
+
+fn delete(caller: SignedIn<Text>, request: Request, id: Str, seen: Seen) -> Response {
+  database.write(request, caller, (state, _) => {
+    edits.remove(edit state, id, seen.version)
+    http.empty(204)
   })
 }

@@ -1,3 +1,4 @@
+import tasks
 import server/scenarios { anonymous, kill, start }
 import ./scenes { person, refusal, with_server }
 
@@ -60,4 +61,63 @@ test "colleagues read each other's headings, in alphabetical order and a page at
 
 fn terms_in(reply: scenarios.Reply) -> List<Text> {
   List.filled_by(reply.int_at("headings.size"), at => reply.text_at("headings.{at}.term"))
+}
+
+fn add_cats() -> Text {
+  "/headings/{person("ann").post("/headings", `{"term":"cats","locators":["1"]}`).text_at("id")}"
+}
+
+fn cats_on(page: Int, version: Int) -> Text {
+  `{"term":"cats","see":[],` + "\"version\":{version},\"locators\":[{page}]}"
+}
+
+test "an edit or a deletion from an outdated copy leaves a colleague's work alone" {
+  with_server(() => {
+    (ann, bo, cats) = (person("ann"), person("bo"), add_cats())
+    saved = bo.put(cats, cats_on(2, version: 1))
+    expect saved.int_at("version") == 2 and saved.json_at("locators") == `["2"]`
+
+    for version in [1, 3] {
+      expect refusal(ann.put(cats, cats_on(3, version))) == "409 outdated_version"
+      expect refusal(ann.delete("{cats}?version={version}")) == "409 outdated_version"
+    }
+
+    expect ann.delete(cats).status() == 400
+    expect ann.get(cats).body == saved.body
+  })
+}
+
+test "a copy of a deleted heading neither brings it back nor overwrites its successor" {
+  with_server(() => {
+    (ann, bo, cats) = (person("ann"), person("bo"), add_cats())
+    old_copy = ann.get(cats).body
+    expect bo.delete("{cats}?version=1").status() == 204
+    successor = add_cats()
+    expect refusal(ann.put(cats, old_copy)) == "404 not_found"
+    expect refusal(ann.put(successor, old_copy)) == "400 wrong_heading"
+  })
+}
+
+test "a heading can be renamed to a free term, and an edit has to be whole" {
+  with_server(() => {
+    (ann, cats) = (person("ann"), add_cats())
+    expect ann.post("/headings", `{"term":"dogs"}`).status() == 201
+    current = ann.get(cats).body
+    expect refusal(ann.put(cats, current.replace("cats", "dogs"))) == "409 term_taken"
+    expect ann.put(cats, `{"version":1,"term":"felines"}`).status() == 400
+    expect ann.put(cats, current.replace("cats", "felines")).text_at("term") == "felines"
+  })
+}
+
+test "of several edits made at once from the same copy, exactly one is saved" {
+  with_server(() => {
+    cats = add_cats()
+    names = ["ann", "bo", "eve"]
+    replies = simulate(only: [], () => {
+      tasks.map_index(3, at => person(names[at]).put(cats, cats_on(10 + at, version: 1)))
+    })
+
+    expect replies.map(reply => reply.status()).sorted() == [200, 409, 409]
+    expect replies.any(reply => reply.body == person("ann").get(cats).body)
+  })
 }

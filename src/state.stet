@@ -8,7 +8,8 @@ import ./terms { Term }
 // doesn't exist yet.
 pub data Entry { term: Term, locators: List<Locator>, see: List<Term> }
 
-pub data Heading { entry: Entry }
+// `version` counts the heading's changes, so it tells a current copy from an outdated one.
+pub data Heading { entry: Entry, version: Int }
 
 pub data HeadingIndexes { pub term: store.Index<(Text, Text)> }
 
@@ -28,8 +29,17 @@ pub State is store.Tables
 pub const database = saved_state.Database<State>.new()
 
 pub State is saved_state.Stored {
-  fn rules(_before: State, after: State, edit _tx: Tx) {
+  fn rules(before: State, after: State, edit tx: Tx) {
     // A new field won't compile until it's listed here.
-    State { headings: _ } = after
+    State { headings } = after
+
+    versions_rise = headings.all_changes(before.headings, (_, old_heading, new_heading) => {
+      was = old_heading else return true
+      now = new_heading else return true
+      now == was or now.version > was.version
+    })
+
+    kept_versions = tx.keeps_rule("a heading that changes gets a higher version", versions_rise)
+    proved require kept_versions
   }
 }
