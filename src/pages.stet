@@ -32,6 +32,8 @@ fn read_page(digits: Str) -> Page? { Page.of(try digits.to_u64()) }
 // Sorts by page, and drops exact repeats. Neighbors aren't joined, because to an indexer "12, 13"
 // is two mentions and "12-13" is one discussion.
 pub fn in_page_order(locators: [Locator]) -> List<Locator> {
+  claim every locator: Locator { result.has(locator) == locators.has(locator) }
+
   var ordered = locators.sorted()
   ordered.dedup()
   ordered
