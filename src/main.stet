@@ -8,10 +8,12 @@ import server/http
 import server/saved_state
 import ./access
 import ./headings
+import ./revisions
 import ./state { database }
 
 fn add_routes(edit router: http.Router<Text>) {
   headings.add_routes(edit router)
+  revisions.add_routes(edit router)
   router.health("/healthz", () => true)
 }
 
@@ -23,7 +25,7 @@ fn main() {
   http_config = http.Config {
     max_body: 65_536,
     staff_role: access.editor_role,
-    logged_params: ["id"],
+    logged_params: ["id", "number"],
   }
 
   // Check the settings first, since opening the data may upgrade it, and that can't be undone.

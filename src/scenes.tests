@@ -1,4 +1,5 @@
 // What the tests of the routes share. They run the real server on a simulated network and disk.
+import json
 import server/scenarios { Reply, TestClient, as_user }
 import ./main
 
@@ -19,3 +20,10 @@ pub fn person(name: Str) -> TestClient {
 }
 
 pub fn refusal(reply: Reply) -> Text { "{reply.status()} {reply.text_at("error")}" }
+
+// A page map that moves pages 1 to 20 on by `shift`.
+pub fn shifted(from_layout: Int, shift: Int) -> Text {
+  rows =
+    List.filled_by(20, at => json.object().put("old", at + 1).put("new", at + 1 + shift).finish())
+  "\{\"from_layout\":{from_layout},\"pages\":[{rows.join(",")}]}"
+}

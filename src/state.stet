@@ -1,6 +1,8 @@
 // The stored data, and the rules that every change to it has to follow.
 import server/saved_state { Tx }
 import server/store
+import ./access
+import ./page_maps { PageMap }
 import ./pages { Locator }
 import ./terms { Term }
 
@@ -19,9 +21,15 @@ HeadingIndexes is store.Indexes<Text, Heading> {
   }
 }
 
+// A revision of the page map, which leads from one layout to the layout that has its own number.
+pub data Revision { from_layout: Int, map: PageMap }
+
 pub type State {
   // by id
   pub headings: store.Table<Text, Heading, store.InMemory, HeadingIndexes> = store.Table(),
+  pub revisions: store.Table<Int, Revision> = store.Table(),  // by number, from 1
+  // The layout that every locator is in: the last revision that was applied, or 0 before any.
+  pub layout: Int = 0,
 }
 
 pub State is store.Tables
@@ -31,7 +39,7 @@ pub const database = saved_state.Database<State>.new()
 pub State is saved_state.Stored {
   fn rules(before: State, after: State, edit tx: Tx) {
     // A new field won't compile until it's listed here.
-    State { headings } = after
+    State { headings, revisions, layout: _ } = after
 
     versions_rise = headings.all_changes(before.headings, (_, old_heading, new_heading) => {
       was = old_heading else return true
@@ -41,5 +49,14 @@ pub State is saved_state.Stored {
 
     kept_versions = tx.keeps_rule("a heading that changes gets a higher version", versions_rise)
     proved require kept_versions
+
+    // So an editor who applies a revision gets the table that they saw.
+    revisions_are_fixed = revisions.all_old_rows(before.revisions, _ => false)
+    kept_revisions = tx.keeps_rule("a revision never changes", revisions_are_fixed)
+    proved require kept_revisions
+
+    only_headings_change = revisions.all_changes(before.revisions, (_, _, _) => false)
+    is_editor = tx.role >= access.editor_role
+    tx.guard_rule("an indexer changes only headings", is_editor or only_headings_change)
   }
 }

@@ -1,21 +1,36 @@
 // These tests break each rule in `State.rules` on purpose. The routes never do, so nothing else
 // would notice if a rule were weakened.
+import ./access { editor_role, indexer_role }
+
+fn revision(from_layout: Int) -> Revision { Revision { from_layout, map: Map() } }
 
 fn heading(term: Term, version: Int) -> Heading {
   Heading { entry: Entry { term, locators: [], see: [] }, version }
 }
 
-// Returns whether the rules allow this edit of an index that has one heading.
-fn is_allowed(make_edit: fn(edit State)) -> Bool {
+// Returns whether the rules allow this edit of an index that has one heading and one revision.
+fn is_allowed(role: Int, make_edit: fn(edit State)) -> Bool {
   var before = State {}
   before.headings.insert("h", heading("cats", 2))
-  var after = copy before, tx = saved_state.fake_tx("ann", Moment.epoch())
+  before.revisions.insert(1, revision(from_layout: 0))
+  var after = copy before, tx = saved_state.fake_tx("ann", Moment.epoch(), role)
   make_edit(edit after)
   saved_state.run_rules(before, after, edit tx)
   tx.broken_rule is none
 }
 
 test "a heading that changes gets a higher version" {
-  expect is_allowed(state => state.headings.put("h", heading("dogs", 3)))
-  expect not is_allowed(state => state.headings.put("h", heading("dogs", each(1, 2))))
+  expect is_allowed(indexer_role, state => state.headings.put("h", heading("dogs", 3)))
+  expect not is_allowed(indexer_role, state => state.headings.put("h", heading("dogs", each(1, 2))))
+}
+
+test "a revision never changes" {
+  expect not is_allowed(editor_role, state => state.revisions.put(1, revision(from_layout: 5)))
+  expect not is_allowed(editor_role, state => state.revisions.remove(1))
+}
+
+test "only an editor adds a revision" {
+  role = each(indexer_role, editor_role)
+  expect is_allowed(role, state => state.revisions.insert(2, revision(from_layout: 0)))
+    == (role == editor_role)
 }

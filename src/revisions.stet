@@ -1,0 +1,72 @@
+// The routes for revisions of the page map.
+import error
+import json { Json }
+import server/http { Request, Response, SignedIn, Staff }
+import server/verbs { Verbs }
+import ./layouts
+import ./page_maps { PageMap }
+import ./pages { Locator, Page }
+import ./state { database, Revision }
+
+pub fn add_routes(edit router: http.Router<Text>) {
+  router.read("GET /page-maps", list)
+  router.read("GET /page-maps/:number", show)
+
+  // There's room for a row for every page, however its JSON is indented.
+  router.with(http.Options { max_body: pages.max_page * 100 }, group => {
+    group.write("PUT /page-maps/:number", upload)
+  })
+}
+
+data RevisionView is Json { revision: Int, from_layout: Int }
+
+fn view(number: Int, revision: Revision) -> RevisionView {
+  RevisionView { revision: number, from_layout: revision.from_layout }
+}
+
+data RevisionList is Json { layout: Int, next_revision: Int, revisions: List<RevisionView> }
+
+fn list(_: SignedIn<Text>, request: Request) -> RevisionList {
+  database.read(request, state => RevisionList {
+    layout: state.layout,
+    next_revision: layouts.next_number(state),
+    revisions: state.revisions.all().map(row => view(row.key(), row.value())),
+  })
+}
+
+data Row { old_page: Page, new_pages: Locator }
+
+Row is Json {
+  old_page as "old"
+  new_pages as "new"
+}
+
+data PageTable is Json { from_layout: Int, pages: List<Row> }
+
+fn show(_: SignedIn<Text>, request: Request, number: Int) -> PageTable {
+  database.read(request, state => {
+    Revision { from_layout, map } = error.found(state.revisions.get(number))
+    PageTable { from_layout, pages: map.map((old_page, new_pages) => Row { old_page, new_pages }) }
+  })
+}
+
+fn read_map(rows: [Row]) -> PageMap {
+  var map = PageMap()
+  for row in rows {
+    if map.has(row.old_page) {
+      fail error.bad_request("old page {row.old_page} is listed twice", code: "repeated_page")
+    }
+
+    map[row.old_page] = row.new_pages
+  }
+
+  map
+}
+
+fn upload(editor: Staff<Text>, request: Request, number: Int, sent: PageTable) -> Response {
+  revision = Revision { from_layout: sent.from_layout, map: read_map(sent.pages) }
+  database.write(request, editor, (state, _) => {
+    is_new = layouts.upload(edit state, number, revision)
+    http.json_of(if is_new { 201 } else { 200 }, view(number, revision))
+  })
+}
