@@ -1,25 +1,30 @@
-// An indexer's changes to one heading. Each says which copy it was made from, and is refused if
-// that copy is outdated.
+// An indexer's changes to one heading. Each says which version of the heading it was made from, and
+// which layout its page numbers are in, and is refused if either is outdated.
 import error
+import ./layouts
 import ./state { Entry, Heading, State }
 
-pub fn add(edit state: State, id: Str, entry: Entry) -> Heading {
+pub fn add(edit state: State, id: Str, layout: Int, entry: Entry) -> Heading {
+  claim if succeeds { (old state).layout == layout }
   claim if succeeds { result.entry == entry and state.headings.row(id) == result }
   claim state.headings.differs_only_at((old state).headings, id)
   claim if succeeds { (old state).headings.row(id) is none }
 
+  layouts.check_is_current(state, layout)
   heading = Heading { entry, version: 1 }
   check_term_is_free(state, id, heading)
   state.headings.insert(id, heading)
   heading
 }
 
-pub fn rewrite(edit state: State, id: Str, version: Int, entry: Entry) -> Heading {
+pub fn rewrite(edit state: State, id: Str, version: Int, layout: Int, entry: Entry) -> Heading {
+  claim if succeeds { (old state).layout == layout }
   claim if succeeds { (old state).headings.row(id)?.version == version }
   claim if succeeds { result.entry == entry and state.headings.row(id) == result }
   claim state.headings.differs_only_at((old state).headings, id)
   claim if fails { identical(state, old state) }
 
+  layouts.check_is_current(state, layout)
   check_version(state, id, version)
   heading = Heading { entry, version: version + 1 }
   check_term_is_free(state, id, heading)

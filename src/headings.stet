@@ -5,7 +5,7 @@ import server/http { Created, Reply, Request, Response, SignedIn }
 import server/verbs { Verbs }
 import ./edits
 import ./pages { Locator }
-import ./state { database, Entry, Heading }
+import ./state { database, Entry, Heading, State }
 import ./terms { Term }
 
 pub fn add_routes(edit router: http.Router<Text>) {
@@ -19,14 +19,15 @@ pub fn add_routes(edit router: http.Router<Text>) {
 data HeadingView is Json {
   id: Text,
   version: Int,
+  layout: Int,
   term: Term,
   locators: List<Locator>,
   see: List<Term>,
 }
 
-fn view(id: Str, heading: Heading) -> HeadingView {
+fn view(state: State, id: Str, heading: Heading) -> HeadingView {
   Entry { term, locators, see } = heading.entry
-  HeadingView { id, version: heading.version, term, locators, see }
+  HeadingView { id, version: heading.version, layout: state.layout, term, locators, see }
 }
 
 type PageSize = Int where 1 <= it <= 1000
@@ -34,20 +35,20 @@ type PageSize = Int where 1 <= it <= 1000
 // `starting_at` skips the headings that sort before it, and `cursor` is an earlier reply's `next`.
 data Wanted is http.Query { starting_at: Term? = none, cursor: Text = "", limit: PageSize = 100 }
 
-data HeadingList { headings: List<HeadingView>, next: Text? }
+data HeadingList { layout: Int, headings: List<HeadingView>, next: Text? }
 HeadingList is Json { writes_null = true }
 
 fn list(_: SignedIn<Text>, request: Request, wanted: Wanted) -> HeadingList {
   start = wanted.starting_at.map(term => terms.sort_key(term).0) else ""
   database.read(request, state => {
     rows = state.headings.all_by(it => it.term).from((start, ""))
-    page = rows.page(wanted.cursor, wanted.limit, (id, heading) => view(id, heading))
-    HeadingList { headings: page.items, next: page.next }
+    page = rows.page(wanted.cursor, wanted.limit, (id, heading) => view(state, id, heading))
+    HeadingList { layout: state.layout, headings: page.items, next: page.next }
   })
 }
 
 fn show(_: SignedIn<Text>, request: Request, id: Str) -> HeadingView {
-  database.read(request, state => view(id, error.found(state.headings.get(id))))
+  database.read(request, state => view(state, id, error.found(state.headings.get(id))))
 }
 
 // Puts what an indexer typed into the form that's stored.
@@ -62,14 +63,20 @@ fn read_term(field: Str, typed: Str) -> Term {
   error.check_field(field, terms.from_typed(typed), "must be 1 to 250 bytes of printable text")
 }
 
-data NewHeading is Json { term: Term, locators: List<Locator> = [], see: List<Term> = [] }
+// `layout` has no default, since only the client knows which proofs its page numbers came from.
+data NewHeading is Json {
+  layout: Int,
+  term: Term,
+  locators: List<Locator> = [],
+  see: List<Term> = [],
+}
 
 fn create(caller: SignedIn<Text>, request: Request, new: NewHeading) -> Response {
   entry = read_entry(new.term, new.locators, new.see)
   database.write(request, caller, (state, tx) => {
     id = tx.new_id()
-    heading = edits.add(edit state, id, entry)
-    Created(view(id, heading)).respond()
+    heading = edits.add(edit state, id, new.layout, entry)
+    Created(view(state, id, heading)).respond()
   })
 }
 
@@ -78,6 +85,7 @@ fn create(caller: SignedIn<Text>, request: Request, new: NewHeading) -> Response
 data EditedHeading is Json {
   id: Text? = none,
   version: Int,
+  layout: Int,
   term: Term,
   locators: List<Locator>,
   see: List<Term>,
@@ -90,7 +98,8 @@ fn update(caller: SignedIn<Text>, request: Request, id: Str, edited: EditedHeadi
 
   entry = read_entry(edited.term, edited.locators, edited.see)
   database.write(request, caller, (state, _) => {
-    http.json_of(200, view(id, edits.rewrite(edit state, id, edited.version, entry)))
+    heading = edits.rewrite(edit state, id, edited.version, edited.layout, entry)
+    http.json_of(200, view(state, id, heading))
   })
 }
 

@@ -8,7 +8,7 @@ test "a new heading is tidied, and its term stays taken after a crash" {
   with_server(() => {
     added = person("ann").post(
       "/headings",
-      `{"term":" cats ","locators":["40-43",12,"12"],"see":["pets","Lions","pets "]}`,
+      `{"layout":0,"term":" cats ","locators":["40-43",12,"12"],"see":["pets","Lions","pets "]}`,
     )
     expect added.status() == 201 and added.text_at("term") == "cats"
     expect added.json_at("locators") == `["12","40-43"]`
@@ -16,16 +16,17 @@ test "a new heading is tidied, and its term stays taken after a crash" {
 
     kill()
     start([])
-    expect refusal(person("eve").post("/headings", `{"term":"cats"}`)) == "409 term_taken"
+    expect refusal(person("eve").post("/headings", `{"layout":0,"term":"cats"}`))
+      == "409 term_taken"
   })
 }
 
 test "a malformed heading is refused, with the field at fault" {
   with_server(() => {
     for (field, body) in [
-      ("term", `{"term":"  "}`),
-      ("locators[1]", `{"term":"cats","locators":["1","9-3"]}`),
-      ("see", `{"term":"cats","see":["a\u0000"]}`),
+      ("term", `{"layout":0,"term":"  "}`),
+      ("locators[1]", `{"layout":0,"term":"cats","locators":["1","9-3"]}`),
+      ("see", `{"layout":0,"term":"cats","see":["a\u0000"]}`),
     ] {
       reply = person("ann").post("/headings", body)
       expect reply.status() == 400 and reply.text_at("field") == field
@@ -36,7 +37,7 @@ test "a malformed heading is refused, with the field at fault" {
 test "a heading can't be added without a known token" {
   with_server(() => {
     for stranger in [anonymous(), person("mallory")] {
-      expect stranger.post("/headings", `{"term":"cats"}`).status() == 401
+      expect stranger.post("/headings", `{"layout":0,"term":"cats"}`).status() == 401
     }
   })
 }
@@ -45,7 +46,7 @@ test "colleagues read each other's headings, in alphabetical order and a page at
   with_server(() => {
     (ann, bo) = (person("ann"), person("bo"))
     added = ["fig", "Éclair", "apple", "Fig"].map(term => {
-      ann.post("/headings", json.object().put("term", term).finish())
+      ann.post("/headings", json.object().put("layout", 0).put("term", term).finish())
     })
 
     expect bo.get("/headings/{added[0].text_at("id")}").body == added[0].body
@@ -64,11 +65,11 @@ fn terms_in(reply: scenarios.Reply) -> List<Text> {
 }
 
 fn add_cats() -> Text {
-  "/headings/{person("ann").post("/headings", `{"term":"cats","locators":["1"]}`).text_at("id")}"
+  "/headings/{person("ann").post("/headings", `{"layout":0,"term":"cats","locators":["1"]}`).text_at("id")}"
 }
 
 fn cats_on(page: Int, version: Int) -> Text {
-  `{"term":"cats","see":[],` + "\"version\":{version},\"locators\":[{page}]}"
+  `{"layout":0,"term":"cats","see":[],` + "\"version\":{version},\"locators\":[{page}]}"
 }
 
 test "an edit or a deletion from an outdated copy leaves a colleague's work alone" {
@@ -101,10 +102,10 @@ test "a copy of a deleted heading neither brings it back nor overwrites its succ
 test "a heading can be renamed to a free term, and an edit has to be whole" {
   with_server(() => {
     (ann, cats) = (person("ann"), add_cats())
-    expect ann.post("/headings", `{"term":"dogs"}`).status() == 201
+    expect ann.post("/headings", `{"layout":0,"term":"dogs"}`).status() == 201
     current = ann.get(cats).body
     expect refusal(ann.put(cats, current.replace("cats", "dogs"))) == "409 term_taken"
-    expect ann.put(cats, `{"version":1,"term":"felines"}`).status() == 400
+    expect ann.put(cats, `{"layout":0,"version":1,"term":"felines"}`).status() == 400
     expect ann.put(cats, current.replace("cats", "felines")).text_at("term") == "felines"
   })
 }
@@ -119,5 +120,15 @@ test "of several edits made at once from the same copy, exactly one is saved" {
 
     expect replies.map(reply => reply.status()).sorted() == [200, 409, 409]
     expect replies.any(reply => reply.body == person("ann").get(cats).body)
+  })
+}
+
+test "page numbers have to say which layout they're in, and it has to be the index's" {
+  with_server(() => {
+    (ann, cats) = (person("ann"), add_cats())
+    expect ann.post("/headings", `{"term":"dogs","locators":[3]}`).text_at("field") == "layout"
+    expect refusal(ann.post("/headings", `{"layout":1,"term":"dogs"}`)) == "409 outdated_layout"
+    other_layout = ann.get(cats).body.replace(`"layout":0`, `"layout":1`)
+    expect refusal(ann.put(cats, other_layout)) == "409 outdated_layout"
   })
 }

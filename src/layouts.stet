@@ -25,7 +25,7 @@ pub fn upload(edit state: State, number: Int, revision: Revision) -> Bool {
 pub fn next_number(state: State) -> Int { state.revisions.size() + 1 }
 
 // Refuses page numbers that were taken from any layout but the index's own.
-fn check_is_current(state: State, layout: Int) {
+pub fn check_is_current(state: State, layout: Int) {
   if layout != state.layout {
     fail error.conflict("the index is in layout {state.layout}", code: "outdated_layout")
   }
