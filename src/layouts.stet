@@ -1,15 +1,24 @@
 // How the index goes from one layout of the book to the next.
 import error
-import ./state { Revision, State }
+import json { Json }
+import ./page_maps { PageMap }
+import ./pages { Locator }
+import ./state { Entry, Heading, Revision, State }
+import ./terms { Term }
 
 // Returns false if this very revision was already there, as when a request is repeated. One that's
 // wrong isn't replaced: the editor uploads another, with the next number, from the same layout.
-pub fn upload(edit state: State, number: Int, revision: Revision) -> Bool {
-  claim if succeeds { state.revisions.row(number) == revision }
+pub fn upload(edit state: State, number: Int, from_layout: Int, map: PageMap) -> Bool {
+  claim if succeeds {
+    state.revisions.row(number) is some(saved)
+      and saved.from_layout == from_layout
+      and saved.map == map
+  }
+
   claim if fails or not result { identical(state, old state) }
 
   if state.revisions.get(number) is some(earlier) {
-    if earlier == revision { return false }
+    if earlier.from_layout == from_layout and earlier.map == map { return false }
     fail error.conflict("a different page map has this number", code: "revision_taken")
   }
 
@@ -17,12 +26,114 @@ pub fn upload(edit state: State, number: Int, revision: Revision) -> Bool {
     fail error.conflict("the next revision is number {next_number(state)}", code: "wrong_number")
   }
 
-  check_is_current(state, revision.from_layout)
-  state.revisions.insert(number, revision)
+  check_is_current(state, from_layout)
+  state.revisions.insert(number, Revision { from_layout, map })
   true
 }
 
 pub fn next_number(state: State) -> Int { state.revisions.size() + 1 }
+
+// A heading that cites pages which a revision has no row for.
+pub data Stranded is Json { id: Text, term: Term, pages: List<Locator> }
+
+pub type Outcome = applied | already_applied | stranded(List<Stranded>)
+
+// Moves every heading to the revision's layout, or else changes nothing.
+pub fn apply(edit state: State, number: Int) -> Outcome {
+  // Once a revision is applied, every later request for it succeeds and moves nothing.
+  claim if (old state).revisions.row(number)?.is_applied == true {
+    succeeds and result is :already_applied
+  }
+
+  claim if fails or result is not :applied { identical(state, old state) }
+  claim if succeeds and result is not :stranded(_) {
+    state.revisions.row(number)?.is_applied == true
+  }
+
+  claim if succeeds and result is :applied {
+    (old state).revisions.row(number) is some(revision)
+      and revision.from_layout == (old state).layout
+      and state.layout == number
+      and every id: Text {
+        is_moved(revision.map, (old state).headings.row(id), state.headings.row(id))
+      }
+  }
+
+  // A revision from the current layout is applied unless it lacks a page that's cited.
+  claim if (old state).revisions.row(number) is some(revision)
+      and not revision.is_applied
+      and revision.from_layout == (old state).layout {
+    succeeds and (result is :applied) == covers_index(revision.map, old state)
+  }
+
+  revision = error.found(state.revisions.get(number))
+  if revision.is_applied { return :already_applied }
+  check_is_current(state, revision.from_layout)
+  if number <= state.layout {
+    panic("a revision's number is above that of the layout it's from")
+  }
+
+  stranded = stranded_by(state, revision.map)
+  if not stranded.is_empty() { return :stranded(stranded) }
+
+  move_headings(edit state, revision.map)
+  state.revisions.put(number, Revision { ..revision, is_applied: true })
+  state.layout = number
+  :applied
+}
+
+spec fn covers_index(map: PageMap, state: State) -> Bool {
+  every id: Text {
+    if state.headings.row(id) is some(heading) { page_maps.covers(map, heading.entry.locators) }
+  }
+}
+
+// Only the heading's locators change, and its version, so that every earlier copy is outdated.
+spec fn is_moved(map: PageMap, before: Heading?, after: Heading?) -> Bool {
+  was = before else return after is none
+  now = after else return false
+  page_maps.covers(map, was.entry.locators)
+    and page_maps.is_moved(map, was.entry.locators, now.entry.locators)
+    and now.entry.term == was.entry.term
+    and now.entry.see == was.entry.see
+    and now.version > was.version
+}
+
+fn move_headings(edit state: State, map: PageMap) {
+  claim every id: Text {
+    is_moved(map, (old state).headings.row(id), state.headings.row(id))
+  }
+
+  ids = state.headings.keys_in(:all)
+  for done, id in ids {
+    invariant every other: Text {
+      if ids[..done].has(other) {
+        is_moved(map, (old state).headings.row(other), state.headings.row(other))
+      } else {
+        state.headings.row(other) == (old state).headings.row(other)
+      }
+    }
+
+    Heading { entry, version } = state.headings.get(id) else panic("the id was just listed")
+    locators = page_maps.moved(map, entry.locators) else panic("no heading is stranded")
+    state.headings.put(id, Heading { entry: Entry { ..entry, locators }, version: version + 1 })
+  }
+}
+
+fn stranded_by(state: State, map: PageMap) -> List<Stranded> {
+  claim result.is_empty() == covers_index(map, state)
+
+  var stranded = List<Stranded>()
+  for row in state.headings.all() {
+    entry = row.value().entry
+    pages = page_maps.unmapped(map, entry.locators)
+    if not pages.is_empty() {
+      stranded.push(Stranded { id: row.key(), term: entry.term, pages })
+    }
+  }
+
+  stranded
+}
 
 // Refuses page numbers that were taken from any layout but the index's own.
 pub fn check_is_current(state: State, layout: Int) {

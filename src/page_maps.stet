@@ -42,6 +42,34 @@ pub fn moved(map: PageMap, locators: [Locator]) -> List<Locator>? {
   pages.in_page_order(after)
 }
 
+// The cited pages that the map lacks.
+pub fn unmapped(map: PageMap, locators: [Locator]) -> List<Locator> {
+  claim every page: Page {
+    cites(result, page) == (cites(locators, page) and not map.has(page))
+  }
+
+  claim result.is_empty() == covers(map, locators)
+
+  var lacking = List<Locator>()
+  for at, locator in locators {
+    invariant every other: Page {
+      cites(lacking, other) == (cites(locators[..at], other) and not map.has(other))
+    }
+
+    for page in locator.first..locator.last + 1 {
+      invariant every other: Page {
+        cites(lacking, other)
+          == ((cites(locators[..at], other) or locator.first <= other < page)
+            and not map.has(other))
+      }
+
+      if not map.has(page) { lacking.push(Locator { first: page, last: page }) }
+    }
+  }
+
+  unbroken_runs(lacking)
+}
+
 // Looks up every page of a range, and not just its ends, since new pages may have come between.
 fn places_of(map: PageMap, locator: Locator) -> List<Locator>? {
   claim (result is not none) == covers(map, [locator])

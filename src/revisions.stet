@@ -3,10 +3,10 @@ import error
 import json { Json }
 import server/http { Request, Response, SignedIn, Staff }
 import server/verbs { Verbs }
-import ./layouts
+import ./layouts { Stranded }
 import ./page_maps { PageMap }
 import ./pages { Locator, Page }
-import ./state { database, Revision }
+import ./state { database, Revision, State }
 
 pub fn add_routes(edit router: http.Router<Text>) {
   router.read("GET /page-maps", list)
@@ -16,12 +16,26 @@ pub fn add_routes(edit router: http.Router<Text>) {
   router.with(http.Options { max_body: pages.max_page * 100 }, group => {
     group.write("PUT /page-maps/:number", upload)
   })
+
+  router.write("POST /page-maps/:number/apply", apply)
 }
 
-data RevisionView is Json { revision: Int, from_layout: Int }
+// A revision is superseded when another one from the same layout is applied in its place.
+type Status = pending | applied | superseded
 
-fn view(number: Int, revision: Revision) -> RevisionView {
-  RevisionView { revision: number, from_layout: revision.from_layout }
+data RevisionView is Json { revision: Int, from_layout: Int, status: Status }
+
+fn view(state: State, number: Int, revision: Revision) -> RevisionView {
+  Revision { from_layout, is_applied, .. } = revision
+  status: Status = if is_applied {
+    :applied
+  } else if from_layout == state.layout {
+    :pending
+  } else {
+    :superseded
+  }
+
+  RevisionView { revision: number, from_layout, status }
 }
 
 data RevisionList is Json { layout: Int, next_revision: Int, revisions: List<RevisionView> }
@@ -30,7 +44,7 @@ fn list(_: SignedIn<Text>, request: Request) -> RevisionList {
   database.read(request, state => RevisionList {
     layout: state.layout,
     next_revision: layouts.next_number(state),
-    revisions: state.revisions.all().map(row => view(row.key(), row.value())),
+    revisions: state.revisions.all().map(row => view(state, row.key(), row.value())),
   })
 }
 
@@ -45,7 +59,7 @@ data PageTable is Json { from_layout: Int, pages: List<Row> }
 
 fn show(_: SignedIn<Text>, request: Request, number: Int) -> PageTable {
   database.read(request, state => {
-    Revision { from_layout, map } = error.found(state.revisions.get(number))
+    Revision { from_layout, map, .. } = error.found(state.revisions.get(number))
     PageTable { from_layout, pages: map.map((old_page, new_pages) => Row { old_page, new_pages }) }
   })
 }
@@ -64,9 +78,30 @@ fn read_map(rows: [Row]) -> PageMap {
 }
 
 fn upload(editor: Staff<Text>, request: Request, number: Int, sent: PageTable) -> Response {
-  revision = Revision { from_layout: sent.from_layout, map: read_map(sent.pages) }
+  map = read_map(sent.pages)
   database.write(request, editor, (state, _) => {
-    is_new = layouts.upload(edit state, number, revision)
-    http.json_of(if is_new { 201 } else { 200 }, view(number, revision))
+    is_new = layouts.upload(edit state, number, sent.from_layout, map)
+    saved = state.revisions.get(number) else panic("the revision was just uploaded")
+    http.json_of(if is_new { 201 } else { 200 }, view(state, number, saved))
+  })
+}
+
+data Applied is Json { revision: Int, layout: Int, already_applied: Bool }
+data UnmappedPages is Json { error: Text, message: Text, headings: List<Stranded> }
+
+fn apply(editor: Staff<Text>, request: Request, number: Int) -> Response {
+  database.write(request, editor, (state, _) => {
+    outcome = layouts.apply(edit state, number)
+    if outcome is :stranded(headings) {
+      message = "these headings cite pages that the revision has no row for"
+      return http.json(409, json.encode(UnmappedPages {
+        error: "unmapped_pages",
+        message,
+        headings,
+      }))
+    }
+
+    already_applied = outcome is :already_applied
+    http.json_of(200, Applied { revision: number, layout: state.layout, already_applied })
   })
 }

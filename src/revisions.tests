@@ -1,5 +1,6 @@
-import server/scenarios
-import ./scenes { person, refusal, shifted, with_server }
+import tasks
+import server/scenarios { Reply, kill, start }
+import ./scenes { add_heading, person, refusal, shifted, with_server }
 
 with scenarios
 
@@ -30,5 +31,112 @@ test "a revision needs the next number, the current layout and one row for each 
     twice = `{"from_layout":0,"pages":[{"old":1,"new":1},{"old":1,"new":2}]}`
     expect refusal(eve.put("/page-maps/1", twice)) == "400 repeated_page"
     expect eve.get("/page-maps").int_at("revisions.size") == 0
+  })
+}
+
+fn upload_shift(number: Int, from_layout: Int, shift: Int) {
+  expect person("eve").put("/page-maps/{number}", shifted(from_layout, shift)).status() == 201
+}
+
+fn apply_as(name: Str, number: Int) -> Reply { person(name).post("/page-maps/{number}/apply", "") }
+
+fn locators_of(heading: Str) -> Text { person("ann").get(heading).json_at("locators") }
+
+test "a revision moves the locators once, even if it's repeated after a crash or a later one" {
+  with_server(() => {
+    cats = add_heading("cats", ["1", "4-6"])
+    upload_shift(1, from_layout: 0, shift: 2)
+    expect apply_as("ann", 1).status() == 403 and apply_as("eve", 2).status() == 404
+    expect apply_as("eve", 1).body == `{"revision":1,"layout":1,"already_applied":false}`
+
+    kill()
+    start([])
+    expect apply_as("flo", 1).body == `{"revision":1,"layout":1,"already_applied":true}`
+    expect locators_of(cats) == `["3","6-8"]`
+
+    upload_shift(2, from_layout: 1, shift: 10)
+    expect apply_as("eve", 2).status() == 200
+    expect person("eve").put("/page-maps/1", shifted(0, 2)).text_at("status") == "applied"
+    expect apply_as("eve", 1).body == `{"revision":1,"layout":2,"already_applied":true}`
+    expect locators_of(cats) == `["13","16-18"]`
+  })
+}
+
+test "of two revisions from one layout, only one is ever applied" {
+  with_server(() => {
+    cats = add_heading("cats", ["1"])
+    for number in [1, 2] { upload_shift(number, from_layout: 0, shift: number) }
+    (chosen, other) = each((1, 2), (2, 1))
+    expect apply_as("eve", chosen).status() == 200
+    expect refusal(apply_as("flo", other)) == "409 outdated_layout"
+    expect locators_of(cats) == "[\"{1 + chosen}\"]"
+    expect person("ann").get("/page-maps").text_at("revisions.{other - 1}.status") == "superseded"
+  })
+}
+
+test "a revision that lacks a cited page moves nothing, and names the heading" {
+  with_server(() => {
+    (cats, dogs) = (add_heading("cats", ["1"]), add_heading("dogs", ["19-22", "30"]))
+    upload_shift(1, from_layout: 0, shift: 1)
+    refused = apply_as("eve", 1)
+    expect refusal(refused) == "409 unmapped_pages" and refused.int_at("headings.size") == 1
+    expect refused.text_at("headings.0.term") == "dogs"
+    expect refused.json_at("headings.0.pages") == `["21-22","30"]`
+    expect locators_of(cats) == `["1"]`
+
+    expect person("ann").delete("{dogs}?version=1").status() == 204
+    expect apply_as("eve", 1).status() == 200 and locators_of(cats) == `["2"]`
+  })
+}
+
+test "a copy from before a move can't bring its page numbers back" {
+  with_server(() => {
+    (ann, cats) = (person("ann"), add_heading("cats", ["1"]))
+    old_copy = ann.get(cats).body
+    upload_shift(1, from_layout: 0, shift: 1)
+    expect apply_as("eve", 1).status() == 200
+
+    expect refusal(ann.put(cats, old_copy)) == "409 outdated_layout"
+    expect refusal(ann.put(cats, old_copy.replace(`"version":1`, `"version":2`)))
+      == "409 outdated_layout"
+    expect refusal(ann.put(cats, old_copy.replace(`"layout":0`, `"layout":1`)))
+      == "409 outdated_version"
+    expect refusal(ann.post("/headings", `{"layout":0,"term":"dogs"}`)) == "409 outdated_layout"
+    expect ann.put(cats, ann.get(cats).body).json_at("locators") == `["2"]`
+  })
+}
+
+test "when two editors apply a revision during an edit, whatever is saved has moved once" {
+  with_server(() => {
+    cats = add_heading("cats", ["1"])
+    edited = person("ann").get(cats).body.replace(`["1"]`, `["5"]`)
+    upload_shift(1, from_layout: 0, shift: 1)
+    (eve, flo, edit_reply) = simulate(only: [], () => {
+      tasks.all(
+        () => apply_as("eve", 1),
+        () => apply_as("flo", 1),
+        () => person("ann").put(cats, edited),
+      )
+    })
+
+    expect [eve.json_at("already_applied"), flo.json_at("already_applied")].sorted()
+      == ["false", "true"]
+    expect (edit_reply.status(), locators_of(cats)) is (200, `["6"]`) | (409, `["2"]`)
+  })
+}
+
+test "whatever fails during a move, all headings move or none, and a retry leaves them moved once" {
+  with_server(() => {
+    (cats, dogs) = (add_heading("cats", ["1"]), add_heading("dogs", ["2-3"]))
+    upload_shift(1, from_layout: 0, shift: 1)
+    replies = simulate(() => tasks.map_index(2, at => apply_as(["eve", "flo"][at], 1)))
+
+    has_moved = person("ann").get("/page-maps").int_at("layout") == 1
+    expect has_moved or not replies.any(reply => reply.end is :status(200))
+    expect locators_of(cats) + locators_of(dogs)
+      == if has_moved { `["2"]["3-4"]` } else { `["1"]["2-3"]` }
+
+    expect apply_as("eve", 1).status() == 200
+    expect locators_of(cats) + locators_of(dogs) == `["2"]["3-4"]`
   })
 }

@@ -27,3 +27,9 @@ pub fn shifted(from_layout: Int, shift: Int) -> Text {
     List.filled_by(20, at => json.object().put("old", at + 1).put("new", at + 1 + shift).finish())
   "\{\"from_layout\":{from_layout},\"pages\":[{rows.join(",")}]}"
 }
+
+// Adds a heading in layout 0, and returns its path.
+pub fn add_heading(term: Str, locators: List<Text> = [], see: List<Text> = []) -> Text {
+  body = json.object().put("layout", 0).put("term", term).put("locators", locators).put("see", see)
+  "/headings/{person("ann").post("/headings", body.finish()).text_at("id")}"
+}

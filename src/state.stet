@@ -22,7 +22,7 @@ HeadingIndexes is store.Indexes<Text, Heading> {
 }
 
 // A revision of the page map, which leads from one layout to the layout that has its own number.
-pub data Revision { from_layout: Int, map: PageMap }
+pub data Revision { from_layout: Int, map: PageMap, is_applied: Bool = false }
 
 pub type State {
   // by id
@@ -39,7 +39,7 @@ pub const database = saved_state.Database<State>.new()
 pub State is saved_state.Stored {
   fn rules(before: State, after: State, edit tx: Tx) {
     // A new field won't compile until it's listed here.
-    State { headings, revisions, layout: _ } = after
+    State { headings, revisions, layout } = after
 
     versions_rise = headings.all_changes(before.headings, (_, old_heading, new_heading) => {
       was = old_heading else return true
@@ -51,11 +51,30 @@ pub State is saved_state.Stored {
     proved require kept_versions
 
     // So an editor who applies a revision gets the table that they saw.
-    revisions_are_fixed = revisions.all_old_rows(before.revisions, _ => false)
-    kept_revisions = tx.keeps_rule("a revision never changes", revisions_are_fixed)
+    revisions_are_fixed = revisions.all_changes(
+      before.revisions,
+      (_, old_revision, new_revision) => {
+        was = old_revision else return true
+        new_revision == Revision { ..was, is_applied: true }
+      },
+    )
+
+    kept_revisions = tx.keeps_rule("a revision changes only by being applied", revisions_are_fixed)
     proved require kept_revisions
 
-    only_headings_change = revisions.all_changes(before.revisions, (_, _, _) => false)
+    layout_follows = layout == before.layout
+      or (layout > before.layout
+        and before.revisions.get(layout) is some(pending)
+        and pending.from_layout == before.layout
+        and not pending.is_applied
+        and revisions.get(layout)?.is_applied == true)
+
+    kept_layout =
+      tx.keeps_rule("the layout only moves on, by a revision made from it", layout_follows)
+    proved require kept_layout
+
+    only_headings_change =
+      layout == before.layout and revisions.all_changes(before.revisions, (_, _, _) => false)
     is_editor = tx.role >= access.editor_role
     tx.guard_rule("an indexer changes only headings", is_editor or only_headings_change)
   }

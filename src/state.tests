@@ -24,7 +24,7 @@ test "a heading that changes gets a higher version" {
   expect not is_allowed(indexer_role, state => state.headings.put("h", heading("dogs", each(1, 2))))
 }
 
-test "a revision never changes" {
+test "a revision can't be replaced or removed" {
   expect not is_allowed(editor_role, state => state.revisions.put(1, revision(from_layout: 5)))
   expect not is_allowed(editor_role, state => state.revisions.remove(1))
 }
@@ -33,4 +33,15 @@ test "only an editor adds a revision" {
   role = each(indexer_role, editor_role)
   expect is_allowed(role, state => state.revisions.insert(2, revision(from_layout: 0)))
     == (role == editor_role)
+}
+
+fn mark_applied(edit state: State) {
+  state.revisions.put(1, Revision { ..revision(from_layout: 0), is_applied: true })
+  state.layout = 1
+}
+
+test "the layout moves only when an editor applies a revision" {
+  expect is_allowed(editor_role, state => mark_applied(edit state))
+  expect not is_allowed(indexer_role, state => mark_applied(edit state))
+  expect not is_allowed(editor_role, state => state.layout = each(-1, 1, 2))
 }
