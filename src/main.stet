@@ -8,12 +8,14 @@ import server/http
 import server/saved_state
 import ./access
 import ./headings
+import ./publication
 import ./revisions
 import ./state { database }
 
 fn add_routes(edit router: http.Router<Text>) {
   headings.add_routes(edit router)
   revisions.add_routes(edit router)
+  publication.add_routes(edit router)
   router.health("/healthz", () => true)
 }
 

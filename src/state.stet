@@ -4,6 +4,7 @@ import server/store
 import ./access
 import ./page_maps { PageMap }
 import ./pages { Locator }
+import ./references
 import ./terms { Term }
 
 // What an indexer writes. Each term in `see` is a see-reference, which may name a heading that
@@ -24,12 +25,17 @@ HeadingIndexes is store.Indexes<Text, Heading> {
 // A revision of the page map, which leads from one layout to the layout that has its own number.
 pub data Revision { from_layout: Int, map: PageMap, is_applied: Bool = false }
 
+// The index as it was published. Later edits and moves don't touch it.
+pub data Edition { layout: Int, published_by: Text, published_at: Moment, entries: List<Entry> }
+
 pub type State {
   // by id
   pub headings: store.Table<Text, Heading, store.InMemory, HeadingIndexes> = store.Table(),
   pub revisions: store.Table<Int, Revision> = store.Table(),  // by number, from 1
   // The layout that every locator is in: the last revision that was applied, or 0 before any.
   pub layout: Int = 0,
+  pub editions: store.Table<Int, Edition> = store.Table(),  // by number, and only the last is kept
+  pub last_edition: Int = 0,
 }
 
 pub State is store.Tables
@@ -39,7 +45,7 @@ pub const database = saved_state.Database<State>.new()
 pub State is saved_state.Stored {
   fn rules(before: State, after: State, edit tx: Tx) {
     // A new field won't compile until it's listed here.
-    State { headings, revisions, layout } = after
+    State { headings, revisions, layout, editions, last_edition } = after
 
     versions_rise = headings.all_changes(before.headings, (_, old_heading, new_heading) => {
       was = old_heading else return true
@@ -73,8 +79,18 @@ pub State is saved_state.Stored {
       tx.keeps_rule("the layout only moves on, by a revision made from it", layout_follows)
     proved require kept_layout
 
-    only_headings_change =
-      layout == before.layout and revisions.all_changes(before.revisions, (_, _, _) => false)
+    editions_are_sound = editions.all_changes(before.editions, (_, _, new_edition) => {
+      edition = new_edition else return true
+      references.faults(edition.entries).is_empty()
+    })
+
+    kept_sound = tx.keeps_rule("an edition has no faulty references", editions_are_sound)
+    proved require kept_sound
+
+    only_headings_change = last_edition == before.last_edition
+      and editions.all_changes(before.editions, (_, _, _) => false)
+      and layout == before.layout
+      and revisions.all_changes(before.revisions, (_, _, _) => false)
     is_editor = tx.role >= access.editor_role
     tx.guard_rule("an indexer changes only headings", is_editor or only_headings_change)
   }

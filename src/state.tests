@@ -45,3 +45,19 @@ test "the layout moves only when an editor applies a revision" {
   expect not is_allowed(indexer_role, state => mark_applied(edit state))
   expect not is_allowed(editor_role, state => state.layout = each(-1, 1, 2))
 }
+
+fn add_edition(edit state: State, see: List<Term>) {
+  entries: List<Entry> = [Entry { term: "cats", locators: [], see }]
+  state.editions.insert(1, Edition {
+    layout: 0,
+    published_by: "eve",
+    published_at: Moment.epoch(),
+    entries,
+  })
+}
+
+test "an edition takes an editor, and has no faulty references" {
+  expect is_allowed(editor_role, state => add_edition(edit state, []))
+  expect not is_allowed(indexer_role, state => add_edition(edit state, []))
+  expect not is_allowed(editor_role, state => add_edition(edit state, [each("cats", "dogs")]))
+}

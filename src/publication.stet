@@ -1,0 +1,104 @@
+// Publishing the index, and reading what was published.
+import error
+import json { Json }
+import server/http { Request, Response, SignedIn, Staff }
+import server/verbs { Verbs }
+import ./pages { Locator }
+import ./references { Faults, Reference }
+import ./state { database, Edition, Entry, State }
+import ./terms { Term }
+
+pub fn add_routes(edit router: http.Router<Text>) {
+  router.read("GET /faults", list_faults)
+  router.read("GET /publication", show)
+  router.write("POST /publication", create)
+}
+
+// Replaces the last edition with the index as it stands, unless it returns some faults.
+fn publish(edit state: State, editor: Str, now: Moment) -> Faults {
+  claim result == references.faults(entries_of(old state))
+  claim if not result.is_empty() { identical(state, old state) }
+  claim if result.is_empty() {
+    state.editions.row(state.last_edition) is some(edition)
+      and edition.entries == entries_of(old state)
+      and edition.layout == (old state).layout
+      and references.is_sound(edition.entries)
+  }
+
+  entries = entries_of(state)
+  faults = references.faults(entries)
+  if not faults.is_empty() { return faults }
+
+  state.editions.remove(state.last_edition)
+  state.last_edition += 1
+  edition = Edition { layout: state.layout, published_by: editor, published_at: now, entries }
+  state.editions.insert(state.last_edition, edition)
+  faults
+}
+
+// What every heading says, in alphabetical order.
+fn entries_of(state: State) -> List<Entry> {
+  claim every entry: Entry {
+    result.has(entry) == any id: Text { state.headings.row(id)?.entry == entry }
+  }
+
+  var entries = state.headings.all().values().map(heading => heading.entry)
+  entries.sort_by(entry => terms.sort_key(entry.term))
+  entries
+}
+
+data FaultsView is Json { missing: List<Reference>, circular: List<Reference> }
+
+// Indexers can't publish, but they're the ones who mend the faults.
+fn list_faults(_: SignedIn<Text>, request: Request) -> FaultsView {
+  database.read(request, state => {
+    Faults { missing, circular } = references.faults(entries_of(state))
+    FaultsView { missing, circular }
+  })
+}
+
+data Published is Json { edition: Int, layout: Int }
+
+data Refused is Json {
+  error: Text = "faulty_references",
+  message: Text = "these see-references lead to a missing heading or around in a circle",
+  missing: List<Reference>,
+  circular: List<Reference>,
+}
+
+fn create(editor: Staff<Text>, request: Request) -> Response {
+  database.write(request, editor, (state, tx) => {
+    faults = publish(edit state, tx.user_id, tx.now)
+    if not faults.is_empty() {
+      refused = Refused { missing: faults.missing, circular: faults.circular }
+      return http.json(409, json.encode(refused))
+    }
+
+    http.json_of(201, Published { edition: state.last_edition, layout: state.layout })
+  })
+}
+
+data EntryView is Json { term: Term, locators: List<Locator>, see: List<Term> }
+
+data EditionView is Json {
+  edition: Int,
+  layout: Int,
+  published_by: Text,
+  published_at: Moment,
+  headings: List<EntryView>,
+}
+
+fn show(_: SignedIn<Text>, request: Request) -> Response {
+  database.read(request, state => {
+    Edition { layout, published_by, published_at, entries } =
+      error.found(state.editions.get(state.last_edition))
+    headings = entries.map(it => EntryView { term: it.term, locators: it.locators, see: it.see })
+    http.json_of(200, EditionView {
+      edition: state.last_edition,
+      layout,
+      published_by,
+      published_at,
+      headings,
+    })
+  })
+}

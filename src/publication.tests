@@ -1,0 +1,84 @@
+import tasks
+import server/scenarios { Reply, power_loss, start }
+import ./scenes { add_heading, person, refusal, shifted, with_server }
+
+with scenarios
+
+fn publish_as(name: Str) -> Reply { person(name).post("/publication", "") }
+
+test "only an editor publishes, and the edition stays as it was until the next" {
+  with_server(() => {
+    (ann, eve) = (person("ann"), person("eve"))
+    felines = add_heading("Felines", see: ["cats"])
+    _ = add_heading("cats", ["3-4"])
+    expect publish_as("ann").status() == 403 and ann.get("/publication").status() == 404
+    expect publish_as("eve").body == `{"edition":1,"layout":0}`
+
+    expect ann.delete("{felines}?version=1").status() == 204
+    expect eve.put("/page-maps/1", shifted(0, 1)).status() == 201
+    expect eve.post("/page-maps/1/apply", "").status() == 200
+    power_loss()
+    start([])
+
+    first = ann.get("/publication")
+    expect first.int_at("layout") == 0 and first.text_at("published_by") == "eve"
+    expect first.json_at("headings.0") == `{"term":"cats","locators":["3-4"],"see":[]}`
+    expect first.json_at("headings.1") == `{"term":"Felines","locators":[],"see":["cats"]}`
+
+    expect publish_as("flo").body == `{"edition":2,"layout":1}`
+    expect ann.get("/publication").json_at("headings")
+      == `[{"term":"cats","locators":["4-5"],"see":[]}]`
+  })
+}
+
+test "a refusal names the headings at fault, and leaves the last edition in place" {
+  with_server(() => {
+    ann = person("ann")
+    expect publish_as("eve").status() == 201
+    _ = add_heading("cats", see: ["felines"])
+    _ = add_heading("dogs", see: ["hounds"])
+    hounds = add_heading("hounds", ["7"], see: ["dogs"])
+
+    refused = publish_as("eve")
+    expect refusal(refused) == "409 faulty_references"
+    for reply in [refused, ann.get("/faults")] {
+      expect reply.json_at("missing") == `[{"heading":"cats","see":"felines"}]`
+      expect reply.json_at("circular")
+        == `[{"heading":"dogs","see":"hounds"},{"heading":"hounds","see":"dogs"}]`
+    }
+
+    _ = add_heading("felines", ["2"])
+    expect refusal(publish_as("eve")) == "409 faulty_references"
+    expect ann.get("/publication").json_at("headings") == "[]"
+
+    expect ann.put(hounds, ann.get(hounds).body.replace(`["dogs"]`, "[]")).status() == 200
+    expect publish_as("eve").int_at("edition") == 2
+  })
+}
+
+test "renaming a heading leaves references to its old term at fault" {
+  with_server(() => {
+    (ann, cats) = (person("ann"), add_heading("cats", ["1"]))
+    _ = add_heading("felines", see: ["cats"])
+    expect ann.put(cats, ann.get(cats).body.replace("cats", "Cats")).status() == 200
+    expect publish_as("eve").json_at("missing") == `[{"heading":"felines","see":"cats"}]`
+  })
+}
+
+test "a target that's deleted during publication is either published or reported" {
+  with_server(() => {
+    (ann, cats) = (person("ann"), add_heading("cats", ["1"]))
+    _ = add_heading("felines", see: ["cats"])
+    (published, deleted) = simulate(only: [], () => {
+      tasks.all(() => publish_as("eve"), () => ann.delete("{cats}?version=1"))
+    })
+
+    expect deleted.status() == 204
+    if published.status() == 201 {
+      expect ann.get("/publication").int_at("headings.size") == 2
+    } else {
+      expect published.text_at("missing.0.see") == "cats"
+        and ann.get("/publication").status() == 404
+    }
+  })
+}
