@@ -140,3 +140,17 @@ test "whatever fails during a move, all headings move or none, and a retry leave
     expect locators_of(cats) + locators_of(dogs) == `["2"]["3-4"]`
   })
 }
+
+test "a move that would take the index over its quota is refused whole" {
+  with_server(() => {
+    eve = person("eve")
+    first = add_heading("0", ["1"])
+    for term in 1..=50 { _ = add_heading("{term}", ["1"]) }
+    spread = `{"from_layout":0,"pages":[{"old":1,"new":"1-20000"}]}`
+    expect eve.put("/page-maps/1", spread).status() == 201
+    refused = apply_as("eve", 1)
+    expect refused.status() == 409 and refused.text_at("message").contains("1,000,000 pages")
+    expect locators_of(first) == `["1"]`
+    expect eve.get("/page-maps").text_at("revisions.0.status") == "pending"
+  })
+}

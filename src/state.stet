@@ -4,6 +4,7 @@ import server/store
 import ./access
 import ./page_maps { PageMap }
 import ./pages { Locator }
+import ./quotas
 import ./references
 import ./terms { Term }
 
@@ -14,11 +15,18 @@ pub data Entry { term: Term, locators: List<Locator>, see: List<Term> }
 // `version` counts the heading's changes, so it tells a current copy from an outdated one.
 pub data Heading { entry: Entry, version: Int }
 
-pub data HeadingIndexes { pub term: store.Index<(Text, Text)> }
+pub data HeadingIndexes {
+  term: store.Index<(Text, Text)>,
+  // Totals for the quotas, each under the one key 0.
+  cited_pages: store.Index<Int>,
+  references: store.Index<Int>,
+}
 
 HeadingIndexes is store.Indexes<Text, Heading> {
   fn add_keys(edit self, _id: Text, heading: Heading) {
     @term.add_unique(terms.sort_key(heading.entry.term))
+    @cited_pages.add_amount(0, quotas.cited_pages(heading.entry))
+    @references.add_amount(0, heading.entry.see.size)
   }
 }
 
@@ -93,5 +101,7 @@ pub State is saved_state.Stored {
       and revisions.all_changes(before.revisions, (_, _, _) => false)
     is_editor = tx.role >= access.editor_role
     tx.guard_rule("an indexer changes only headings", is_editor or only_headings_change)
+
+    quotas.guard(after, edit tx)
   }
 }
