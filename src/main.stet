@@ -25,7 +25,7 @@ fn main() {
   port = settings.port("PORT") else 8080
   team = access.Team.from_settings()
   http_config = http.Config {
-    max_body: 65_536,
+    max_body: 256 << 10,  // A heading that cites every page separately still fits.
     staff_role: access.editor_role,
     logged_params: ["id", "number"],
   }

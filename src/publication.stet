@@ -4,14 +4,17 @@ import json { Json }
 import server/http { Request, Response, SignedIn, Staff }
 import server/verbs { Verbs }
 import ./pages { Locator }
+import ./quotas
 import ./references { Faults, Reference }
 import ./state { database, Edition, Entry, State }
 import ./terms { Term }
 
 pub fn add_routes(edit router: http.Router<Text>) {
-  router.read("GET /faults", list_faults)
-  router.read("GET /publication", show)
-  router.write("POST /publication", create)
+  router.with(quotas.whole_index, group => {
+    group.read("GET /faults", list_faults)
+    group.read("GET /publication", show)
+    group.write("POST /publication", create)
+  })
 }
 
 // Replaces the last edition with the index as it stands, unless it returns some faults.

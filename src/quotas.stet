@@ -1,5 +1,6 @@
 // Limits on the whole index. A move and a publication each take all of it in one change to the
 // store, so without these it could grow until neither would fit.
+import server/http
 import server/saved_state { Tx }
 import ./state { Entry, State }
 
@@ -7,6 +8,10 @@ const max_headings = 50_000
 const max_references = 50_000
 const max_cited_pages = 1_000_000
 const max_revisions = 1000
+
+// For routes that go through the whole index. The largest takes about half a second, which is too
+// near the usual limit for a slow machine.
+pub const whole_index = http.Options { cpu: 20s }
 
 // A range counts as all of its pages, since a move looks up each one and may split it there.
 pub fn cited_pages(entry: Entry) -> Size { entry.locators.sum(it => it.last - it.first + 1) }

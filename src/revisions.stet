@@ -6,6 +6,7 @@ import server/verbs { Verbs }
 import ./layouts { Stranded }
 import ./page_maps { PageMap }
 import ./pages { Locator, Page }
+import ./quotas
 import ./state { database, Revision, State }
 
 pub fn add_routes(edit router: http.Router<Text>) {
@@ -17,7 +18,7 @@ pub fn add_routes(edit router: http.Router<Text>) {
     group.write("PUT /page-maps/:number", upload)
   })
 
-  router.write("POST /page-maps/:number/apply", apply)
+  router.with(quotas.whole_index, group => group.write("POST /page-maps/:number/apply", apply))
 }
 
 // A revision is superseded when another one from the same layout is applied in its place.
