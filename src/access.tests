@@ -1,0 +1,59 @@
+import server/access_test { Customer }
+import server/request_search
+import server/scenarios { anonymous, kill, start }
+import ./scenes { person, shifted, token, with_server }
+
+with scenarios
+
+// Passes through every route, so that the two searches below have requests that work.
+fn set_up(name: Str) -> Customer {
+  (ann, eve) = (person("ann"), person("eve"))
+  revisions = eve.get("/page-maps")
+  (layout, number) = (revisions.int_at("layout"), revisions.int_at("next_revision"))
+  for (term, see) in [("{name} cats", "[]"), ("{name} felines", "[\"{name} cats\"]")] {
+    added = ann.post(
+      "/headings",
+      "\{\"layout\":{layout},\"term\":\"{term}\",\"locators\":[\"2-3\"],\"see\":{see}}",
+    )
+    expect ann.put("/headings/{added.text_at("id")}", added.body).status() == 200
+  }
+
+  spare = ann.post("/headings", "\{\"layout\":{layout},\"term\":\"{name} spare\"}")
+  expect ann.delete("/headings/{spare.text_at("id")}?version=1").status() == 204
+  expect eve.put("/page-maps/{number}", shifted(layout, 1)).status() == 201
+  expect eve.post("/page-maps/{number}/apply", "").status() == 200
+  expect eve.post("/publication", "").status() == 201
+  Customer {
+    people: [eve, ann],
+    refused: [(ann, "PUT POST /page-maps/*"), (ann, "POST /publication")],
+  }
+}
+
+test "indexers are kept from editors' routes, and guests from everything" {
+  set_time_limit(5m)
+  access_test.run(with_server, set_up, [:shared("/*")])
+}
+
+test "no sequence of requests breaks a rule, panics or gets a 500" (seed: request_search.Seed) {
+  request_search.run(with_server, seed, set_up)
+}
+
+test "every read needs a known token" {
+  with_server(() => {
+    for path in [
+      "/headings", "/headings/x", "/page-maps", "/page-maps/1", "/faults", "/publication",
+    ] {
+      for stranger in [anonymous(), person("mallory")] { expect stranger.get(path).status() == 401 }
+    }
+  })
+}
+
+test "a restart withdraws a token, and one in both lists is an indexer's" {
+  with_server(() => {
+    kill()
+    start(["INDEXER_TOKENS=eve:{token("eve")}"])
+    expect person("ann").get("/headings").status() == 401
+    expect person("eve").post("/publication", "").status() == 403
+    expect person("flo").post("/publication", "").status() == 201
+  })
+}
