@@ -18,3 +18,24 @@
    numbers.
 6. Only editors upload page maps, apply them and publish. Nobody without a token sees anything.
 7. Work that the service has acknowledged survives a crash.
+
+## Other rules
+- Terms are compared exactly, once outer spaces are trimmed and accents are put in one form (NFC).
+  So "Turkey" and "turkey" are two headings, and a reference has to match its target's case.
+- A term is 1 to 250 bytes, with no control characters or marks that change the text's direction.
+- Alphabetical order goes word by word, and ignores case and accents.
+- A heading may have locators, references, both or neither. A chain of references is no fault. A
+  circle is one even if its headings have locators too, and so is a heading that refers to itself.
+- Renaming or deleting a heading leaves references to it as they are, so they become faults.
+- Pages run from 1 to 20,000. A range is written in full: "123-125", and not "123-5".
+- A heading's locators are kept in page order, without exact repeats. Separate locators are never
+  joined, even by a move that makes them neighbors or makes them overlap.
+- Revisions are numbered from 1 with no gaps, and list each old page at most once. Uploading the
+  same one again gets 200. Applying one supersedes any others from the same layout, for good.
+- A revision that's waiting to be applied doesn't hold up publication.
+- An edition doesn't follow later edits or moves, and only the last one is kept.
+- The index may have 50,000 headings, 50,000 references and 1,000 revisions, and its locators may
+  cover 1,000,000 pages in all. A move that would go over that is refused whole.
+- A request's body may be 256 KiB, or 2 MB for a page map.
+- Editors can do all that indexers can. A token that's in both lists is an indexer's. Both lists
+  have to be set.
