@@ -52,10 +52,6 @@ pub fn unmapped(map: PageMap, locators: [Locator]) -> List<Locator> {
 
   var lacking = List<Locator>()
   for at, locator in locators {
-    invariant every other: Page {
-      cites(lacking, other) == (cites(locators[..at], other) and not map.has(other))
-    }
-
     for page in locator.first..locator.last + 1 {
       invariant every other: Page {
         cites(lacking, other)
@@ -89,7 +85,6 @@ fn unbroken_runs(places: [Locator]) -> List<Locator> {
   var runs = List<Locator>()
   for at, place in ordered {
     invariant every page: Int { cites(runs, page) == cites(ordered[..at], page) }
-    invariant every i in 1..runs.size { runs[i - 1].last + 1 < runs[i].first }
     invariant if runs.size > 0 {
       at > 0 and runs[runs.size - 1].first <= ordered[at - 1].first
     }

@@ -93,7 +93,5 @@ proof fn rank_falls_along(entries: [Entry], rank: Map<Term, Int>, trail: [Term],
   require ranks_fall(entries, rank), is_circle(entries, trail), 1 <= steps < trail.size
   claim rank.has(trail[0]) and rank.has(trail[steps]) and rank[trail[steps]] < rank[trail[0]]
 
-  spec last = Reference { heading: trail[steps - 1], see: trail[steps] }
-  prove refers(entries, last.heading, last.see)
   if steps > 1 { rank_falls_along(entries, rank, trail, steps - 1) }
 }
