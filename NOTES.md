@@ -38,4 +38,4 @@
   cover 1,000,000 pages in all. A move that would go over that is refused whole.
 - A request's body may be 256 KiB, or 2 MB for a page map.
 - Editors can do all that indexers can. A token that's in both lists is an indexer's. Both lists
-  have to be set.
+  have to be set, and `{}` is an empty one.

@@ -71,7 +71,7 @@ a request's values, so reading and writing JSON, and passing it to the proved co
   its `missing` list is exact.
 - Applying a revision either changes nothing or moves every heading, which then cites all the pages
   that its old pages went to, and no others. A revision from the current layout is applied just if
-  it has every cited page.
+  it has every cited page, unless the store then refuses the change, as it does over a quota.
 - Once a revision has been applied, applying it again succeeds and changes nothing. No route can
   alter a revision, make it unapplied or take the index back to an earlier layout.
 - An edit or a deletion is saved only if it names the heading's current version, and a new or edited
