@@ -17,6 +17,25 @@ pub fn upload(edit state: State, number: Int, from_layout: Int, map: PageMap) ->
 
   claim if fails or not result { identical(state, old state) }
 
+  // An upload only adds a revision that's waiting to be applied. It moves no heading.
+  claim identical(state, State { ..old state, revisions: state.revisions })
+  claim state.revisions.differs_only_at((old state).revisions, number)
+  claim if succeeds and result { state.revisions.row(number)?.is_applied == false }
+
+  // A repeat is accepted, and so is the next revision from the current layout. Nothing else is.
+  claim if (old state).revisions.row(number) is some(earlier) {
+    if earlier.from_layout == from_layout and earlier.map == map {
+      succeeds and not result
+    } else {
+      fails
+    }
+  } else if number == (old state).revisions.count_in(:all) + 1
+      and from_layout == (old state).layout {
+    succeeds and result
+  } else {
+    fails
+  }
+
   if state.revisions.get(number) is some(earlier) {
     if earlier.from_layout == from_layout and earlier.map == map { return false }
     fail error.conflict("a different page map has this number", code: "revision_taken")
@@ -58,6 +77,11 @@ pub fn apply(edit state: State, number: Int) -> Outcome {
         is_moved(revision.map, (old state).headings.row(id), state.headings.row(id))
       }
   }
+
+  // The published edition and the other revisions stay as they were.
+  claim identical(state.editions, (old state).editions)
+  claim state.last_edition == (old state).last_edition
+  claim state.revisions.differs_only_at((old state).revisions, number)
 
   // A revision from the current layout is applied unless it lacks a page that's cited.
   claim if (old state).revisions.row(number) is some(revision)

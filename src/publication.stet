@@ -26,7 +26,17 @@ fn publish(edit state: State, editor: Str, now: Moment) -> Faults {
       and edition.entries == entries_of(old state)
       and edition.layout == (old state).layout
       and references.is_sound(edition.entries)
+      and edition.published_by == editor
+      and edition.published_at == now
+      and state.last_edition == (old state).last_edition + 1
   }
+
+  // The headings, the revisions and the layout stay as they were.
+  claim identical(state, State {
+    ..old state,
+    editions: state.editions,
+    last_edition: state.last_edition,
+  })
 
   entries = entries_of(state)
   faults = references.faults(entries)
