@@ -3,31 +3,33 @@
 import error
 import ./layouts
 import ./state { Entry, Heading, State }
+import ./terms { Term }
 
 pub fn add(edit state: State, id: Str, layout: Int, entry: Entry) -> Heading {
-  claim if succeeds { (old state).layout == layout }
+  claim succeeds == ((old state).layout == layout and is_free(old state, id, entry.term))
   claim if succeeds { result.entry == entry and state.headings.row(id) == result }
-  claim state.headings.differs_only_at((old state).headings, id)
-  claim if succeeds { (old state).headings.row(id) is none }
+  claim if succeeds { (old state).headings.row(id) is none } else { identical(state, old state) }
+  claim changes_only(old state, state, id)
 
   layouts.check_is_current(state, layout)
   heading = Heading { entry, version: 1 }
-  check_term_is_free(state, id, heading)
+  check_term_is_free(state, id, entry.term)
   state.headings.insert(id, heading)
   heading
 }
 
 pub fn rewrite(edit state: State, id: Str, version: Int, layout: Int, entry: Entry) -> Heading {
-  claim if succeeds { (old state).layout == layout }
-  claim if succeeds { (old state).headings.row(id)?.version == version }
+  spec is_current =
+    (old state).layout == layout and (old state).headings.row(id)?.version == version
+  claim succeeds == (is_current and is_free(old state, id, entry.term))
   claim if succeeds { result.entry == entry and state.headings.row(id) == result }
-  claim state.headings.differs_only_at((old state).headings, id)
-  claim if fails { identical(state, old state) }
+  claim if succeeds { result.version > version } else { identical(state, old state) }
+  claim changes_only(old state, state, id)
 
   layouts.check_is_current(state, layout)
   check_version(state, id, version)
   heading = Heading { entry, version: version + 1 }
-  check_term_is_free(state, id, heading)
+  check_term_is_free(state, id, entry.term)
   state.headings.put(id, heading)
   heading
 }
@@ -35,10 +37,20 @@ pub fn rewrite(edit state: State, id: Str, version: Int, layout: Int, entry: Ent
 pub fn remove(edit state: State, id: Str, version: Int) {
   claim succeeds == ((old state).headings.row(id)?.version == version)
   claim if succeeds { state.headings.row(id) is none } else { identical(state, old state) }
-  claim state.headings.differs_only_at((old state).headings, id)
+  claim changes_only(old state, state, id)
 
   check_version(state, id, version)
   state.headings.remove(id)
+}
+
+// No heading but the one with this id has the term.
+spec fn is_free(state: State, id: Str, term: Term) -> Bool {
+  every other: Text { other == id or state.headings.row(other)?.entry.term != term }
+}
+
+spec fn changes_only(before: State, after: State, id: Str) -> Bool {
+  after.headings.differs_only_at(before.headings, id)
+    and identical(after, State { ..before, headings: after.headings })
 }
 
 // Ids are never used again, so a copy of a deleted heading can't match one that replaces it.
@@ -48,8 +60,11 @@ fn check_version(state: State, id: Str, version: Int) {
   }
 }
 
-fn check_term_is_free(state: State, id: Str, heading: Heading) {
-  if state.headings.has_conflict(id, heading) {
+fn check_term_is_free(state: State, id: Str, term: Term) {
+  claim succeeds == is_free(state, id, term)
+
+  holder = state.headings.find(it => it.term, terms.sort_key(term))
+  if holder is some((holder_id, _)) and holder_id != id {
     fail error.conflict("another heading has this term", code: "term_taken")
   }
 }
