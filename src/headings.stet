@@ -53,10 +53,24 @@ fn show(_: SignedIn<Text>, request: Request, id: Str) -> HeadingView {
 
 // Puts what an indexer typed into the form that's stored.
 fn read_entry(term: Str, locators: [Locator], see: [Term]) -> Entry {
+  claim succeeds
+    == (terms.from_typed(term) is not none
+      and every typed in see { terms.from_typed(typed) is not none })
+  claim if succeeds { is_as_sent(result, term, locators, see) }
+
   var targets = see.map(target => read_term("see", target))
   targets.sort_by(target => terms.sort_key(target))
   targets.dedup()
   Entry { term: read_term("term", term), locators: pages.in_page_order(locators), see: targets }
+}
+
+// The entry has every locator and reference that was sent, and no others.
+spec fn is_as_sent(entry: Entry, term: Str, locators: [Locator], see: [Term]) -> Bool {
+  terms.from_typed(term) == entry.term
+    and (every locator: Locator { entry.locators.has(locator) == locators.has(locator) })
+    and (every target: Term {
+      entry.see.has(target) == any typed in see { terms.from_typed(typed) == target }
+    })
 }
 
 fn read_term(field: Str, typed: Str) -> Term {
@@ -72,6 +86,10 @@ data NewHeading is Json {
 }
 
 fn create(caller: SignedIn<Text>, request: Request, new: NewHeading) -> Response {
+  claim before edits.add(_, _, layout, saved) {
+    layout == new.layout and is_as_sent(saved, new.term, new.locators, new.see)
+  }
+
   entry = read_entry(new.term, new.locators, new.see)
   database.write(request, caller, (state, tx) => {
     id = tx.new_id()
@@ -92,6 +110,14 @@ data EditedHeading is Json {
 }
 
 fn update(caller: SignedIn<Text>, request: Request, id: Str, edited: EditedHeading) -> Response {
+  // It's the client's own version and layout that are checked, and not ones that were read here.
+  claim before edits.rewrite(_, saved_id, version, layout, saved) {
+    saved_id == id
+      and version == edited.version
+      and layout == edited.layout
+      and is_as_sent(saved, edited.term, edited.locators, edited.see)
+  }
+
   if edited.id is some(copied_id) and copied_id != id {
     fail error.bad_request("this is a copy of another heading", code: "wrong_heading")
   }
@@ -106,6 +132,8 @@ fn update(caller: SignedIn<Text>, request: Request, id: Str, edited: EditedHeadi
 data Seen is http.Query { version: Int }
 
 fn delete(caller: SignedIn<Text>, request: Request, id: Str, seen: Seen) -> Response {
+  claim before edits.remove(_, removed_id, version) { removed_id == id and version == seen.version }
+
   database.write(request, caller, (state, _) => {
     edits.remove(edit state, id, seen.version)
     http.empty(204)

@@ -33,6 +33,7 @@ fn read_page(digits: Str) -> Page? { Page.of(try digits.to_u64()) }
 // is two mentions and "12-13" is one discussion.
 pub fn in_page_order(locators: [Locator]) -> List<Locator> {
   claim every locator: Locator { result.has(locator) == locators.has(locator) }
+  claim every at in 1..result.size { result[at - 1] < result[at] }
 
   var ordered = locators.sorted()
   ordered.dedup()

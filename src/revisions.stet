@@ -65,9 +65,21 @@ fn show(_: SignedIn<Text>, request: Request, number: Int) -> PageTable {
   })
 }
 
+// The map has every row that was sent, and no others.
+spec fn is_as_sent(map: PageMap, rows: [Row]) -> Bool {
+  every row: Row { rows.has(row) == (map.get(row.old_page) == row.new_pages) }
+}
+
 fn read_map(rows: [Row]) -> PageMap {
+  claim if succeeds { is_as_sent(result, rows) }
+  claim succeeds == every at in 0..rows.size {
+    every earlier in 0..at { rows[earlier].old_page != rows[at].old_page }
+  }
+
   var map = PageMap()
-  for row in rows {
+  for done, row in rows {
+    invariant every page: Page { map.has(page) == rows[..done].any(it => it.old_page == page) }
+
     if map.has(row.old_page) {
       fail error.bad_request("old page {row.old_page} is listed twice", code: "repeated_page")
     }
@@ -79,6 +91,10 @@ fn read_map(rows: [Row]) -> PageMap {
 }
 
 fn upload(editor: Staff<Text>, request: Request, number: Int, sent: PageTable) -> Response {
+  claim before layouts.upload(_, saved_number, from_layout, saved) {
+    saved_number == number and from_layout == sent.from_layout and is_as_sent(saved, sent.pages)
+  }
+
   map = read_map(sent.pages)
   database.write(request, editor, (state, _) => {
     is_new = layouts.upload(edit state, number, sent.from_layout, map)
@@ -91,6 +107,8 @@ data Applied is Json { revision: Int, layout: Int, already_applied: Bool }
 data UnmappedPages is Json { error: Text, message: Text, headings: List<Stranded> }
 
 fn apply(editor: Staff<Text>, request: Request, number: Int) -> Response {
+  claim before layouts.apply(_, applied) { applied == number }
+
   database.write(request, editor, (state, _) => {
     outcome = layouts.apply(edit state, number)
     if outcome is :stranded(headings) {
