@@ -118,6 +118,7 @@ spec fn is_moved(map: PageMap, before: Heading?, after: Heading?) -> Bool {
   now = after else return false
   page_maps.covers(map, was.entry.locators)
     and page_maps.is_moved(map, was.entry.locators, now.entry.locators)
+    and page_maps.is_split_at_gaps(map, was.entry.locators, now.entry.locators)
     and now.entry.term == was.entry.term
     and now.entry.see == was.entry.see
     and now.version > was.version

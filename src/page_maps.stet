@@ -26,17 +26,44 @@ pub spec fn is_moved(map: PageMap, before: [Locator], after: [Locator]) -> Bool 
   }
 }
 
+// One of the locator's pages went to `new_page`.
+spec fn lands_on(map: PageMap, locator: Locator, new_page: Int) -> Bool {
+  any page: Page {
+    locator.first <= page <= locator.last and sends(map, page, new_page)
+  }
+}
+
+// The locator's pages went to every page of `piece`, and to neither of the pages next to it.
+spec fn is_piece_of(map: PageMap, locator: Locator, piece: Locator) -> Bool {
+  (every page in piece.first..piece.last + 1 { lands_on(map, locator, page) })
+    and not lands_on(map, locator, piece.first - 1)
+    and not lands_on(map, locator, piece.last + 1)
+}
+
+// `after` has the pieces of each locator, and nothing else. So a range is split at its gaps and
+// nowhere else, and the pieces of two locators are never joined.
+pub spec fn is_split_at_gaps(map: PageMap, before: [Locator], after: [Locator]) -> Bool {
+  every piece: Locator {
+    after.has(piece) == any locator in before { is_piece_of(map, locator, piece) }
+  }
+}
+
 // Returns none if the map lacks a page that's cited. Each locator moves by itself, so two that
 // become neighbors stay two.
 pub fn moved(map: PageMap, locators: [Locator]) -> List<Locator>? {
   claim (result is not none) == covers(map, locators)
   claim if result is some(after) { is_moved(map, locators, after) }
+  claim if result is some(after) { is_split_at_gaps(map, locators, after) }
+  claim if result is some(after) {
+    every at in 1..after.size { after[at - 1] < after[at] }
+  }
 
   var after = List<Locator>()
   for at, locator in locators {
     invariant covers(map, locators[..at]) and is_moved(map, locators[..at], after)
+    invariant is_split_at_gaps(map, locators[..at], after)
 
-    after.append(unbroken_runs(try places_of(map, locator)))
+    after.append(try pieces_of(map, locator))
   }
 
   pages.in_page_order(after)
@@ -66,6 +93,20 @@ pub fn unmapped(map: PageMap, locators: [Locator]) -> List<Locator> {
   unbroken_runs(lacking)
 }
 
+fn pieces_of(map: PageMap, locator: Locator) -> List<Locator>? {
+  claim (result is not none) == covers(map, [locator])
+  claim if result is some(pieces) { is_moved(map, [locator], pieces) }
+  claim if result is some(pieces) {
+    every piece: Locator { pieces.has(piece) == is_piece_of(map, locator, piece) }
+  }
+
+  places = try places_of(map, locator)
+  prove every page: Int { cites(places, page) == lands_on(map, locator, page) }
+  pieces = unbroken_runs(places)
+  prove every piece: Locator { is_run(places, piece) == is_piece_of(map, locator, piece) }
+  pieces
+}
+
 // Looks up every page of a range, and not just its ends, since new pages may have come between.
 fn places_of(map: PageMap, locator: Locator) -> List<Locator>? {
   claim (result is not none) == covers(map, [locator])
@@ -79,12 +120,14 @@ fn places_of(map: PageMap, locator: Locator) -> List<Locator>? {
 // Joins the places that touch or overlap, so a range is only split where it has a gap.
 fn unbroken_runs(places: [Locator]) -> List<Locator> {
   claim every page: Int { cites(result, page) == cites(places, page) }
-  claim every at in 1..result.size { result[at - 1].last + 1 < result[at].first }
+  claim are_apart(result)
+  claim every run: Locator { result.has(run) == is_run(places, run) }
 
   ordered = places.sorted_by(place => place.first)
   var runs = List<Locator>()
   for at, place in ordered {
     invariant every page: Int { cites(runs, page) == cites(ordered[..at], page) }
+    invariant are_apart(runs)
     invariant if runs.size > 0 {
       at > 0 and runs[runs.size - 1].first <= ordered[at - 1].first
     }
@@ -96,5 +139,35 @@ fn unbroken_runs(places: [Locator]) -> List<Locator> {
     }
   }
 
+  prove every run: Locator { runs.has(run) == is_run(runs, run) } by { runs_are_whole(runs, run) }
+  prove every run: Locator { is_run(places, run) == is_run(runs, run) }
   runs
+}
+
+// They're in page order, with a gap between any two.
+spec fn are_apart(runs: [Locator]) -> Bool {
+  every later in 0..runs.size {
+    every at in 0..later { runs[at].last + 1 < runs[later].first }
+  }
+}
+
+// The locators cite every page of `run`, and neither of the pages next to it.
+spec fn is_run(locators: [Locator], run: Locator) -> Bool {
+  (every page in run.first..run.last + 1 { cites(locators, page) })
+    and not cites(locators, run.first - 1)
+    and not cites(locators, run.last + 1)
+}
+
+proof fn runs_are_whole(runs: [Locator], run: Locator) {
+  require are_apart(runs)
+  claim runs.has(run) == is_run(runs, run)
+
+  if is_run(runs, run) {
+    prove cites(runs, run.first)
+    if runs.first_where(it => it.first <= run.first <= it.last) is some(found) {
+      prove found.first == run.first
+      prove not cites(runs, found.last + 1)
+      prove found.last == run.last
+    }
+  }
 }
