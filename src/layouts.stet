@@ -78,6 +78,11 @@ pub fn apply(edit state: State, number: Int) -> Outcome {
       }
   }
 
+  claim if succeeds and result is :stranded(headings) {
+    (old state).revisions.row(number) is some(revision)
+      and names_stranded(revision.map, old state, headings)
+  }
+
   // The published edition and the other revisions stay as they were.
   claim identical(state.editions, (old state).editions)
   claim state.last_edition == (old state).last_edition
@@ -145,8 +150,24 @@ fn move_headings(edit state: State, map: PageMap) {
   }
 }
 
+// The list has each heading that cites a page which the map lacks, with those pages, and no other.
+spec fn names_stranded(map: PageMap, state: State, stranded: [Stranded]) -> Bool {
+  (every named in stranded {
+    state.headings.row(named.id) is some(heading)
+      and named.term == heading.entry.term
+      and not named.pages.is_empty()
+      and page_maps.lists_unmapped(map, heading.entry.locators, named.pages)
+  })
+    and (every id: Text {
+      if state.headings.row(id) is some(heading) {
+        page_maps.covers(map, heading.entry.locators) or any named in stranded { named.id == id }
+      }
+    })
+}
+
 fn stranded_by(state: State, map: PageMap) -> List<Stranded> {
   claim result.is_empty() == covers_index(map, state)
+  claim names_stranded(map, state, result)
 
   var stranded = List<Stranded>()
   for row in state.headings.all() {

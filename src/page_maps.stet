@@ -69,12 +69,15 @@ pub fn moved(map: PageMap, locators: [Locator]) -> List<Locator>? {
   pages.in_page_order(after)
 }
 
-// The cited pages that the map lacks.
-pub fn unmapped(map: PageMap, locators: [Locator]) -> List<Locator> {
-  claim every page: Page {
-    cites(result, page) == (cites(locators, page) and not map.has(page))
+// `lacking` has all the cited pages that the map lacks, and no others.
+pub spec fn lists_unmapped(map: PageMap, locators: [Locator], lacking: [Locator]) -> Bool {
+  every page: Page {
+    cites(lacking, page) == (cites(locators, page) and not map.has(page))
   }
+}
 
+pub fn unmapped(map: PageMap, locators: [Locator]) -> List<Locator> {
+  claim lists_unmapped(map, locators, result)
   claim result.is_empty() == covers(map, locators)
 
   var lacking = List<Locator>()

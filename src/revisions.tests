@@ -89,6 +89,23 @@ test "a revision that lacks a cited page moves nothing, and names the heading" {
   })
 }
 
+test "a refusal lists every stranded heading once, each with its own pages" {
+  with_server(() => {
+    dogs = add_heading("dogs", ["20-23", "22-25"])
+    _ = add_heading("cats", ["1-20"])
+    ants = add_heading("ants", ["2", "21", "20000"])
+    upload_shift(1, from_layout: 0, shift: 1)
+
+    refused = apply_as("eve", 1)
+    named = List.filled_by(refused.int_at("headings.size"), at => {
+      path = "/headings/{refused.text_at("headings.{at}.id")}"
+      (path, refused.text_at("headings.{at}.term"), refused.json_at("headings.{at}.pages"))
+    })
+
+    expect named == [(dogs, "dogs", `["21-25"]`), (ants, "ants", `["21","20000"]`)]
+  })
+}
+
 test "a copy from before a move can't bring its page numbers back" {
   with_server(() => {
     (ann, cats) = (person("ann"), add_heading("cats", ["1"]))
