@@ -73,9 +73,7 @@ pub fn apply(edit state: State, number: Int) -> Outcome {
     (old state).revisions.row(number) is some(revision)
       and revision.from_layout == (old state).layout
       and state.layout == number
-      and every id: Text {
-        is_moved(revision.map, (old state).headings.row(id), state.headings.row(id))
-      }
+      and all_are_moved(revision.map, old state, state)
   }
 
   claim if succeeds and result is :stranded(headings) {
@@ -117,6 +115,13 @@ spec fn covers_index(map: PageMap, state: State) -> Bool {
   }
 }
 
+// Every heading is moved once, and none is added or lost.
+pub spec fn all_are_moved(map: PageMap, before: State, after: State) -> Bool {
+  every id: Text {
+    is_moved(map, before.headings.row(id), after.headings.row(id))
+  }
+}
+
 // Only the heading's locators change, and its version, so that every earlier copy is outdated.
 spec fn is_moved(map: PageMap, before: Heading?, after: Heading?) -> Bool {
   was = before else return after is none
@@ -130,9 +135,7 @@ spec fn is_moved(map: PageMap, before: Heading?, after: Heading?) -> Bool {
 }
 
 fn move_headings(edit state: State, map: PageMap) {
-  claim every id: Text {
-    is_moved(map, (old state).headings.row(id), state.headings.row(id))
-  }
+  claim all_are_moved(map, old state, state)
 
   ids = state.headings.keys_in(:all)
   for done, id in ids {

@@ -2,6 +2,7 @@
 import server/saved_state { Tx }
 import server/store
 import ./access
+import ./layouts
 import ./page_maps { PageMap }
 import ./pages { Locator }
 import ./quotas
@@ -86,6 +87,27 @@ pub State is saved_state.Stored {
     kept_layout =
       tx.keeps_rule("the layout only moves on, by a revision made from it", layout_follows)
     proved require kept_layout
+
+    // Otherwise a revision could be used up without moving anything.
+    applied_is_layout = revisions.all_changes(
+      before.revisions,
+      (number, old_revision, new_revision) => {
+        is_newly_applied = new_revision?.is_applied == true and old_revision?.is_applied != true
+        not is_newly_applied or (layout == number and layout != before.layout)
+      },
+    )
+
+    kept_applied =
+      tx.keeps_rule("a revision is applied only as the layout moves to it", applied_is_layout)
+    proved require kept_applied
+
+    // The layout changes only along with every locator. Testing this would repeat the whole move,
+    // so it's proved of every route and never run.
+    if not tx.skips_proof {
+      proved require layout == before.layout
+        or (before.revisions.row(layout) is some(applied)
+          and layouts.all_are_moved(applied.map, before, after))
+    }
 
     editions_are_sound = editions.all_changes(before.editions, (_, _, new_edition) => {
       edition = new_edition else return true

@@ -35,15 +35,27 @@ test "only an editor adds a revision" {
     == (role == editor_role)
 }
 
-fn mark_applied(edit state: State) {
-  state.revisions.put(1, Revision { ..revision(from_layout: 0), is_applied: true })
+fn mark_applied(edit state: State, number: Int) {
+  state.revisions.put(number, Revision { ..revision(from_layout: 0), is_applied: true })
+}
+
+fn move_layout(edit state: State) {
+  mark_applied(edit state, 1)
   state.layout = 1
 }
 
 test "the layout moves only when an editor applies a revision" {
-  expect is_allowed(editor_role, state => mark_applied(edit state))
-  expect not is_allowed(indexer_role, state => mark_applied(edit state))
+  expect is_allowed(editor_role, state => move_layout(edit state))
+  expect not is_allowed(indexer_role, state => move_layout(edit state))
   expect not is_allowed(editor_role, state => state.layout = each(-1, 1, 2))
+}
+
+test "a revision, old or new, can't be marked applied unless the layout moves to it" {
+  expect not is_allowed(editor_role, state => mark_applied(edit state, each(0, 1, 2)))
+  expect not is_allowed(editor_role, state => {
+    move_layout(edit state)
+    mark_applied(edit state, 2)
+  })
 }
 
 fn add_edition(edit state: State, see: List<Term>) {
