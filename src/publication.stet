@@ -20,6 +20,7 @@ pub fn add_routes(edit router: http.Router<Text>) {
 // Replaces the last edition with the index as it stands, unless it returns some faults.
 fn publish(edit state: State, editor: Str, now: Moment) -> Faults {
   claim result == references.faults(entries_of(old state))
+  claim result.is_empty() == references.is_sound(entries_of(old state))
   claim if not result.is_empty() { identical(state, old state) }
   claim if result.is_empty() {
     state.editions.row(state.last_edition) is some(edition)

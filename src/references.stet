@@ -1,6 +1,8 @@
 // Finds the see-references that would leave a reader lost.
-import graph
+part proofs/references
+
 import json { Json }
+import ./circles { Graph }
 import ./state { Entry }
 import ./terms { Term }
 
@@ -19,34 +21,55 @@ spec fn refers(entries: [Entry], from: Term, to: Term) -> Bool {
   any entry in entries { entry.term == from and entry.see.has(to) }
 }
 
-// A reader can follow references along `trail`, and ends up where they began.
-spec fn is_circle(entries: [Entry], trail: [Term]) -> Bool {
-  trail.size >= 2
-    and trail[0] == trail[trail.size - 1]
-    and every at in 1..trail.size { refers(entries, trail[at - 1], trail[at]) }
+spec data Trail { terms: List<Term> }
+
+// A reader can follow references along the trail, and ends up where they began.
+spec fn is_circle(entries: [Entry], trail: Trail) -> Bool {
+  terms = trail.terms
+  terms.size >= 2
+    and terms[0] == terms[terms.size - 1]
+    and every at in 1..terms.size { refers(entries, terms[at - 1], terms[at]) }
+}
+
+spec fn is_on_circle(entries: [Entry], it: Reference) -> Bool {
+  any trail: Trail {
+    is_circle(entries, trail) and trail.terms[0] == it.heading and trail.terms[1] == it.see
+  }
 }
 
 // No reference leads to a missing heading or around in a circle.
 pub spec fn is_sound(entries: [Entry]) -> Bool {
   (every entry in entries {
     every target in entry.see { has_heading(entries, target) }
-  }) and (every trail: List<Term> { not is_circle(entries, trail) })
+  }) and (every trail: Trail { not is_circle(entries, trail) })
 }
 
 pub fn faults(entries: [Entry]) -> Faults {
-  claim if result.is_empty() { is_sound(entries) }
+  claim terminates
+  claim never panics
+  claim result.is_empty() == is_sound(entries)
   claim every it: Reference {
     result.missing.has(it)
       == (refers(entries, it.heading, it.see) and not has_heading(entries, it.see))
   }
 
+  claim every it: Reference { result.circular.has(it) == is_on_circle(entries, it) }
+
   rank = ranks(entries)
   references = all_references(entries)
   missing = references.filter(it => not rank.has(it.see))
-  circular = references.filter(it => rank.has(it.see) and rank[it.see] >= rank[it.heading])
+  circular = references.filter(it => rank.has(it.see) and rank[it.see] == rank[it.heading])
 
-  proof if missing.is_empty() and circular.is_empty() {
-    falling_ranks_rule_out_circles(entries, rank)
+  prove every it: Reference { circular.has(it) == is_on_circle(entries, it) } by {
+    circles_share_a_rank(entries, rank, it)
+  }
+
+  prove if missing.size > 0 { missing.has(missing[0]) and not is_sound(entries) }
+  prove if circular.size > 0 { is_on_circle(entries, circular[0]) }
+  prove every trail: Trail {
+    if is_circle(entries, trail) {
+      circular.has(Reference { heading: trail.terms[0], see: trail.terms[1] })
+    }
   }
 
   Faults { missing, circular }
@@ -59,39 +82,67 @@ fn all_references(entries: [Entry]) -> List<Reference> {
 }
 
 // Ranks each heading above those that it refers to, except that the headings on a circle share a
-// rank. `faults` tests every reference against these, so wrong ranks couldn't hide a circle.
+// rank.
 fn ranks(entries: [Entry]) -> Map<Term, Int> {
-  claim every term: Term { result.has(term) == has_heading(entries, term) }
+  claim are_ranks(entries, result)
 
-  var places = Map<Term, Int>()
-  for at, entry in entries { places[entry.term] = at }
-
-  successors = entries.map(entry => entry.see.filter_map(target => places.get(target)))
-  components = graph.Graph.of_lists(successors).strongly_connected_components()
+  places = places_of(entries)
+  graph = graph_of(entries, places)
+  by_place = circles.ranks(graph)
 
   var rank = Map<Term, Int>()
-  for at, entry in entries { rank[entry.term] = components.labels[at] }
+  for term, place in places { rank[term] = by_place[place] }
+  prove every term: Term {
+    rank.has(term) == places.has(term)
+      and if places.has(term) { rank[term] == by_place[places[term]] }
+  }
+
+  prove every it: Reference {
+    if refers(entries, it.heading, it.see) and rank.has(it.see) {
+      rank[it.see] < rank[it.heading]
+        or (rank[it.see] == rank[it.heading] and is_on_circle(entries, it))
+    }
+  } by {
+    prove circles.has_edge(graph, places[it.heading], places[it.see])
+    if rank[it.see] == rank[it.heading] {
+      walk_back_is_circle(entries, graph, places[it.heading], places[it.see], it)
+    }
+  }
+
   rank
 }
 
-spec fn ranks_fall(entries: [Entry], rank: Map<Term, Int>) -> Bool {
-  every it: Reference {
-    if refers(entries, it.heading, it.see) {
-      rank.has(it.heading) and rank.has(it.see) and rank[it.see] < rank[it.heading]
+fn places_of(entries: [Entry]) -> Map<Term, Int> {
+  claim are_places(entries, result)
+
+  var places = Map<Term, Int>()
+  for at, entry in entries { places[entry.term] = at }
+  places
+}
+
+// Each heading's node is its place among the entries. A missing target has no edge.
+fn graph_of(entries: [Entry], places: Map<Term, Int>) -> Graph {
+  proved require are_places(entries, places)
+  claim has_only_references(entries, result)
+  claim every it: Reference {
+    if refers(entries, it.heading, it.see) and places.has(it.see) {
+      circles.has_edge(result, places[it.heading], places[it.see])
     }
   }
-}
 
-proof fn falling_ranks_rule_out_circles(entries: [Entry], rank: Map<Term, Int>) {
-  require ranks_fall(entries, rank)
-  claim every trail: List<Term> { not is_circle(entries, trail) } by {
-    if is_circle(entries, trail) { rank_falls_along(entries, rank, trail, trail.size - 1) }
+  var graph = List.filled(entries.size, List<Int>())
+  for done, entry in entries {
+    invariant has_only_references(entries, graph)
+    invariant every earlier in entries[..done] {
+      every target in earlier.see {
+        if places.has(target) {
+          circles.has_edge(graph, places[earlier.term], places[target])
+        }
+      }
+    }
+
+    graph[places[entry.term]].append(entry.see.filter_map(target => places.get(target)))
   }
-}
 
-proof fn rank_falls_along(entries: [Entry], rank: Map<Term, Int>, trail: [Term], steps: Int) {
-  require ranks_fall(entries, rank), is_circle(entries, trail), 1 <= steps < trail.size
-  claim rank.has(trail[0]) and rank.has(trail[steps]) and rank[trail[steps]] < rank[trail[0]]
-
-  if steps > 1 { rank_falls_along(entries, rank, trail, steps - 1) }
+  graph
 }

@@ -1,3 +1,5 @@
+import random
+
 // Reads an index such as "a>b>c b", in which a refers to b and to c, and lists its faults that way.
 fn faults_in(index: Str) -> (Text, Text) {
   entries = index.words().map(word => {
@@ -29,8 +31,8 @@ test "every circle is named, but not what leads into it, out of it or on to anot
 type Name = Int where 0 <= it < 7
 
 // Follows references from `from`, as a reader would, until nothing new turns up.
-fn leads_to(references: [(Name, Name)], from: Name, to: Name) -> Bool {
-  var visited: List<Name> = [from]
+fn leads_to(references: [(Int, Int)], from: Int, to: Int) -> Bool {
+  var visited: List<Int> = [from]
   for _ in references {
     for (heading, see) in references {
       if visited.has(heading) and not visited.has(see) { visited.push(see) }
@@ -41,7 +43,8 @@ fn leads_to(references: [(Name, Name)], from: Name, to: Name) -> Bool {
 }
 
 test "a reference is called circular just if it can lead back" (drawn: List<(Name, Name)>) {
-  references = drawn.sorted_by(((heading, _)) => heading)
+  references =
+    drawn.map(((heading, see)) => (Int(heading), Int(see))).sorted_by(((heading, _)) => heading)
   entries = List.filled_by(7, name => Entry {
     term: "{name}",
     locators: [],
@@ -52,4 +55,27 @@ test "a reference is called circular just if it can lead back" (drawn: List<(Nam
     .filter(((heading, see)) => leads_to(references, see, heading))
     .map(((heading, see)) => Reference { heading: "{heading}", see: "{see}" })
   expect faults(entries) == Faults { missing: [], circular: expected }
+}
+
+// With a few references from each heading, there are chains, and circles of many sizes.
+test "in a larger index with missing targets, just the faults are named" (seed: u64) {
+  var rng = random.new(seed), names = List.filled_by(36, name => name)
+  rng.shuffle(edit names)
+  headings = names[..32]
+
+  var entries = List<Entry>(), references = List<(Int, Int)>()
+  for heading in headings {
+    targets = List.filled_by(rng.below(4), _ => rng.below(36))
+    entries.push(Entry { term: "{heading}", locators: [], see: targets.map(see => Term("{see}")) })
+    for see in targets { references.push((heading, see)) }
+  }
+
+  var expected = Faults { missing: [], circular: [] }
+  for (heading, see) in references {
+    named = Reference { heading: "{heading}", see: "{see}" }
+    if not headings.has(see) { expected.missing.push(named) }
+    if leads_to(references, see, heading) { expected.circular.push(named) }
+  }
+
+  expect faults(entries) == expected
 }

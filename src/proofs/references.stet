@@ -1,0 +1,88 @@
+// Why the references between headings of one rank are just those on a circle.
+part of references
+
+spec fn are_places(entries: [Entry], places: Map<Term, Int>) -> Bool {
+  (every entry in entries { places.has(entry.term) })
+    and every term, at in places { 0 <= at < entries.size and entries[at].term == term }
+}
+
+spec fn has_only_references(entries: [Entry], graph: Graph) -> Bool {
+  graph.size == entries.size and every from, targets in graph {
+    every to in targets {
+      0 <= to < entries.size and refers(entries, entries[from].term, entries[to].term)
+    }
+  }
+}
+
+spec fn are_ranks(entries: [Entry], rank: Map<Term, Int>) -> Bool {
+  (every term: Term { rank.has(term) == has_heading(entries, term) }) and every it: Reference {
+    if refers(entries, it.heading, it.see) and rank.has(it.heading) and rank.has(it.see) {
+      rank[it.see] < rank[it.heading]
+        or (rank[it.see] == rank[it.heading] and is_on_circle(entries, it))
+    }
+  }
+}
+
+proof fn walk_back_is_circle(entries: [Entry], graph: Graph, from: Int, to: Int, it: Reference) {
+  require has_only_references(entries, graph),
+    circles.has_edge(graph, from, to),
+    circles.reaches(graph, to, from)
+  require it.heading == entries[from].term, it.see == entries[to].term
+  claim is_on_circle(entries, it)
+
+  prove every walk: circles.Walk {
+    if walk.goes(graph, to, from) { is_on_circle(entries, it) }
+  } by {
+    trail = Trail {
+      terms: [it.heading] + walk.nodes.map(node => entries.get(node)?.term else it.heading),
+    }
+
+    prove every at in 0..walk.nodes.size {
+      0 <= walk.nodes[at] < entries.size and trail.terms[at + 1] == entries[walk.nodes[at]].term
+    }
+
+    prove is_circle(entries, trail)
+  }
+}
+
+proof fn circles_share_a_rank(entries: [Entry], rank: Map<Term, Int>, it: Reference) {
+  require are_ranks(entries, rank)
+  claim is_on_circle(entries, it)
+    == (refers(entries, it.heading, it.see)
+      and rank.has(it.see)
+      and rank[it.see] == rank[it.heading])
+
+  prove every trail: Trail {
+    if is_circle(entries, trail) {
+      rank.has(trail.terms[1])
+        and rank.has(trail.terms[0])
+        and rank[trail.terms[1]] == rank[trail.terms[0]]
+    }
+  } by {
+    rank_never_rises(entries, rank, trail, 0, 1)
+    rank_never_rises(entries, rank, trail, 1, trail.terms.size - 1)
+  }
+}
+
+proof fn rank_never_rises(
+  entries: [Entry],
+  rank: Map<Term, Int>,
+  trail: Trail,
+  from: Int,
+  to: Int,
+) {
+  require are_ranks(entries, rank), is_circle(entries, trail), 0 <= from <= to < trail.terms.size
+  claim rank.has(trail.terms[from])
+    and rank.has(trail.terms[to])
+    and rank[trail.terms[to]] <= rank[trail.terms[from]]
+  decreases to
+
+  prove refers(entries, trail.terms[0], trail.terms[1])
+  prove if to + 1 < trail.terms.size { refers(entries, trail.terms[to], trail.terms[to + 1]) }
+
+  if to > from {
+    rank_never_rises(entries, rank, trail, from, to - 1)
+    step = Reference { heading: trail.terms[to - 1], see: trail.terms[to] }
+    prove refers(entries, step.heading, step.see)
+  }
+}
