@@ -13,6 +13,10 @@ import ./revisions
 import ./state { database }
 
 fn add_routes(edit router: http.Router<Text>) {
+  claim before http.Router.adds(_, route, _) {
+    route.entry is :credential | :staff or route.text == "GET /healthz"
+  }
+
   headings.add_routes(edit router)
   revisions.add_routes(edit router)
   publication.add_routes(edit router)

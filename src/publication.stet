@@ -10,6 +10,8 @@ import ./state { database, Edition, Entry, State }
 import ./terms { Term }
 
 pub fn add_routes(edit router: http.Router<Text>) {
+  claim before http.Router.adds(_, route, _) { route.entry is :staff or not route.writes }
+
   router.with(quotas.whole_index, group => {
     group.read("GET /faults", list_faults)
     group.read("GET /publication", show)

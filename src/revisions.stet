@@ -10,6 +10,8 @@ import ./quotas
 import ./state { database, Revision, State }
 
 pub fn add_routes(edit router: http.Router<Text>) {
+  claim before http.Router.adds(_, route, _) { route.entry is :staff or not route.writes }
+
   router.read("GET /page-maps", list)
   router.read("GET /page-maps/:number", show)
 
