@@ -1,0 +1,250 @@
+// Runs long sessions of mixed requests on the server and on a plain model of NOTES.md, and compares
+// the two after each one. The model shares no code with the server.
+import json { Json }
+import random
+import server/scenarios { power_loss, start }
+import ./scenes { person, with_server }
+
+with scenarios
+
+// With so few of these, headings often clash and refer to each other, and locators often overlap.
+const all_terms: List<Text> = ["a", "b", "c", "d"]
+const page_count = 9
+
+type Span = (Int, Int)
+
+// A heading as a client reads it, and sends it back.
+data HeadingCopy is Json {
+  id: Text,
+  version: Int,
+  layout: Int,
+  term: Text,
+  locators: List<Text>,
+  see: List<Text>,
+}
+
+data ModelHeading { id: Text, version: Int, term: Text, spans: List<Span>, see: List<Text> }
+data ModelRevision { from_layout: Int, map: Map<Int, Span>, is_applied: Bool = false }
+
+type Model {
+  rng: random.Rng,
+  layout: Int = 0,
+  headings: List<ModelHeading> = [],
+  revisions: List<ModelRevision> = [],
+  edition: List<ModelHeading>? = none,
+  copies: List<HeadingCopy> = [],  // Every state that a heading has been in, the newest last.
+}
+
+fn written(spans: [Span]) -> List<Text> {
+  spans.map(((first, last)) => if first == last { "{first}" } else { "{first}-{last}" })
+}
+
+fn tidied<T: Ordered + Equal + Copy + Owned>(items: [T]) -> List<T> {
+  var ordered = items.sorted()
+  ordered.dedup()
+  ordered
+}
+
+fn Model.draw_span(edit self, max_pages: Int) -> Span {
+  first = 1 + @rng.below(page_count)
+  (first, min(first + @rng.below(max_pages), page_count))
+}
+
+fn Model.draw_heading(edit self) -> ModelHeading {
+  spans = List.filled_by(@rng.below(3), _ => @draw_span(4))
+  see = List.filled_by(@rng.below(5) / 2, _ => all_terms[@rng.below(4)])
+  ModelHeading {
+    id: "",
+    version: 1,
+    term: all_terms[@rng.below(4)],
+    spans: tidied(spans),
+    see: tidied(see),
+  }
+}
+
+// It's usually the current layout.
+fn Model.draw_layout(edit self) -> Int { @layout - @rng.below(6) / 5 }
+
+// It's usually recent, but it may be outdated, or of a heading that's been deleted.
+fn Model.draw_copy(edit self) -> HeadingCopy? { @copies.get(@copies.size - 1 - @rng.below(4)) }
+
+fn Model.is_taken(self, heading: ModelHeading) -> Bool {
+  @headings.any(other => other.term == heading.term and other.id != heading.id)
+}
+
+fn Model.add(edit self) {
+  (heading, layout) = (@draw_heading(), @draw_layout())
+  body = json.object()
+    .put("layout", layout)
+    .put("term", heading.term)
+    .put("locators", written(heading.spans))
+    .put("see", heading.see)
+  reply = person("ann").post("/headings", body.finish())
+  is_accepted = layout == @layout and not @is_taken(heading)
+  expect reply.status() == if is_accepted { 201 } else { 409 }
+  if is_accepted {
+    @headings.push(ModelHeading { ..heading, id: reply.text_at("id") })
+  }
+}
+
+fn Model.rewrite(edit self) {
+  held = @draw_copy() else return
+  heading = ModelHeading { ..@draw_heading(), id: held.id, version: held.version + 1 }
+  sent = HeadingCopy {
+    ..held,
+    term: heading.term,
+    locators: written(heading.spans),
+    see: heading.see,
+  }
+
+  status = person("bo").put("/headings/{held.id}", json.encode(sent)).status()
+
+  at = @headings.find_where(it => it.id == held.id)
+  if held.layout != @layout {
+    expect status == 409
+  } else if at is some(place) {
+    is_accepted = @headings[place].version == held.version and not @is_taken(heading)
+    expect status == if is_accepted { 200 } else { 409 }
+    if is_accepted { @headings[place] = heading }
+  } else {
+    expect status == 404
+  }
+}
+
+fn Model.delete(edit self) {
+  held = @draw_copy() else return
+  status = person("bo").delete("/headings/{held.id}?version={held.version}").status()
+  if @headings.find_where(it => it.id == held.id) is some(at) {
+    is_accepted = @headings[at].version == held.version
+    expect status == if is_accepted { 204 } else { 409 }
+    if is_accepted { _ = @headings.remove(at) }
+  } else {
+    expect status == 404
+  }
+}
+
+fn Model.upload(edit self) {
+  var revision = ModelRevision { from_layout: @draw_layout(), map: Map() }
+  for page in 1..=page_count {
+    if @rng.below(20) > 0 { revision.map[page] = @draw_span(2) }
+  }
+
+  rows = revision.map.map(
+    (page, span) => json.object().put("old", page).put("new", written([span])[0]).finish()
+  )
+  body = "\{\"from_layout\":{revision.from_layout},\"pages\":[{rows.join(",")}]}"
+  is_accepted = revision.from_layout == @layout
+  expect person("eve").put("/page-maps/{@revisions.size + 1}", body).status()
+    == if is_accepted { 201 } else { 409 }
+  if is_accepted { @revisions.push(revision) }
+}
+
+// Marks the pages that each span went to, and reads off the stretches of marked pages.
+fn moved(map: Map<Int, Span>, spans: [Span]) -> List<Span>? {
+  var pieces = List<Span>()
+  for (first, last) in spans {
+    var is_marked = List.filled(page_count + 2, false), start = 0
+    for page in first..=last {
+      (from, to) = try map.get(page)
+      for new_page in from..=to { is_marked[new_page] = true }
+    }
+
+    for page in 1..=page_count {
+      if not is_marked[page - 1] { start = page }
+      if is_marked[page] and not is_marked[page + 1] { pieces.push((start, page)) }
+    }
+  }
+
+  tidied(pieces)
+}
+
+fn Model.apply(edit self) {
+  number = @revisions.size - @rng.below(4) / 2
+  reply = person("flo").post("/page-maps/{number}/apply", "")
+  revision = @revisions.get(number - 1) else {
+    expect reply.status() == 404
+    return
+  }
+
+  if revision.is_applied {
+    expect reply.json_at("already_applied") == "true"
+  } else if revision.from_layout != @layout {
+    expect reply.text_at("error") == "outdated_layout"
+  } else if @headings.any(it => moved(revision.map, it.spans) is none) {
+    expect reply.int_at("headings.size")
+      == @headings.count(it => moved(revision.map, it.spans) is none)
+  } else {
+    expect reply.json_at("already_applied") == "false"
+    for edit heading in @headings {
+      heading.spans = moved(revision.map, heading.spans) else panic("none is stranded")
+      heading.version += 1
+    }
+
+    @revisions[number - 1].is_applied = true
+    @layout = number
+  }
+}
+
+// A reader who starts at `term` may meet a missing heading, or take more than `steps` steps.
+fn Model.gets_lost(self, term: Str, steps: Int) -> Bool {
+  heading = @headings.first_where(it => it.term == term) else return true
+  steps < 0 or heading.see.any(target => @gets_lost(target, steps - 1))
+}
+
+fn Model.publish(edit self) {
+  is_sound = not @headings.any(it => @gets_lost(it.term, @headings.size))
+  expect person("eve").post("/publication", "").status() == if is_sound { 201 } else { 409 }
+  if is_sound { @edition = @headings.sorted_by(it => it.term) }
+}
+
+data PublishedHeading is Json { term: Text, locators: List<Text>, see: List<Text> }
+
+fn Model.compare(edit self) {
+  current = @headings.sorted_by(it => it.term).map(it => HeadingCopy {
+    id: it.id,
+    version: it.version,
+    layout: @layout,
+    term: it.term,
+    locators: written(it.spans),
+    see: it.see,
+  })
+
+  expect person("ann").get("/headings").json_at("headings") == json.encode(current)
+  for held in current { _ = @copies.push_unique(held) }
+
+  published = person("ann").get("/publication")
+  if @edition is some(headings) {
+    expected = headings.map(it => PublishedHeading {
+      term: it.term,
+      locators: written(it.spans),
+      see: it.see,
+    })
+
+    expect published.json_at("headings") == json.encode(expected)
+  } else {
+    expect published.status() == 404
+  }
+}
+
+test "the server agrees with a plain model, through edits, moves and power cuts" (seed: u64) {
+  set_time_limit(120s)
+  with_server(() => {
+    var model = Model { rng: random.new(seed) }
+    for _ in 0..60 {
+      match model.rng.below(14) {
+        0..=2 => model.add()
+        3..=5 => model.rewrite()
+        6 => model.delete()
+        7..=8 => model.upload()
+        9..=10 => model.apply()
+        11..=12 => model.publish()
+        else => {
+          power_loss()
+          start([])
+        }
+      }
+
+      model.compare()
+    }
+  })
+}
