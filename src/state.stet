@@ -124,6 +124,25 @@ pub State is saved_state.Stored {
     is_editor = tx.role >= access.editor_role
     tx.guard_rule("an indexer changes only headings", is_editor or only_headings_change)
 
+    if not tx.skips_proof {
+      proved require if before.is_well_numbered() { after.is_well_numbered() }
+    }
+
     quotas.guard(after, edit tx)
   }
 }
+
+// Revisions are numbered from 1 with no gaps, and each leads on to a later layout than it's from.
+// `layouts.apply` would panic on one that didn't.
+spec fn State.is_well_numbered(self) -> Bool {
+  count = @revisions.count_in(:all)
+  @layout <= count and every number: Int {
+    if @revisions.row(number) is some(revision) {
+      1 <= number <= count and revision.from_layout < number
+    } else {
+      number < 1 or number > count
+    }
+  }
+}
+
+pub proof fn new_state_is_well_numbered() { claim State {}.is_well_numbered() }
