@@ -1,6 +1,6 @@
 import tasks
-import server/scenarios { anonymous, kill, start }
-import ./scenes { person, refusal, with_server }
+import server/scenarios { anonymous, kill, power_loss, start }
+import ./scenes { add_heading, person, refusal, with_server }
 
 with scenarios
 
@@ -120,6 +120,44 @@ test "of several edits made at once from the same copy, exactly one is saved" {
 
     expect replies.map(reply => reply.status()).sorted() == [200, 409, 409]
     expect replies.any(reply => reply.body == person("ann").get(cats).body)
+  })
+}
+
+test "of several headings added at once with one term, exactly one is saved" {
+  with_server(() => {
+    names = ["ann", "bo", "eve"]
+    replies = simulate(only: [], () => {
+      tasks.map_index(3, at => person(names[at]).post("/headings", `{"layout":0,"term":"cats"}`))
+    })
+
+    expect replies.map(reply => reply.status()).sorted() == [201, 409, 409]
+    expect terms_in(person("ann").get("/headings")) == ["cats"]
+  })
+}
+
+test "whatever fails, an addition, an edit or a deletion that was acknowledged is kept" {
+  with_server(() => {
+    (ann, cats, dogs) = (person("ann"), add_cats(), add_heading("dogs"))
+    (added, edited, deleted) = simulate(() => {
+      tasks.all(
+        () => ann.post("/headings", `{"layout":0,"term":"ants"}`),
+        () => ann.put(cats, cats_on(2, version: 1)),
+        () => ann.delete("{dogs}?version=1"),
+      )
+    })
+
+    _ = add_heading("emus")
+    power_loss()
+    start([])
+
+    saved = terms_in(ann.get("/headings"))
+    expect saved.has("emus")
+    if added.end is :status(201) { expect saved.has("ants") }
+    if deleted.end is :status(204) { expect not saved.has("dogs") }
+
+    now = ann.get(cats)
+    if edited.end is :status(200) { expect now.body == edited.body }
+    expect (now.int_at("version"), now.json_at("locators")) is (1, `["1"]`) | (2, `["2"]`)
   })
 }
 

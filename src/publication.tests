@@ -82,3 +82,18 @@ test "a target that's deleted during publication is either published or reported
     }
   })
 }
+
+test "whatever fails during publication, a whole edition is left, and the new one if acknowledged" {
+  with_server(() => {
+    _ = add_heading("cats", ["1"])
+    expect publish_as("eve").status() == 201
+    _ = add_heading("felines", see: ["cats"])
+    reply = simulate(() => publish_as("flo"))
+
+    power_loss()
+    start([])
+    kept = person("ann").get("/publication")
+    expect (kept.int_at("edition"), kept.int_at("headings.size")) is (1, 1) | (2, 2)
+    if reply.end is :status(201) { expect kept.int_at("edition") == 2 }
+  })
+}

@@ -1,5 +1,5 @@
 import tasks
-import server/scenarios { Reply, kill, start }
+import server/scenarios { Reply, kill, power_loss, start }
 import ./scenes { add_heading, person, refusal, shifted, with_server }
 
 with scenarios
@@ -139,6 +139,45 @@ test "when two editors apply a revision during an edit, whatever is saved has mo
     expect [eve.json_at("already_applied"), flo.json_at("already_applied")].sorted()
       == ["false", "true"]
     expect (edit_reply.status(), locators_of(cats)) is (200, `["6"]`) | (409, `["2"]`)
+  })
+}
+
+test "when two revisions are applied as a heading is added, one wins and moves all that's saved" {
+  with_server(() => {
+    cats = add_heading("cats", ["1"])
+    for number in [1, 2] { upload_shift(number, from_layout: 0, shift: number) }
+    (first, second, added) = simulate(only: [], () => {
+      tasks.all(
+        () => apply_as("eve", 1),
+        () => apply_as("flo", 2),
+        () => person("ann").post("/headings", `{"layout":0,"term":"dogs","locators":[5]}`),
+      )
+    })
+
+    shift = person("ann").get("/page-maps").int_at("layout")
+    expect (shift, first.status(), second.status()) is (1, 200, 409) | (2, 409, 200)
+    expect locators_of(cats) == "[\"{1 + shift}\"]"
+    if added.status() == 201 {
+      expect locators_of("/headings/{added.text_at("id")}") == "[\"{5 + shift}\"]"
+    } else {
+      expect refusal(added) == "409 outdated_layout"
+    }
+  })
+}
+
+test "whatever fails as two editors upload one number, the one who was acknowledged has it" {
+  with_server(() => {
+    replies = simulate(() => {
+      tasks.map_index(2, at => person(["eve", "flo"][at]).put("/page-maps/1", shifted(0, at)))
+    })
+
+    power_loss()
+    start([])
+    for at, reply in replies {
+      if reply.end is :status(200) | :status(201) {
+        expect person("ann").get("/page-maps/1").text_at("pages.0.new") == "{1 + at}"
+      }
+    }
   })
 }
 
