@@ -47,8 +47,8 @@ pub fn ranks(graph: Graph) -> List<Int> {
     pending: List.filled_by(graph.size, node => node),
   }
 
-  prove every node in 0..graph.size { search.pending[node] == node }
   while not search.is_finished() {
+    // Once nothing is open or pending, this says that every node has the right rank.
     invariant search.is_valid(graph)
     decreases (search.unseen_count(), search.pending.size + search.groups.size)
 

@@ -61,7 +61,6 @@ pub fn moved(map: PageMap, locators: [Locator]) -> List<Locator>? {
   var after = List<Locator>()
   for at, locator in locators {
     invariant covers(map, locators[..at]) and is_moved(map, locators[..at], after)
-    invariant is_split_at_gaps(map, locators[..at], after)
 
     after.append(try pieces_of(map, locator))
   }
@@ -103,11 +102,7 @@ fn pieces_of(map: PageMap, locator: Locator) -> List<Locator>? {
     every piece: Locator { pieces.has(piece) == is_piece_of(map, locator, piece) }
   }
 
-  places = try places_of(map, locator)
-  prove every page: Int { cites(places, page) == lands_on(map, locator, page) }
-  pieces = unbroken_runs(places)
-  prove every piece: Locator { is_run(places, piece) == is_piece_of(map, locator, piece) }
-  pieces
+  unbroken_runs(try places_of(map, locator))
 }
 
 // Looks up every page of a range, and not just its ends, since new pages may have come between.
@@ -130,7 +125,6 @@ fn unbroken_runs(places: [Locator]) -> List<Locator> {
   var runs = List<Locator>()
   for at, place in ordered {
     invariant every page: Int { cites(runs, page) == cites(ordered[..at], page) }
-    invariant are_apart(runs)
     invariant if runs.size > 0 {
       at > 0 and runs[runs.size - 1].first <= ordered[at - 1].first
     }
@@ -143,7 +137,6 @@ fn unbroken_runs(places: [Locator]) -> List<Locator> {
   }
 
   prove every run: Locator { runs.has(run) == is_run(runs, run) } by { runs_are_whole(runs, run) }
-  prove every run: Locator { is_run(places, run) == is_run(runs, run) }
   runs
 }
 
@@ -166,11 +159,8 @@ proof fn runs_are_whole(runs: [Locator], run: Locator) {
   claim runs.has(run) == is_run(runs, run)
 
   if is_run(runs, run) {
-    prove cites(runs, run.first)
     if runs.first_where(it => it.first <= run.first <= it.last) is some(found) {
-      prove found.first == run.first
       prove not cites(runs, found.last + 1)
-      prove found.last == run.last
     }
   }
 }

@@ -131,16 +131,7 @@ fn graph_of(entries: [Entry], places: Map<Term, Int>) -> Graph {
   }
 
   var graph = List.filled(entries.size, List<Int>())
-  for done, entry in entries {
-    invariant has_only_references(entries, graph)
-    invariant every earlier in entries[..done] {
-      every target in earlier.see {
-        if places.has(target) {
-          circles.has_edge(graph, places[earlier.term], places[target])
-        }
-      }
-    }
-
+  for entry in entries {
     graph[places[entry.term]].append(entry.see.filter_map(target => places.get(target)))
   }
 

@@ -137,6 +137,7 @@ proof fn last_groups_reach_each_other(search: Search, graph: Graph, at: Int) {
     reaches_on(graph, node, search.open[at], search.root(search.groups[search.groups.size - 2]))
   }
 
+  // The edge to `open[at]` is what closes the circle.
   open_nodes_reach_next(search, graph, search.open[at])
 }
 

@@ -59,6 +59,7 @@ proof fn circles_share_a_rank(entries: [Entry], rank: Map<Term, Int>, it: Refere
         and rank[trail.terms[1]] == rank[trail.terms[0]]
     }
   } by {
+    // The rank can't rise on the first step, nor on the way back to the start.
     rank_never_rises(entries, rank, trail, 0, 1)
     rank_never_rises(entries, rank, trail, 1, trail.terms.size - 1)
   }
@@ -77,12 +78,5 @@ proof fn rank_never_rises(
     and rank[trail.terms[to]] <= rank[trail.terms[from]]
   decreases to
 
-  prove refers(entries, trail.terms[0], trail.terms[1])
-  prove if to + 1 < trail.terms.size { refers(entries, trail.terms[to], trail.terms[to + 1]) }
-
-  if to > from {
-    rank_never_rises(entries, rank, trail, from, to - 1)
-    step = Reference { heading: trail.terms[to - 1], see: trail.terms[to] }
-    prove refers(entries, step.heading, step.see)
-  }
+  if to > from { rank_never_rises(entries, rank, trail, from, to - 1) }
 }
