@@ -63,30 +63,52 @@ gap. An old page whose text now runs over several pages can be mapped to a range
 | `conflict` | Stay within the quota that the message names |
 
 ## What's proved
-The proofs take the store's word that it saves rows and makes one change at a time. They start from
-a request's values, so reading and writing JSON, and passing it to the proved code, is only tested.
+The proofs take the store's word that it saves rows, finds them by their index and makes one change
+at a time. They start from a request's values and stop at the answer that goes into the reply. They
+are about calls that finish, and any change may still be refused by the checks in the next section.
 
-- No edition has a reference to a missing heading or a circle of references, whichever route saves
-  it. An edition has the entries of all the headings, and no others. A refusal changes nothing, and
-  its `missing` list is exact.
-- Applying a revision either changes nothing or moves every heading, which then cites all the pages
-  that its old pages went to, and no others. A revision from the current layout is applied just if
-  it has every cited page, unless the store then refuses the change, as it does over a quota.
-- Once a revision has been applied, applying it again succeeds and changes nothing. No route can
-  alter a revision, make it unapplied or take the index back to an earlier layout.
-- An edit or a deletion is saved only if it names the heading's current version, and a new or edited
-  heading only if it names the current layout. No route can change a heading without raising its
-  version, and a move raises them all.
+**Of every route,** including any that's added later:
+- No edition has a reference to a missing heading or a circle of references.
+- The layout changes only by a revision that was made from it and hasn't been applied. That same
+  change marks the revision applied and moves every heading, as described below. No revision is
+  marked applied in any other way, and none is altered, removed or made unapplied.
+- Revisions are numbered from 1 with no gaps, and the index never goes back to an earlier layout.
+- A heading that changes gets a higher version, and a move raises them all.
+- Every route but `GET /healthz` asks for a token.
+
+**Of today's routes.** A new one that edited headings by itself could skip the test of the version
+and the layout, and no proof would notice.
+- **Edits.** A new heading is accepted just if it names the current layout and its term is free. An
+  edit also has to name the heading's current version, and a deletion needs only that. The version
+  and layout that are tested are the ones that the client sent. What's saved has every locator and
+  reference that was sent, and no others. Nothing else changes, and a refusal changes nothing.
+- **Uploads.** A page map is accepted just if it lists no old page twice, and is either the next
+  revision from the current layout or an exact repeat. A new one is saved unapplied, with just the
+  rows that were sent, and nothing else changes.
+- **Moves.** A revision from the current layout is applied just if it has every cited page. Otherwise
+  nothing changes, and the refusal has just the stranded headings, each with just the pages that the
+  map lacks. Applying it again succeeds and changes nothing. The edition is left alone.
+- **A moved heading** cites all the pages that its old pages went to, and no others. Each range is
+  split at its gaps and nowhere else, and separate locators are never joined, though exact repeats
+  become one. Its term and its references stay as they were.
+- **Publication** is refused just if a reference is missing its heading or is on a circle, and
+  `missing` and `circular` have just those references. The search for them always ends, and never
+  panics. A refusal changes nothing. An edition has the entries of all the headings and no others,
+  and publishing leaves the headings, the revisions and the layout alone.
+- The routes that upload, apply and publish ask for an editor.
 
 ## What's checked as it runs
 Each change to the store is refused if it goes over a quota, gives two headings one term, or is an
 indexer's and touches anything but headings.
 
 ## What's only tested
-- That `circular` lists just the references on a circle, and so that a sound index is never refused.
-  It's compared with a slow, plain search on generated indexes.
-- That an edit from a current copy is accepted, where a range is split, how terms are tidied, and
-  the order of lists.
-- Sign-in and roles, requests that arrive together, and crashes and disk faults, in simulation.
+- Reading and writing JSON, including a locator's text, and putting the proved answers in replies.
+- How a term is tidied, and which terms are refused. The proofs about edits take that as given.
+- The order of headings and references, and that a refusal or an edition lists nothing twice.
+- The routes that only read, and that a handler goes on to save a valid request. Generated sessions
+  of edits, moves, publications and power cuts are compared with a plain model (src/main.tests).
+- Which token is an editor's, and that the server turns away whoever a route doesn't ask for.
+- Requests that arrive together, and that each kind of acknowledged write survives crashes and disk
+  faults, in simulation.
 - The built server with an index at its quotas, where a move or a publication takes about half a
   second (test/largest.stet).

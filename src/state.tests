@@ -1,5 +1,5 @@
-// These tests break each rule in `State.rules` on purpose. The routes never do, so nothing else
-// would notice if a rule were weakened.
+// These tests break each rule that `State.rules` runs, on purpose. The routes never do, so nothing
+// else would notice if a rule were weakened.
 import ./access { editor_role, indexer_role }
 
 fn revision(from_layout: Int) -> Revision { Revision { from_layout, map: Map() } }
