@@ -85,9 +85,10 @@ and the layout, and no proof would notice.
 - **Uploads.** A page map is accepted just if it lists no old page twice, and is either the next
   revision from the current layout or an exact repeat. A new one is saved unapplied, with just the
   rows that were sent, and nothing else changes.
-- **Moves.** A revision from the current layout is applied just if it has every cited page. Otherwise
-  nothing changes, and the refusal has just the stranded headings, each with just the pages that the
-  map lacks. Applying it again succeeds and changes nothing. The edition is left alone.
+- **Moves.** A revision from the current layout is applied just if it has every cited page. If it
+  doesn't, nothing changes, and the refusal has just the headings that cite other pages, each with
+  just those pages. Once it's applied, a repeat succeeds and changes nothing. A move leaves the
+  published edition alone.
 - **A moved heading** cites all the pages that its old pages went to, and no others. Each range is
   split at its gaps and nowhere else, and separate locators are never joined, though exact repeats
   become one. Its term and its references stay as they were.
