@@ -34,6 +34,18 @@ test "a malformed heading is refused, with the field at fault" {
   })
 }
 
+test "a term that would print as nothing is refused, as a heading or as a reference" {
+  with_server(() => {
+    for (field, body) in [
+      ("term", `{"layout":0,"term":"\u200b","locators":[3]}`),
+      ("see", `{"layout":0,"term":"dogs","see":["\ufeff \u00ad"]}`),
+    ] {
+      reply = person("ann").post("/headings", body)
+      expect reply.status() == 400 and reply.text_at("field") == field
+    }
+  })
+}
+
 test "a heading can't be added without a known token" {
   with_server(() => {
     for stranger in [anonymous(), person("mallory")] {
