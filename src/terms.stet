@@ -4,10 +4,11 @@ import unicode
 
 pub type Term = Text where 1 <= it.size <= 250, "must be 1 to 250 bytes long"
 
-// Returns the spelling that's stored and compared, so that an accent or a stray space can't make
-// two terms that look alike. It's none if the text is blank, too long or not printable.
+// Returns the spelling that's stored and compared, so that an outer space or the way an accent was
+// typed can't make two terms of one. It's none if the text is blank, too long or not printable.
 pub fn from_typed(typed: Str) -> Term? {
   if typed.chars.any(c => c.is_unsafe_to_print()) { return none }
+  if typed.chars.all(c => c.is_space() or unicode.is_default_ignorable(c)) { return none }
   Term.of(unicode.nfc(unicode.trim(typed)))
 }
 
