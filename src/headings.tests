@@ -72,6 +72,19 @@ test "colleagues read each other's headings, in alphabetical order and a page at
   })
 }
 
+test "a doubled space or an invisible character doesn't put a heading out of order" {
+  with_server(() => {
+    ann = person("ann")
+    in_order: List<Text> = ["\u{feff}cats", "in\u{200b}dex", "ink", "New Delhi", "New  York"]
+    for term in in_order { _ = add_heading(term) }
+    expect terms_in(ann.get("/headings")) == in_order
+    expect terms_in(ann.get("/headings?starting_at=%20ink")) == in_order[2..]
+
+    expect person("eve").post("/publication", "").status() == 201
+    expect terms_in(ann.get("/publication")) == in_order
+  })
+}
+
 fn terms_in(reply: scenarios.Reply) -> List<Text> {
   List.filled_by(reply.int_at("headings.size"), at => reply.text_at("headings.{at}.term"))
 }
