@@ -1,3 +1,5 @@
+import sim
+
 // Every character that Unicode says is a space or has nothing to draw.
 fn blank_chars() -> List<Char> {
   var blanks = List<Char>()
@@ -25,4 +27,38 @@ test "a term keeps the invisible characters that are among its letters" {
   for blank in blank_chars().filter(c => not c.is_unsafe_to_print()) {
     expect from_typed("a{blank}b") == unicode.nfc("a{blank}b")
   }
+}
+
+// With so few letters, one word is often the start of another.
+table Letter | spellings: [Str; 3] {
+  a          | ["a", "A", "å"]
+  e          | ["e", "É", "e\u{301}"]
+  z          | ["z", "Z", "ž"]
+}
+
+type Word = List<Letter> where 1 <= it.size <= 3
+type Phrase = List<Word> where 1 <= it.size <= 3
+
+// Types the words in any case, with any accents, any spacing and some invisible characters.
+fn typed_any_way(phrase: Phrase) -> Term {
+  unseen = ["", "", "\u{ad}", "\u{200b}", "\u{200d}", "\u{2060}", "\u{fe0f}", "\u{feff}"]
+  gaps = [" ", "  ", "\u{a0}", " \u{200b} ", "\u{2009}", "\u{3000}"]
+  var typed = Text(sim.one_of(["", sim.one_of(gaps)]))
+  for word in phrase {
+    for letter in word {
+      typed.add("{sim.one_of(unseen)}{sim.one_of(letter.spellings)}")
+    }
+
+    typed.add(sim.one_of(gaps))
+  }
+
+  Term(typed)
+}
+
+test "only a term's words decide its place, however they're typed" (a: Phrase, b: Phrase) {
+  (a_words, b_words) =
+    (a.map(word => word.map(it => it.name)), b.map(word => word.map(it => it.name)))
+  (a_place, b_place) = (sort_key(typed_any_way(a)).0, sort_key(typed_any_way(b)).0)
+  expect (a_place < b_place) == (a_words < b_words)
+  expect sort_key(typed_any_way(a)).0 == a_place
 }
