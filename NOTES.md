@@ -24,7 +24,7 @@
   So "Turkey" and "turkey" are two headings, and a reference has to match its target's case.
 - A term is 1 to 250 bytes, with no control characters or marks that change the text's direction.
   It can't be just spaces and invisible characters, such as a zero-width space.
-- Alphabetical order goes word by word, and ignores case and accents.
+- Alphabetical order goes word by word, and ignores case, accents, spacing and invisible characters.
 - A heading may have locators, references, both or neither. A chain of references is no fault. A
   circle is one even if its headings have locators too, and so is a heading that refers to itself.
 - Renaming or deleting a heading leaves references to it as they are, so they become faults.

@@ -12,8 +12,12 @@ pub fn from_typed(typed: Str) -> Term? {
   Term.of(unicode.nfc(unicode.trim(typed)))
 }
 
-// Sorts alphabetically, whatever the case and accents. Two terms never have the same key.
-pub fn sort_key(term: Term) -> (Text, Text) { (text_search.fold(term), term) }
+// Sorts word by word, whatever the case, accents, spacing and invisible characters. Two terms never
+// have the same key.
+pub fn sort_key(term: Term) -> (Text, Text) {
+  visible = unicode.split_where(term, c => unicode.is_default_ignorable(c)).join("")
+  (unicode.words(text_search.fold(visible)).join(" "), term)
+}
 
 expect from_typed("  cafe\u{301} ") == "café"
 expect from_typed(each("", "  ", "a\nb", "a".repeat(251))) is none
