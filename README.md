@@ -76,8 +76,9 @@ are about calls that finish, and any change may still be refused by the checks i
 - A heading that changes gets a higher version, and a move raises them all.
 - Every route but `GET /healthz` asks for a token.
 
-**Of today's routes.** A new one that edited headings by itself could skip the test of the version
-and the layout, and no proof would notice.
+**Of today's routes.** The compiler lets a route change a heading only by one of these edits or by a
+move. But a new route could pass in a version that it had just read, in place of the client's, and
+no proof would notice.
 - **Edits.** A new heading is accepted just if it names the current layout and its term is free. An
   edit also has to name the heading's current version, and a deletion needs only that. The version
   and layout that are tested are the ones that the client sent. What's saved has every locator and

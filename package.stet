@@ -8,3 +8,6 @@ limits src/main.stet
   may edit ($DATA or data) including $MORE_DATA
   // One of State.rules is only proved, so nothing would check a change that skipped its proof.
   nobody may use saved_state.Tx.skip_proof
+  // So a route can't go around the tests of version and layout in src/edits.
+  only src/edits may use src/state.State.insert_heading, src/state.State.remove_heading
+  only src/edits, src/layouts may use src/state.State.put_heading

@@ -14,7 +14,7 @@ pub fn add(edit state: State, id: Str, layout: Int, entry: Entry) -> Heading {
   layouts.check_is_current(state, layout)
   heading = Heading { entry, version: 1 }
   check_term_is_free(state, id, entry.term)
-  state.headings.insert(id, heading)
+  state.insert_heading(id, heading)
   heading
 }
 
@@ -30,7 +30,7 @@ pub fn rewrite(edit state: State, id: Str, version: Int, layout: Int, entry: Ent
   check_version(state, id, version)
   heading = Heading { entry, version: version + 1 }
   check_term_is_free(state, id, entry.term)
-  state.headings.put(id, heading)
+  state.put_heading(id, heading)
   heading
 }
 
@@ -40,7 +40,7 @@ pub fn remove(edit state: State, id: Str, version: Int) {
   claim changes_only(old state, state, id)
 
   check_version(state, id, version)
-  state.headings.remove(id)
+  state.remove_heading(id)
 }
 
 // No heading but the one with this id has the term.
@@ -49,8 +49,7 @@ spec fn is_free(state: State, id: Str, term: Term) -> Bool {
 }
 
 spec fn changes_only(before: State, after: State, id: Str) -> Bool {
-  after.headings.differs_only_at(before.headings, id)
-    and identical(after, State { ..before, headings: after.headings })
+  after.headings.differs_only_at(before.headings, id) and after.differs_only_in_headings(before)
 }
 
 // Ids are never used again, so a copy of a deleted heading can't match one that replaces it.

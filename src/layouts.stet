@@ -18,7 +18,7 @@ pub fn upload(edit state: State, number: Int, from_layout: Int, map: PageMap) ->
   claim if fails or not result { identical(state, old state) }
 
   // An upload only adds a revision that's waiting to be applied. It moves no heading.
-  claim identical(state, State { ..old state, revisions: state.revisions })
+  claim state.differs_only_in_revisions(old state)
   claim state.revisions.differs_only_at((old state).revisions, number)
   claim if succeeds and result { state.revisions.row(number)?.is_applied == false }
 
@@ -149,7 +149,7 @@ fn move_headings(edit state: State, map: PageMap) {
 
     Heading { entry, version } = state.headings.get(id) else panic("the id was just listed")
     locators = page_maps.moved(map, entry.locators) else panic("no heading is stranded")
-    state.headings.put(id, Heading { entry: Entry { ..entry, locators }, version: version + 1 })
+    state.put_heading(id, Heading { entry: Entry { ..entry, locators }, version: version + 1 })
   }
 }
 

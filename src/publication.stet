@@ -35,11 +35,7 @@ fn publish(edit state: State, editor: Str, now: Moment) -> Faults {
   }
 
   // The headings, the revisions and the layout stay as they were.
-  claim identical(state, State {
-    ..old state,
-    editions: state.editions,
-    last_edition: state.last_edition,
-  })
+  claim state.differs_only_in_editions(old state)
 
   entries = entries_of(state)
   faults = references.faults(entries)

@@ -1,6 +1,6 @@
 import server/saved_state
 import ./pages { Locator }
-import ./state { Heading, Revision }
+import ./state { empty_state, Heading, Revision }
 import ./terms { Term }
 
 fn is_within_quotas(state: State) -> Bool {
@@ -11,11 +11,11 @@ fn is_within_quotas(state: State) -> Bool {
 
 fn add(edit state: State, locators: List<Locator> = [], see: List<Term> = []) {
   term = "{state.headings.size()}"
-  state.headings.insert(term, Heading { entry: Entry { term, locators, see }, version: 1 })
+  state.insert_heading(term, Heading { entry: Entry { term, locators, see }, version: 1 })
 }
 
 test "locators cover at most a million pages" {
-  var state = State {}
+  var state = empty_state()
   for _ in 0..50 { add(edit state, [Locator { first: 1, last: 20_000 }]) }
   expect is_within_quotas(state)
   add(edit state, [Locator { first: 1, last: 1 }])
@@ -23,7 +23,7 @@ test "locators cover at most a million pages" {
 }
 
 test "there are at most 50,000 references" {
-  var state = State {}
+  var state = empty_state()
   add(edit state, see: List.filled_by(50_000, at => Term("{at}")))
   expect is_within_quotas(state)
   add(edit state, see: ["0"])
@@ -32,7 +32,7 @@ test "there are at most 50,000 references" {
 
 test "there are at most 50,000 headings" {
   set_time_limit(120s)
-  var state = State {}
+  var state = empty_state()
   for _ in 0..50_000 { add(edit state) }
   expect is_within_quotas(state)
   add(edit state)
@@ -40,7 +40,7 @@ test "there are at most 50,000 headings" {
 }
 
 test "there are at most 1,000 revisions" {
-  var state = State {}
+  var state = empty_state()
   for number in 1..=1001 {
     state.revisions.insert(number, Revision { from_layout: 0, map: Map() })
     expect is_within_quotas(state) == (number <= 1000)

@@ -39,7 +39,7 @@ pub data Edition { layout: Int, published_by: Text, published_at: Moment, entrie
 
 pub type State {
   // by id
-  pub headings: store.Table<Text, Heading, store.InMemory, HeadingIndexes> = store.Table(),
+  pub readonly headings: store.Table<Text, Heading, store.InMemory, HeadingIndexes> = store.Table(),
   pub revisions: store.Table<Int, Revision> = store.Table(),  // by number, from 1
   // The layout that every locator is in: the last revision that was applied, or 0 before any.
   pub layout: Int = 0,
@@ -48,6 +48,25 @@ pub type State {
 }
 
 pub State is store.Tables
+
+// These are the only ways to change a heading. They don't test which copy an edit was made from, so
+// package.stet keeps them for `edits`, which does, and for a move.
+pub fn State.insert_heading(edit self, id: Str, take new: Heading) { @headings.insert(id, new) }
+pub fn State.put_heading(edit self, id: Str, take changed: Heading) { @headings.put(id, changed) }
+pub fn State.remove_heading(edit self, id: Str) { @headings.remove(id) }
+
+// Each of these says that nothing else differs, including any field that's added later.
+pub spec fn State.differs_only_in_headings(self, before: State) -> Bool {
+  identical(self, State { ..before, headings: @headings })
+}
+
+pub spec fn State.differs_only_in_revisions(self, before: State) -> Bool {
+  identical(self, State { ..before, revisions: @revisions })
+}
+
+pub spec fn State.differs_only_in_editions(self, before: State) -> Bool {
+  identical(self, State { ..before, editions: @editions, last_edition: @last_edition })
+}
 
 pub const database = saved_state.Database<State>.new()
 

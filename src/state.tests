@@ -73,3 +73,5 @@ test "an edition takes an editor, and has no faulty references" {
   expect not is_allowed(indexer_role, state => add_edition(edit state, []))
   expect not is_allowed(editor_role, state => add_edition(edit state, [each("cats", "dogs")]))
 }
+
+pub fn empty_state() -> State { State {} }
