@@ -1,6 +1,19 @@
 # Notes
 
 ## Open questions
+- **Must rule 5 hold across a restore from a backup?** It doesn't today. Versions and revision
+  numbers go back with the data and are given out again, so a copy from before the restore can
+  overwrite work that's done after it. Everyone has to discard their copies first. The alternative
+  is versions and layouts that are random tags in place of counts, which would change the API.
+- **Are terms that look alike one term?** "New York" with one space, two or a no-break space is
+  three headings, and "cats" with and without a zero-width space is two. They're listed side by
+  side and can all be published, and a reference has to match exactly. The alternative is to refuse
+  the second one, though some languages tell words apart by an invisible character.
+- **Should alphabetical order ignore punctuation?** It doesn't, so “Ode” in quotes comes before
+  every A, and ʿAlī comes after Z. House styles differ, and the spec names none.
+- **May one heading outgrow a request?** A move can take a heading with some 20,000 locators past
+  256 KiB. It's still read, moved and published, but an edit gets 413 unless it cuts the heading
+  down. The alternative is a larger limit, or a quota for each heading that could refuse a move.
 - **Can a new layout cut a page?** The spec doesn't say what becomes of a locator whose page isn't
   in the page map. Dropping it loses work, and leaving it keeps an old number, so the revision
   can't be applied until those locators are removed or a fuller revision is uploaded.

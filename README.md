@@ -26,6 +26,9 @@ remove someone, change a list and restart it. In another shell:
     eve /publication -X POST
     ann /publication            # cats is now on 1-3 and 9
 
+If you restore data/ from a backup, have everyone discard the copies that they hold before they edit
+again. The service can't tell those from current ones (see NOTES.md).
+
 ## The API
 | Route | Who | What it does |
 |-|-|-|
@@ -109,8 +112,9 @@ indexer's and touches anything but headings.
 - The order of headings and references, and that a refusal or an edition lists nothing twice.
 - The routes that only read, and that a handler goes on to save a valid request. Generated sessions
   of edits, moves, publications and power cuts are compared with a plain model (src/main.tests).
+- That a deleted heading's id isn't used again, which keeps its copies from matching a new heading.
 - Which token is an editor's, and that the server turns away whoever a route doesn't ask for.
 - Requests that arrive together, and that each kind of acknowledged write survives crashes and disk
   faults, in simulation.
-- The built server with an index at its quotas, where a move or a publication takes about half a
-  second (test/largest.stet).
+- The built server with an index at its quotas, where a move or a publication takes up to about a
+  second (test/largest.stet). That has one full page map. A thousand would take 1 GB of memory.

@@ -9,8 +9,8 @@ const max_references = 50_000
 const max_cited_pages = 1_000_000
 const max_revisions = 1000
 
-// For routes that go through the whole index. The largest takes about half a second, which is too
-// near the usual limit for a slow machine.
+// For routes that go through the whole index. The largest takes up to about a second, which is all
+// that a change usually gets.
 pub const whole_index = http.Options { cpu: 20s }
 
 // A range counts as all of its pages, since a move looks up each one and may split it there.

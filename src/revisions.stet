@@ -15,7 +15,7 @@ pub fn add_routes(edit router: http.Router<Text>) {
   router.read("GET /page-maps", list)
   router.read("GET /page-maps/:number", show)
 
-  // There's room for a row for every page, however its JSON is indented.
+  // There's room for a row for every page, even if its JSON is indented by four spaces.
   router.with(http.Options { max_body: pages.max_page * 100 }, group => {
     group.write("PUT /page-maps/:number", upload)
   })
