@@ -11,16 +11,6 @@
   the second one, though some languages tell words apart by an invisible character.
 - **Should alphabetical order ignore punctuation?** It doesn't, so “Ode” in quotes comes before
   every A, and ʿAlī comes after Z. House styles differ, and the spec names none.
-- **May one heading outgrow a request?** A move can take a heading with some 20,000 locators past
-  256 KiB. It's still read, moved and published, but an edit gets 413 unless it cuts the heading
-  down. The alternative is a larger limit, or a quota for each heading that could refuse a move.
-- **Can a new layout cut a page?** The spec doesn't say what becomes of a locator whose page isn't
-  in the page map. Dropping it loses work, and leaving it keeps an old number, so the revision
-  can't be applied until those locators are removed or a fuller revision is uploaded.
-- **Which headings are at fault in a circle?** The refusal names those on the circle. It doesn't
-  name one that only leads into it, since breaking the circle mends that one too.
-- **Does the book have pages in roman numerals, or the index subheadings?** The spec names neither,
-  so pages are whole numbers and headings are flat.
 
 ## What must always hold
 1. A reader of the published index is never sent to a missing heading, or around in a circle.
@@ -40,16 +30,22 @@
 - Alphabetical order goes word by word, and ignores case, accents, spacing and invisible characters.
 - A heading may have locators, references, both or neither. A chain of references is no fault. A
   circle is one even if its headings have locators too, and so is a heading that refers to itself.
+- A refused publication names just the headings on a circle, and not one that only leads into it.
 - Renaming or deleting a heading leaves references to it as they are, so they become faults.
+- Headings are flat, with no subheadings. Pages are whole numbers, never roman numerals.
 - Pages run from 1 to 20,000. A range is written in full: "123-125", and not "123-5".
 - A heading's locators are kept in page order, without exact repeats. Separate locators are never
   joined, even by a move that makes them neighbors or makes them overlap.
 - Revisions are numbered from 1 with no gaps, and list each old page at most once. Uploading the
   same one again gets 200. Applying one supersedes any others from the same layout, for good.
+- A revision that lacks a cited page can't be applied. Those locators have to be removed first, or a
+  fuller revision uploaded.
 - A revision that's waiting to be applied doesn't hold up publication.
 - An edition doesn't follow later edits or moves, and only the last one is kept.
 - The index may have 50,000 headings, 50,000 references and 1,000 revisions, and its locators may
   cover 1,000,000 pages in all. A move that would go over that is refused whole.
-- A request's body may be 256 KiB, or 2 MB for a page map.
+- A request's body may be 256 KiB, or 2 MB for a page map. A move can take a heading with some
+  20,000 locators past that. It's still read, moved and published, but an edit gets 413 unless it
+  cuts the heading down.
 - Editors can do all that indexers can. A token that's in both lists is an indexer's. Both lists
   have to be set, and `{}` is an empty one.
