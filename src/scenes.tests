@@ -1,6 +1,6 @@
 // What the tests of the routes share. They run the real server on a simulated network and disk.
 import json
-import server/scenarios { Reply, TestClient, as_user }
+import server/scenarios { Reply, TestClient, as_user, main_host, send_sigterm, start }
 import ./main
 
 // Ann and Bo are indexers, and Eve and Flo are editors.
@@ -32,4 +32,21 @@ pub fn shifted(from_layout: Int, shift: Int) -> Text {
 pub fn add_heading(term: Str, locators: List<Text> = [], see: List<Text> = []) -> Text {
   body = json.object().put("layout", 0).put("term", term).put("locators", locators).put("see", see)
   "/headings/{person("ann").post("/headings", body.finish()).text_at("id")}"
+}
+
+// Every file on the server's disk, by its path.
+pub type Backup = Map<Text, List<u8>>
+
+pub fn back_up() -> Backup {
+  send_sigterm()
+  files = main_host().edit_disk(disk => copy disk.files)
+  start([])
+  files
+}
+
+// Does all that an operator does: stops the service, puts the data back and starts it.
+pub fn restore(backup: Backup) {
+  send_sigterm()
+  main_host().edit_disk(disk => { disk.files = backup })
+  start([])
 }

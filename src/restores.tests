@@ -1,0 +1,64 @@
+// What becomes of the copies that people hold, when the data is restored from a backup.
+import server/scenarios { Reply }
+import ./scenes { add_heading, back_up, person, refusal, restore, shifted, with_server }
+
+with scenarios
+
+// Sends back the copy that's in `held`, with other locators.
+fn save(held: Reply, locators: Str) -> Reply {
+  body = held.body.replace(held.json_at("locators"), locators)
+  person("ann").put("/headings/{held.text_at("id")}", body)
+}
+
+fn delete(held: Reply) -> Reply {
+  person("ann").delete("/headings/{held.text_at("id")}?version={held.int_at("version")}")
+}
+
+fn apply_first_revision(shift: Int) {
+  expect person("eve").put("/page-maps/1", shifted(0, shift)).status() == 201
+  expect person("eve").post("/page-maps/1/apply", "").status() == 200
+}
+
+test "a copy from an undone edit can't overwrite or delete a colleague's later work" {
+  with_server(() => {
+    (ann, cats) = (person("ann"), add_heading("cats", ["1"]))
+    backup = back_up()
+    kept = save(ann.get(cats), "[1,2]")
+    restore(backup)
+    expect save(ann.get(cats), "[1,50]").status() == 200
+
+    expect refusal(save(kept, "[1,2,3]")) == "409 outdated_version"
+    expect refusal(delete(kept)) == "409 outdated_version"
+    expect ann.get(cats).json_at("locators") == `["1","50"]`
+  })
+}
+
+test "a copy from an undone edit can't delete a heading that has since moved" {
+  with_server(() => {
+    cats = add_heading("cats", ["1"])
+    backup = back_up()
+    kept = save(person("ann").get(cats), "[1,2]")
+    restore(backup)
+    apply_first_revision(shift: 20)
+
+    expect refusal(delete(kept)) == "409 outdated_version"
+  })
+}
+
+test "page numbers from an undone move are refused, though its revision's number is used again" {
+  with_server(() => {
+    (ann, cats) = (person("ann"), add_heading("cats", ["1"]))
+    backup = back_up()
+    apply_first_revision(shift: 10)
+    kept = ann.get(cats)
+    restore(backup)
+    apply_first_revision(shift: 20)
+
+    undone = kept.int_at("layout")
+    dogs = "\{\"layout\":{undone},\"term\":\"dogs\",\"locators\":[11]}"
+    expect refusal(save(kept, "[11]")) == "409 outdated_layout"
+    expect refusal(ann.post("/headings", dogs)) == "409 outdated_layout"
+    expect refusal(person("eve").put("/page-maps/2", shifted(undone, 1))) == "409 outdated_layout"
+    expect ann.get(cats).json_at("locators") == `["21"]`
+  })
+}
