@@ -3,7 +3,7 @@
 import json { Json }
 import random
 import server/scenarios { power_loss, start }
-import ./scenes { person, with_server }
+import ./scenes { Backup, back_up, person, refusal, restore, with_server }
 
 with scenarios
 
@@ -23,16 +23,31 @@ data HeadingCopy is Json {
   see: List<Text>,
 }
 
+// The model's versions and layouts are the numbers of the requests that made them, which no restore
+// takes back. It learns from the replies what the server calls each one.
+data HeldCopy { shown: HeadingCopy, version: Int, layout: Int }
+
 data ModelHeading { id: Text, version: Int, term: Text, spans: List<Span>, see: List<Text> }
 data ModelRevision { from_layout: Int, map: Map<Int, Span>, is_applied: Bool = false }
 
+data ModelBackup {
+  files: Backup,
+  layout: Int,
+  headings: List<ModelHeading>,
+  revisions: List<ModelRevision>,
+  edition: List<ModelHeading>?,
+}
+
 type Model {
   rng: random.Rng,
+  request: Int = 0,
   layout: Int = 0,
   headings: List<ModelHeading> = [],
   revisions: List<ModelRevision> = [],
   edition: List<ModelHeading>? = none,
-  copies: List<HeadingCopy> = [],  // Every state that a heading has been in, the newest last.
+  backups: List<ModelBackup> = [],
+  copies: List<HeldCopy> = [],  // Every state that a heading has been in, the newest last.
+  shown_layouts: Map<Int, Int> = Map.of_pairs([(0, 0)]),  // Every layout that there has been.
 }
 
 fn written(spans: [Span]) -> List<Text> {
@@ -55,18 +70,24 @@ fn Model.draw_heading(edit self) -> ModelHeading {
   see = List.filled_by(@rng.below(5) / 2, _ => all_terms[@rng.below(4)])
   ModelHeading {
     id: "",
-    version: 1,
+    version: @request,
     term: all_terms[@rng.below(4)],
     spans: tidied(spans),
     see: tidied(see),
   }
 }
 
-// It's usually the current layout.
-fn Model.draw_layout(edit self) -> Int { @layout - @rng.below(6) / 5 }
+// It's usually the current layout, but it may be an earlier or an undone one, or one that never
+// was.
+fn Model.draw_layout(edit self) -> Int {
+  if @rng.below(5) > 0 { return @layout }
+  @shown_layouts.keys().get(@rng.below(@shown_layouts.size + 1)) else -1
+}
 
-// It's usually recent, but it may be outdated, or of a heading that's been deleted.
-fn Model.draw_copy(edit self) -> HeadingCopy? { @copies.get(@copies.size - 1 - @rng.below(4)) }
+fn Model.shown_layout(self, layout: Int) -> Int { @shown_layouts.get(layout) else -1 }
+
+// It's usually recent, but it may be outdated, undone, or of a heading that's been deleted.
+fn Model.draw_copy(edit self) -> HeldCopy? { @copies.get(@copies.size - 1 - @rng.below(4)) }
 
 fn Model.is_taken(self, heading: ModelHeading) -> Bool {
   @headings.any(other => other.term == heading.term and other.id != heading.id)
@@ -75,7 +96,7 @@ fn Model.is_taken(self, heading: ModelHeading) -> Bool {
 fn Model.add(edit self) {
   (heading, layout) = (@draw_heading(), @draw_layout())
   body = json.object()
-    .put("layout", layout)
+    .put("layout", @shown_layout(layout))
     .put("term", heading.term)
     .put("locators", written(heading.spans))
     .put("see", heading.see)
@@ -89,32 +110,37 @@ fn Model.add(edit self) {
 
 fn Model.rewrite(edit self) {
   held = @draw_copy() else return
-  heading = ModelHeading { ..@draw_heading(), id: held.id, version: held.version + 1 }
+  heading = ModelHeading { ..@draw_heading(), id: held.shown.id }
   sent = HeadingCopy {
-    ..held,
+    ..held.shown,
     term: heading.term,
     locators: written(heading.spans),
     see: heading.see,
   }
 
-  status = person("bo").put("/headings/{held.id}", json.encode(sent)).status()
+  reply = person("bo").put("/headings/{sent.id}", json.encode(sent))
 
-  at = @headings.find_where(it => it.id == held.id)
+  at = @headings.find_where(it => it.id == sent.id)
   if held.layout != @layout {
-    expect status == 409
+    expect refusal(reply) == "409 outdated_layout"
   } else if at is some(place) {
-    is_accepted = @headings[place].version == held.version and not @is_taken(heading)
-    expect status == if is_accepted { 200 } else { 409 }
-    if is_accepted { @headings[place] = heading }
+    if @headings[place].version != held.version {
+      expect refusal(reply) == "409 outdated_version"
+    } else if @is_taken(heading) {
+      expect refusal(reply) == "409 term_taken"
+    } else {
+      expect reply.status() == 200
+      @headings[place] = heading
+    }
   } else {
-    expect status == 404
+    expect reply.status() == 404
   }
 }
 
 fn Model.delete(edit self) {
   held = @draw_copy() else return
-  status = person("bo").delete("/headings/{held.id}?version={held.version}").status()
-  if @headings.find_where(it => it.id == held.id) is some(at) {
+  status = person("bo").delete("/headings/{held.shown.id}?version={held.shown.version}").status()
+  if @headings.find_where(it => it.id == held.shown.id) is some(at) {
     is_accepted = @headings[at].version == held.version
     expect status == if is_accepted { 204 } else { 409 }
     if is_accepted { _ = @headings.remove(at) }
@@ -132,7 +158,7 @@ fn Model.upload(edit self) {
   rows = revision.map.map(
     (page, span) => json.object().put("old", page).put("new", written([span])[0]).finish()
   )
-  body = "\{\"from_layout\":{revision.from_layout},\"pages\":[{rows.join(",")}]}"
+  body = "\{\"from_layout\":{@shown_layout(revision.from_layout)},\"pages\":[{rows.join(",")}]}"
   is_accepted = revision.from_layout == @layout
   expect person("eve").put("/page-maps/{@revisions.size + 1}", body).status()
     == if is_accepted { 201 } else { 409 }
@@ -177,11 +203,15 @@ fn Model.apply(edit self) {
     expect reply.json_at("already_applied") == "false"
     for edit heading in @headings {
       heading.spans = moved(revision.map, heading.spans) else panic("none is stranded")
-      heading.version += 1
+      heading.version = @request
     }
 
     @revisions[number - 1].is_applied = true
-    @layout = number
+    @layout = @request
+
+    shown = reply.int_at("layout")
+    expect not @shown_layouts.values().has(shown)
+    @shown_layouts[@layout] = shown
   }
 }
 
@@ -197,20 +227,55 @@ fn Model.publish(edit self) {
   if is_sound { @edition = @headings.sorted_by(it => it.term) }
 }
 
+fn Model.take_backup(edit self) {
+  @backups.push(ModelBackup {
+    files: back_up(),
+    layout: @layout,
+    headings: @headings,
+    revisions: @revisions,
+    edition: @edition,
+  })
+}
+
+// It may be any backup, even one that was taken in a stretch which another restore undid.
+fn Model.restore_backup(edit self) {
+  backup = @backups[@rng.below(@backups.size)]
+  restore(backup.files)
+  @layout = backup.layout
+  @headings = backup.headings
+  @revisions = backup.revisions
+  @edition = backup.edition
+}
+
+// A version keeps its number for good, and shares it with no other version of its heading.
+fn Model.read_copy(edit self, heading: ModelHeading, shown_version: Int) -> HeadingCopy {
+  for held in @copies.filter(it => it.shown.id == heading.id) {
+    expect (held.shown.version == shown_version) == (held.version == heading.version)
+  }
+
+  shown = HeadingCopy {
+    id: heading.id,
+    version: shown_version,
+    layout: @shown_layout(@layout),
+    term: heading.term,
+    locators: written(heading.spans),
+    see: heading.see,
+  }
+
+  _ = @copies.push_unique(HeldCopy { shown, version: heading.version, layout: @layout })
+  shown
+}
+
 data PublishedHeading is Json { term: Text, locators: List<Text>, see: List<Text> }
 
 fn Model.compare(edit self) {
-  current = @headings.sorted_by(it => it.term).map(it => HeadingCopy {
-    id: it.id,
-    version: it.version,
-    layout: @layout,
-    term: it.term,
-    locators: written(it.spans),
-    see: it.see,
-  })
+  listed = person("ann").get("/headings")
+  var current = List<HeadingCopy>()
+  for at, heading in @headings.sorted_by(it => it.term) {
+    current.push(@read_copy(heading, listed.int_at("headings.{at}.version")))
+  }
 
-  expect person("ann").get("/headings").json_at("headings") == json.encode(current)
-  for held in current { _ = @copies.push_unique(held) }
+  expect listed.json_at("headings") == json.encode(current)
 
   published = person("ann").get("/publication")
   if @edition is some(headings) {
@@ -226,18 +291,24 @@ fn Model.compare(edit self) {
   }
 }
 
-test "the server agrees with a plain model, through edits, moves and power cuts" (seed: u64) {
+test "the server agrees with a plain model, through edits, moves, power cuts and restores" (
+  seed: u64,
+) {
   set_time_limit(120s)
   with_server(() => {
     var model = Model { rng: random.new(seed) }
-    for _ in 0..60 {
-      match model.rng.below(14) {
+    model.take_backup()
+    for request in 1..=70 {
+      model.request = request
+      match model.rng.below(16) {
         0..=2 => model.add()
         3..=5 => model.rewrite()
         6 => model.delete()
         7..=8 => model.upload()
         9..=10 => model.apply()
         11..=12 => model.publish()
+        13 => model.take_backup()
+        14 => model.restore_backup()
         else => {
           power_loss()
           start([])
