@@ -1,10 +1,6 @@
 # Notes
 
 ## Open questions
-- **Must rule 5 hold across a restore from a backup?** It doesn't today. Versions and revision
-  numbers go back with the data and are given out again, so a copy from before the restore can
-  overwrite work that's done after it. Everyone has to discard their copies first. The alternative
-  is versions and layouts that are random tags in place of counts, which would change the API.
 - **Are terms that look alike one term?** "New York" with one space, two or a no-break space is
   three headings, and "cats" with and without a zero-width space is two. They're listed side by
   side and can all be published, and a reference has to match exactly. The alternative is to refuse
@@ -18,7 +14,7 @@
 3. A page-map revision moves every locator exactly once, however often it's sent and by whom.
 4. After a move, a heading cites the pages that its old pages went to: all of them, and no others.
 5. An edit from an outdated copy never overwrites a colleague's work or brings back old page
-   numbers.
+   numbers, even across a restore from a backup.
 6. Only editors upload page maps, apply them and publish. Nobody without a token sees anything.
 7. Work that the service has acknowledged survives a crash.
 
@@ -38,6 +34,8 @@
   joined, even by a move that makes them neighbors or makes them overlap.
 - Revisions are numbered from 1 with no gaps, and list each old page at most once. Uploading the
   same one again gets 200. Applying one supersedes any others from the same layout, for good.
+- A restore outdates the copies and layouts that it undid, and a copy that's current in the backup is
+  current again. A restart outdates nothing.
 - A revision that lacks a cited page can't be applied. Those locators have to be removed first, or a
   fuller revision uploaded.
 - A revision that's waiting to be applied doesn't hold up publication.

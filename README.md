@@ -26,8 +26,8 @@ remove someone, change a list and restart it. In another shell:
     eve /publication -X POST
     ann /publication            # cats is now on 1-3 and 9
 
-If you restore data/ from a backup, have everyone discard the copies that they hold before they edit
-again. The service can't tell those from current ones (see NOTES.md).
+To restore a backup, stop the service, put data/ back and start it. Copies and layouts that the
+restore undid are then refused as outdated.
 
 ## The API
 | Route | Who | What it does |
@@ -47,9 +47,16 @@ again. The service can't tell those from current ones (see NOTES.md).
 
 "All" is everyone who has a token. Only `GET /healthz` needs none.
 
-**Layouts.** The index starts in layout 0, and applying revision N puts it in layout N. Page numbers
+**Layouts.** The index starts in layout 0, and applying a revision puts it in a new one. Page numbers
 are only accepted in the current layout. A revision can't be changed, so to correct one that hasn't
 been applied, upload the next number from the same layout and apply that instead.
+
+**Versions and layouts** are whole numbers below 2^53. Read them and send them back, since they can't
+be worked out: each change raises one by a random step of up to a billion. The clock plays no part.
+- Without a restore, no number comes twice. Refusing one that a restore undid rests on chance: each
+  time it's sent, the chance that it's taken for the current one is at most one in a billion.
+- There's room for at least 9 million changes to each heading. An edit or a move that would take a
+  version to 2^53 gets 409 `conflict`, until that heading is deleted and added again.
 
 **Ranges.** Every page of a range is looked up, and the range is split wherever the new pages have a
 gap. An old page whose text now runs over several pages can be mapped to a range.

@@ -1,7 +1,7 @@
 import server/access_test { Customer }
 import server/request_search
 import server/scenarios { anonymous, kill, start }
-import ./scenes { person, shifted, token, with_server }
+import ./scenes { current_layout, person, shifted, token, with_server }
 
 with scenarios
 
@@ -23,6 +23,9 @@ fn set_up(name: Str) -> Customer {
   expect eve.put("/page-maps/{number}", shifted(layout, 1)).status() == 201
   expect eve.post("/page-maps/{number}/apply", "").status() == 200
   expect eve.post("/publication", "").status() == 201
+
+  // A search can't guess a layout, so it needs a revision that's there to be applied.
+  expect eve.put("/page-maps/{number + 1}", shifted(current_layout(), 1)).status() == 201
   Customer {
     people: [eve, ann],
     refused: [(ann, "PUT POST /page-maps/*"), (ann, "POST /publication")],

@@ -2,11 +2,12 @@
 // which layout its page numbers are in, and is refused if either is outdated.
 import error
 import ./layouts
+import ./stamps
 import ./state { Entry, Heading, State }
 import ./terms { Term }
 
 pub fn add(edit state: State, id: Str, layout: Int, entry: Entry) -> Heading {
-  claim succeeds == ((old state).layout == layout and is_free(old state, id, entry.term))
+  claim succeeds == ((old state).layout.stamp == layout and is_free(old state, id, entry.term))
   claim if succeeds { result.entry == entry and state.headings.row(id) == result }
   claim if succeeds { (old state).headings.row(id) is none } else { identical(state, old state) }
   claim changes_only(old state, state, id)
@@ -20,7 +21,7 @@ pub fn add(edit state: State, id: Str, layout: Int, entry: Entry) -> Heading {
 
 pub fn rewrite(edit state: State, id: Str, version: Int, layout: Int, entry: Entry) -> Heading {
   spec is_current =
-    (old state).layout == layout and (old state).headings.row(id)?.version == version
+    (old state).layout.stamp == layout and (old state).headings.row(id)?.version == version
   claim succeeds == (is_current and is_free(old state, id, entry.term))
   claim if succeeds { result.entry == entry and state.headings.row(id) == result }
   claim if succeeds { result.version > version } else { identical(state, old state) }
@@ -28,7 +29,7 @@ pub fn rewrite(edit state: State, id: Str, version: Int, layout: Int, entry: Ent
 
   layouts.check_is_current(state, layout)
   check_version(state, id, version)
-  heading = Heading { entry, version: version + 1 }
+  heading = Heading { entry, version: stamps.after(version) }
   check_term_is_free(state, id, entry.term)
   state.put_heading(id, heading)
   heading

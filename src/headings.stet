@@ -27,7 +27,7 @@ data HeadingView is Json {
 
 fn view(state: State, id: Str, heading: Heading) -> HeadingView {
   Entry { term, locators, see } = heading.entry
-  HeadingView { id, version: heading.version, layout: state.layout, term, locators, see }
+  HeadingView { id, version: heading.version, layout: state.layout.stamp, term, locators, see }
 }
 
 type PageSize = Int where 1 <= it <= 1000
@@ -43,7 +43,7 @@ fn list(_: SignedIn<Text>, request: Request, wanted: Wanted) -> HeadingList {
   database.read(request, state => {
     rows = state.headings.all_by(it => it.term).from((start, ""))
     page = rows.page(wanted.cursor, wanted.limit, (id, heading) => view(state, id, heading))
-    HeadingList { layout: state.layout, headings: page.items, next: page.next }
+    HeadingList { layout: state.layout.stamp, headings: page.items, next: page.next }
   })
 }
 

@@ -101,9 +101,9 @@ test "an edit or a deletion from an outdated copy leaves a colleague's work alon
   with_server(() => {
     (ann, bo, cats) = (person("ann"), person("bo"), add_cats())
     saved = bo.put(cats, cats_on(2, version: 1))
-    expect saved.int_at("version") == 2 and saved.json_at("locators") == `["2"]`
+    expect saved.int_at("version") > 1 and saved.json_at("locators") == `["2"]`
 
-    for version in [1, 3] {
+    for version in [1, saved.int_at("version") + 1] {
       expect refusal(ann.put(cats, cats_on(3, version))) == "409 outdated_version"
       expect refusal(ann.delete("{cats}?version={version}")) == "409 outdated_version"
     }
@@ -182,7 +182,7 @@ test "whatever fails, an addition, an edit or a deletion that was acknowledged i
 
     now = ann.get(cats)
     if edited.end is :status(200) { expect now.body == edited.body }
-    expect (now.int_at("version"), now.json_at("locators")) is (1, `["1"]`) | (2, `["2"]`)
+    expect (now.int_at("version"), now.json_at("locators")) is (1, `["1"]`) | (2.., `["2"]`)
   })
 }
 

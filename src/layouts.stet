@@ -3,7 +3,8 @@ import error
 import json { Json }
 import ./page_maps { PageMap }
 import ./pages { Locator }
-import ./state { Entry, Heading, Revision, State }
+import ./stamps
+import ./state { Entry, Heading, Layout, Revision, State }
 import ./terms { Term }
 
 // Returns false if this very revision was already there, as when a request is repeated. One that's
@@ -30,7 +31,7 @@ pub fn upload(edit state: State, number: Int, from_layout: Int, map: PageMap) ->
       fails
     }
   } else if number == (old state).revisions.count_in(:all) + 1
-      and from_layout == (old state).layout {
+      and from_layout == (old state).layout.stamp {
     succeeds and result
   } else {
     fails
@@ -71,8 +72,9 @@ pub fn apply(edit state: State, number: Int) -> Outcome {
 
   claim if succeeds and result is :applied {
     (old state).revisions.row(number) is some(revision)
-      and revision.from_layout == (old state).layout
-      and state.layout == number
+      and revision.from_layout == (old state).layout.stamp
+      and state.layout.revision == number
+      and state.layout.stamp > (old state).layout.stamp
       and all_are_moved(revision.map, old state, state)
   }
 
@@ -89,15 +91,15 @@ pub fn apply(edit state: State, number: Int) -> Outcome {
   // A revision from the current layout is applied unless it lacks a page that's cited.
   claim if (old state).revisions.row(number) is some(revision)
       and not revision.is_applied
-      and revision.from_layout == (old state).layout {
+      and revision.from_layout == (old state).layout.stamp {
     succeeds and (result is :applied) == covers_index(revision.map, old state)
   }
 
   revision = error.found(state.revisions.get(number))
   if revision.is_applied { return :already_applied }
   check_is_current(state, revision.from_layout)
-  if number <= state.layout {
-    panic("a revision's number is above that of the layout it's from")
+  if number <= state.layout.revision {
+    panic("a revision's number is above that of the one that made its layout")
   }
 
   stranded = stranded_by(state, revision.map)
@@ -105,7 +107,7 @@ pub fn apply(edit state: State, number: Int) -> Outcome {
 
   move_headings(edit state, revision.map)
   state.revisions.put(number, Revision { ..revision, is_applied: true })
-  state.layout = number
+  state.layout = Layout { stamp: stamps.after(state.layout.stamp), revision: number }
   :applied
 }
 
@@ -149,7 +151,10 @@ fn move_headings(edit state: State, map: PageMap) {
 
     Heading { entry, version } = state.headings.get(id) else panic("the id was just listed")
     locators = page_maps.moved(map, entry.locators) else panic("no heading is stranded")
-    state.put_heading(id, Heading { entry: Entry { ..entry, locators }, version: version + 1 })
+    state.put_heading(id, Heading {
+      entry: Entry { ..entry, locators },
+      version: stamps.after(version),
+    })
   }
 }
 
@@ -186,7 +191,7 @@ fn stranded_by(state: State, map: PageMap) -> List<Stranded> {
 
 // Refuses page numbers that were taken from any layout but the index's own.
 pub fn check_is_current(state: State, layout: Int) {
-  if layout != state.layout {
-    fail error.conflict("the index is in layout {state.layout}", code: "outdated_layout")
+  if layout != state.layout.stamp {
+    fail error.conflict("the index is in layout {state.layout.stamp}", code: "outdated_layout")
   }
 }

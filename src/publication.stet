@@ -86,7 +86,7 @@ fn create(editor: Staff<Text>, request: Request) -> Response {
       return http.json(409, json.encode(refused))
     }
 
-    http.json_of(201, Published { edition: state.last_edition, layout: state.layout })
+    http.json_of(201, Published { edition: state.last_edition, layout: state.layout.stamp })
   })
 }
 
@@ -107,7 +107,7 @@ fn show(_: SignedIn<Text>, request: Request) -> Response {
     headings = entries.map(it => EntryView { term: it.term, locators: it.locators, see: it.see })
     http.json_of(200, EditionView {
       edition: state.last_edition,
-      layout,
+      layout: layout.stamp,
       published_by,
       published_at,
       headings,

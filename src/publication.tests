@@ -1,6 +1,6 @@
 import tasks
 import server/scenarios { Reply, power_loss, start }
-import ./scenes { add_heading, person, refusal, shifted, with_server }
+import ./scenes { add_heading, current_layout, person, refusal, shifted, with_server }
 
 with scenarios
 
@@ -25,7 +25,7 @@ test "only an editor publishes, and the edition stays as it was until the next" 
     expect first.json_at("headings.0") == `{"term":"cats","locators":["3-4"],"see":[]}`
     expect first.json_at("headings.1") == `{"term":"Felines","locators":[],"see":["cats"]}`
 
-    expect publish_as("flo").body == `{"edition":2,"layout":1}`
+    expect publish_as("flo").body == "\{\"edition\":2,\"layout\":{current_layout()}}"
     expect ann.get("/publication").json_at("headings")
       == `[{"term":"cats","locators":["4-5"],"see":[]}]`
   })

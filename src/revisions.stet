@@ -32,7 +32,7 @@ fn view(state: State, number: Int, revision: Revision) -> RevisionView {
   Revision { from_layout, is_applied, .. } = revision
   status: Status = if is_applied {
     :applied
-  } else if from_layout == state.layout {
+  } else if from_layout == state.layout.stamp {
     :pending
   } else {
     :superseded
@@ -45,7 +45,7 @@ data RevisionList is Json { layout: Int, next_revision: Int, revisions: List<Rev
 
 fn list(_: SignedIn<Text>, request: Request) -> RevisionList {
   database.read(request, state => RevisionList {
-    layout: state.layout,
+    layout: state.layout.stamp,
     next_revision: layouts.next_number(state),
     revisions: state.revisions.all().map(row => view(state, row.key(), row.value())),
   })
@@ -123,6 +123,6 @@ fn apply(editor: Staff<Text>, request: Request, number: Int) -> Response {
     }
 
     already_applied = outcome is :already_applied
-    http.json_of(200, Applied { revision: number, layout: state.layout, already_applied })
+    http.json_of(200, Applied { revision: number, layout: state.layout.stamp, already_applied })
   })
 }

@@ -1,6 +1,6 @@
 import tasks
 import server/scenarios { Reply, kill, power_loss, start }
-import ./scenes { add_heading, person, refusal, shifted, with_server }
+import ./scenes { add_heading, current_layout, person, refusal, shifted, with_server }
 
 with scenarios
 
@@ -42,22 +42,28 @@ fn apply_as(name: Str, number: Int) -> Reply { person(name).post("/page-maps/{nu
 
 fn locators_of(heading: Str) -> Text { person("ann").get(heading).json_at("locators") }
 
+fn applied_body(revision: Int, layout: Int, already_applied: Bool) -> Text {
+  "\{\"revision\":{revision},\"layout\":{layout},\"already_applied\":{already_applied}}"
+}
+
 test "a revision moves the locators once, even if it's repeated after a crash or a later one" {
   with_server(() => {
     cats = add_heading("cats", ["1", "4-6"])
     upload_shift(1, from_layout: 0, shift: 2)
     expect apply_as("ann", 1).status() == 403 and apply_as("eve", 2).status() == 404
-    expect apply_as("eve", 1).body == `{"revision":1,"layout":1,"already_applied":false}`
+    applied = apply_as("eve", 1)
+    first = current_layout()
+    expect first > 0 and applied.body == applied_body(1, first, already_applied: false)
 
     kill()
     start([])
-    expect apply_as("flo", 1).body == `{"revision":1,"layout":1,"already_applied":true}`
+    expect apply_as("flo", 1).body == applied_body(1, first, already_applied: true)
     expect locators_of(cats) == `["3","6-8"]`
 
-    upload_shift(2, from_layout: 1, shift: 10)
-    expect apply_as("eve", 2).status() == 200
+    upload_shift(2, from_layout: first, shift: 10)
+    expect apply_as("eve", 2).status() == 200 and current_layout() > first
     expect person("eve").put("/page-maps/1", shifted(0, 2)).text_at("status") == "applied"
-    expect apply_as("eve", 1).body == `{"revision":1,"layout":2,"already_applied":true}`
+    expect apply_as("eve", 1).body == applied_body(1, current_layout(), already_applied: true)
     expect locators_of(cats) == `["13","16-18"]`
   })
 }
@@ -113,10 +119,11 @@ test "a copy from before a move can't bring its page numbers back" {
     upload_shift(1, from_layout: 0, shift: 1)
     expect apply_as("eve", 1).status() == 200
 
+    version = ann.get(cats).int_at("version")
     expect refusal(ann.put(cats, old_copy)) == "409 outdated_layout"
-    expect refusal(ann.put(cats, old_copy.replace(`"version":1`, `"version":2`)))
+    expect refusal(ann.put(cats, old_copy.replace(`"version":1`, "\"version\":{version}")))
       == "409 outdated_layout"
-    expect refusal(ann.put(cats, old_copy.replace(`"layout":0`, `"layout":1`)))
+    expect refusal(ann.put(cats, old_copy.replace(`"layout":0`, "\"layout\":{current_layout()}")))
       == "409 outdated_version"
     expect refusal(ann.post("/headings", `{"layout":0,"term":"dogs"}`)) == "409 outdated_layout"
     expect ann.put(cats, ann.get(cats).body).json_at("locators") == `["2"]`
@@ -154,7 +161,8 @@ test "when two revisions are applied as a heading is added, one wins and moves a
       )
     })
 
-    shift = person("ann").get("/page-maps").int_at("layout")
+    listed = person("ann").get("/page-maps")
+    shift = if listed.text_at("revisions.0.status") == "applied" { 1 } else { 2 }
     expect (shift, first.status(), second.status()) is (1, 200, 409) | (2, 409, 200)
     expect locators_of(cats) == "[\"{1 + shift}\"]"
     if added.status() == 201 {
@@ -187,7 +195,7 @@ test "whatever fails during a move, all headings move or none, and a retry leave
     upload_shift(1, from_layout: 0, shift: 1)
     replies = simulate(() => tasks.map_index(2, at => apply_as(["eve", "flo"][at], 1)))
 
-    has_moved = person("ann").get("/page-maps").int_at("layout") == 1
+    has_moved = current_layout() > 0
     expect has_moved or not replies.any(reply => reply.end is :status(200))
     expect locators_of(cats) + locators_of(dogs)
       == if has_moved { `["2"]["3-4"]` } else { `["1"]["2-3"]` }

@@ -21,6 +21,8 @@ pub fn person(name: Str) -> TestClient {
 
 pub fn refusal(reply: Reply) -> Text { "{reply.status()} {reply.text_at("error")}" }
 
+pub fn current_layout() -> Int { person("ann").get("/page-maps").int_at("layout") }
+
 // A page map that moves pages 1 to 20 on by `shift`.
 pub fn shifted(from_layout: Int, shift: Int) -> Text {
   rows =
@@ -47,6 +49,11 @@ pub fn back_up() -> Backup {
 // Does all that an operator does: stops the service, puts the data back and starts it.
 pub fn restore(backup: Backup) {
   send_sigterm()
-  main_host().edit_disk(disk => { disk.files = backup })
+  main_host().edit_disk(disk => {
+    // Otherwise the fake would undo the old files' unsynced writes in these, at the next power cut.
+    disk.restart(0)
+    disk.files = backup
+  })
+
   start([])
 }

@@ -7,13 +7,15 @@ import ./page_maps { PageMap }
 import ./pages { Locator }
 import ./quotas
 import ./references
+import ./stamps
 import ./terms { Term }
 
 // What an indexer writes. Each term in `see` is a see-reference, which may name a heading that
 // doesn't exist yet.
 pub data Entry { term: Term, locators: List<Locator>, see: List<Term> }
 
-// `version` counts the heading's changes, so it tells a current copy from an outdated one.
+// `version` is a stamp that rises with each change, so it tells a current copy from an outdated
+// one.
 pub data Heading { entry: Entry, version: Int }
 
 pub data HeadingIndexes {
@@ -31,18 +33,28 @@ HeadingIndexes is store.Indexes<Text, Heading> {
   }
 }
 
-// A revision of the page map, which leads from one layout to the layout that has its own number.
+// Clients know a layout by its stamp. `revision` is the number of the one that made it, or 0, which
+// can't serve for that, since after a restore another table may get the same number.
+pub data Layout { stamp: Int, revision: Int }
+
+pub Layout is store.Row {
+  version = 2
+
+  // A layout used to be saved as one number, which was both.
+  fn upgrade(take old: Int) -> Layout { Layout { stamp: old, revision: old } }
+}
+
+// A revision of the page map, which leads to a new layout from the one whose stamp it has.
 pub data Revision { from_layout: Int, map: PageMap, is_applied: Bool = false }
 
 // The index as it was published. Later edits and moves don't touch it.
-pub data Edition { layout: Int, published_by: Text, published_at: Moment, entries: List<Entry> }
+pub data Edition { layout: Layout, published_by: Text, published_at: Moment, entries: List<Entry> }
 
 pub type State {
   // by id
   pub readonly headings: store.Table<Text, Heading, store.InMemory, HeadingIndexes> = store.Table(),
   pub revisions: store.Table<Int, Revision> = store.Table(),  // by number, from 1
-  // The layout that every locator is in: the last revision that was applied, or 0 before any.
-  pub layout: Int = 0,
+  pub layout: Layout = Layout { stamp: 0, revision: 0 },  // the one that every locator is in
   pub editions: store.Table<Int, Edition> = store.Table(),  // by number, and only the last is kept
   pub last_edition: Int = 0,
 }
@@ -97,11 +109,12 @@ pub State is saved_state.Stored {
     proved require kept_revisions
 
     layout_follows = layout == before.layout
-      or (layout > before.layout
-        and before.revisions.get(layout) is some(pending)
-        and pending.from_layout == before.layout
+      or (layout.stamp > before.layout.stamp
+        and layout.revision > before.layout.revision
+        and before.revisions.get(layout.revision) is some(pending)
+        and pending.from_layout == before.layout.stamp
         and not pending.is_applied
-        and revisions.get(layout)?.is_applied == true)
+        and revisions.get(layout.revision)?.is_applied == true)
 
     kept_layout =
       tx.keeps_rule("the layout only moves on, by a revision made from it", layout_follows)
@@ -112,7 +125,7 @@ pub State is saved_state.Stored {
       before.revisions,
       (number, old_revision, new_revision) => {
         is_newly_applied = new_revision?.is_applied == true and old_revision?.is_applied != true
-        not is_newly_applied or (layout == number and layout != before.layout)
+        not is_newly_applied or (layout.revision == number and layout != before.layout)
       },
     )
 
@@ -124,7 +137,7 @@ pub State is saved_state.Stored {
     // so it's proved of every route and never run.
     if not tx.skips_proof {
       proved require layout == before.layout
-        or (before.revisions.row(layout) is some(applied)
+        or (before.revisions.row(layout.revision) is some(applied)
           and layouts.all_are_moved(applied.map, before, after))
     }
 
@@ -147,17 +160,27 @@ pub State is saved_state.Stored {
       proved require if before.is_well_numbered() { after.is_well_numbered() }
     }
 
+    stamps_fit = layout.stamp <= stamps.max_stamp
+      and headings.all_new_values(before.headings, it => it.version, it => it <= stamps.max_stamp)
+    tx.guard_rule(
+      "versions and layouts stay below 2^53",
+      stamps_fit,
+      message: "a version or a layout can't reach 2^53",
+    )
+
     quotas.guard(after, edit tx)
   }
 }
 
-// Revisions are numbered from 1 with no gaps, and each leads on to a later layout than it's from.
-// `layouts.apply` would panic on one that didn't.
+// Revisions are numbered from 1 with no gaps, and one from the current layout comes after the one
+// that made that layout. `layouts.apply` would panic on one that didn't.
 spec fn State.is_well_numbered(self) -> Bool {
   count = @revisions.count_in(:all)
-  @layout <= count and every number: Int {
+  @layout.revision <= count and every number: Int {
     if @revisions.row(number) is some(revision) {
-      1 <= number <= count and revision.from_layout < number
+      1 <= number <= count
+        and revision.from_layout <= @layout.stamp
+        and (revision.from_layout < @layout.stamp or number > @layout.revision)
     } else {
       number < 1 or number > count
     }

@@ -41,13 +41,24 @@ fn mark_applied(edit state: State, number: Int) {
 
 fn move_layout(edit state: State) {
   mark_applied(edit state, 1)
-  state.layout = 1
+  state.layout = Layout { stamp: 70, revision: 1 }
 }
 
 test "the layout moves only when an editor applies a revision" {
   expect is_allowed(editor_role, state => move_layout(edit state))
   expect not is_allowed(indexer_role, state => move_layout(edit state))
-  expect not is_allowed(editor_role, state => state.layout = each(-1, 1, 2))
+  expect not is_allowed(editor_role, state => state.layout.revision = each(-1, 1, 2))
+  expect not is_allowed(editor_role, state => state.layout.stamp = each(-1, 1, 2))
+}
+
+test "a new layout gets a higher stamp, and no stamp reaches 2^53" {
+  stamp = each(-1, 0, (1 << 53) - 1, 1 << 53)
+  fits = stamp == (1 << 53) - 1
+  expect is_allowed(indexer_role, state => state.headings.put("h", heading("dogs", stamp))) == fits
+  expect fits == is_allowed(editor_role, state => {
+    move_layout(edit state)
+    state.layout.stamp = stamp
+  })
 }
 
 test "a revision, old or new, can't be marked applied unless the layout moves to it" {
@@ -61,7 +72,7 @@ test "a revision, old or new, can't be marked applied unless the layout moves to
 fn add_edition(edit state: State, see: List<Term>) {
   entries: List<Entry> = [Entry { term: "cats", locators: [], see }]
   state.editions.insert(1, Edition {
-    layout: 0,
+    layout: state.layout,
     published_by: "eve",
     published_at: Moment.epoch(),
     entries,
