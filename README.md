@@ -37,19 +37,20 @@ restore undid are then refused as outdated.
 | `POST /headings` | all | Adds one, from `layout`, `term` and any `locators` and `see` |
 | `PUT /headings/:id` | all | Saves an edit. Send back the whole copy that you read, with its `version` and `layout` |
 | `DELETE /headings/:id?version=N` | all | Deletes it |
-| `GET /page-maps` | all | Shows the current `layout`, the `next_revision` and each revision's status |
+| `GET /page-maps` | all | Shows the current `layout`, `last_applied`, the `next_revision` and each revision's status |
 | `GET /page-maps/:number` | all | Shows a revision's table |
 | `PUT /page-maps/:number` | editors | Uploads the next revision, from `from_layout` and `pages` |
 | `POST /page-maps/:number/apply` | editors | Moves every locator. A repeat gets 200 with `already_applied: true` |
 | `GET /faults` | all | Lists the `missing` and `circular` references, as `{"heading", "see"}` pairs |
 | `POST /publication` | editors | Publishes the index, or gets 409 with those lists |
-| `GET /publication` | all | Shows the last edition |
+| `GET /publication` | all | Shows the last edition, with its `layout` and `last_applied` |
 
 "All" is everyone who has a token. Only `GET /healthz` needs none.
 
-**Layouts.** The index starts in layout 0, and applying a revision puts it in a new one. Page numbers
-are only accepted in the current layout. A revision can't be changed, so to correct one that hasn't
-been applied, upload the next number from the same layout and apply that instead.
+**Layouts.** The index starts in layout 0, and applying a revision puts it in a new one. `last_applied`
+is the number of the revision that made a layout, or 0. Page numbers are only accepted in the current
+layout. A revision can't be changed, so to correct one that hasn't been applied, upload the next
+number from the same layout and apply that instead.
 
 **Versions and layouts** are whole numbers below 2^53. Read them and send them back, since they can't
 be worked out: each change raises one by a random step of up to a billion. The clock plays no part.

@@ -277,6 +277,9 @@ fn Model.compare(edit self) {
 
   expect listed.json_at("headings") == json.encode(current)
 
+  last_applied = @revisions.find_last_where(it => it.is_applied).map(at => at + 1) else 0
+  expect person("ann").get("/page-maps").int_at("last_applied") == last_applied
+
   published = person("ann").get("/publication")
   if @edition is some(headings) {
     expected = headings.map(it => PublishedHeading {

@@ -95,6 +95,7 @@ data EntryView is Json { term: Term, locators: List<Locator>, see: List<Term> }
 data EditionView is Json {
   edition: Int,
   layout: Int,
+  last_applied: Int,
   published_by: Text,
   published_at: Moment,
   headings: List<EntryView>,
@@ -108,6 +109,7 @@ fn show(_: SignedIn<Text>, request: Request) -> Response {
     http.json_of(200, EditionView {
       edition: state.last_edition,
       layout: layout.stamp,
+      last_applied: layout.revision,
       published_by,
       published_at,
       headings,

@@ -22,6 +22,7 @@ test "only an editor publishes, and the edition stays as it was until the next" 
 
     first = ann.get("/publication")
     expect first.int_at("layout") == 0 and first.text_at("published_by") == "eve"
+    expect first.int_at("last_applied") == 0
     expect first.json_at("headings.0") == `{"term":"cats","locators":["3-4"],"see":[]}`
     expect first.json_at("headings.1") == `{"term":"Felines","locators":[],"see":["cats"]}`
 

@@ -1,5 +1,5 @@
 // What becomes of the copies that people hold, when the data is restored from a backup.
-import server/scenarios { Reply }
+import server/scenarios { Reply, send_sigterm, start }
 import ./scenes { add_heading, back_up, person, refusal, restore, shifted, with_server }
 
 with scenarios
@@ -60,5 +60,36 @@ test "page numbers from an undone move are refused, though its revision's number
     expect refusal(ann.post("/headings", dogs)) == "409 outdated_layout"
     expect refusal(person("eve").put("/page-maps/2", shifted(undone, 1))) == "409 outdated_layout"
     expect ann.get(cats).json_at("locators") == `["21"]`
+  })
+}
+
+test "a copy that's current in the backup is current again" {
+  with_server(() => {
+    first = person("ann").get(add_heading("cats", ["1"]))
+    backup = back_up()
+    apply_first_revision(shift: 10)
+    restore(backup)
+    send_sigterm()
+    start([])
+
+    expect person("ann").get("/page-maps").body
+      == `{"layout":0,"last_applied":0,"next_revision":1,"revisions":[]}`
+    expect save(first, "[1,2]").status() == 200
+  })
+}
+
+test "a restart outdates nothing" {
+  with_server(() => {
+    (eve, cats) = (person("eve"), add_heading("cats", ["1"]))
+    apply_first_revision(shift: 10)
+    kept = eve.get(cats)
+    send_sigterm()
+    start([])
+
+    expect eve.post("/page-maps/1/apply", "").json_at("already_applied") == "true"
+    expect save(kept, "[11,12]").status() == 200
+    expect eve.post("/publication", "").status() == 201
+    edition = eve.get("/publication")
+    expect edition.int_at("last_applied") == 1 and edition.int_at("layout") == kept.int_at("layout")
   })
 }

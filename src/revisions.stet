@@ -41,11 +41,17 @@ fn view(state: State, number: Int, revision: Revision) -> RevisionView {
   RevisionView { revision: number, from_layout, status }
 }
 
-data RevisionList is Json { layout: Int, next_revision: Int, revisions: List<RevisionView> }
+data RevisionList is Json {
+  layout: Int,
+  last_applied: Int,
+  next_revision: Int,
+  revisions: List<RevisionView>,
+}
 
 fn list(_: SignedIn<Text>, request: Request) -> RevisionList {
   database.read(request, state => RevisionList {
     layout: state.layout.stamp,
+    last_applied: state.layout.revision,
     next_revision: layouts.next_number(state),
     revisions: state.revisions.all().map(row => view(state, row.key(), row.value())),
   })

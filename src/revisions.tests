@@ -161,8 +161,7 @@ test "when two revisions are applied as a heading is added, one wins and moves a
       )
     })
 
-    listed = person("ann").get("/page-maps")
-    shift = if listed.text_at("revisions.0.status") == "applied" { 1 } else { 2 }
+    shift = person("ann").get("/page-maps").int_at("last_applied")
     expect (shift, first.status(), second.status()) is (1, 200, 409) | (2, 409, 200)
     expect locators_of(cats) == "[\"{1 + shift}\"]"
     if added.status() == 201 {
@@ -195,7 +194,7 @@ test "whatever fails during a move, all headings move or none, and a retry leave
     upload_shift(1, from_layout: 0, shift: 1)
     replies = simulate(() => tasks.map_index(2, at => apply_as(["eve", "flo"][at], 1)))
 
-    has_moved = current_layout() > 0
+    has_moved = person("ann").get("/page-maps").int_at("last_applied") == 1
     expect has_moved or not replies.any(reply => reply.end is :status(200))
     expect locators_of(cats) + locators_of(dogs)
       == if has_moved { `["2"]["3-4"]` } else { `["1"]["2-3"]` }
