@@ -36,6 +36,8 @@
   same one again gets 200. Applying one supersedes any others from the same layout, for good.
 - A restore outdates the copies and layouts that it undid, and a copy that's current in the backup is
   current again. A restart outdates nothing.
+- A page map from a layout that the index has no record of, such as an undone one, gets
+  `outdated_layout` even if its number is wrong or taken too.
 - A revision that lacks a cited page can't be applied. Those locators have to be removed first, or a
   fuller revision uploaded.
 - A revision that's waiting to be applied doesn't hold up publication.

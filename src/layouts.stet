@@ -37,6 +37,9 @@ pub fn upload(edit state: State, number: Int, from_layout: Int, map: PageMap) ->
     fails
   }
 
+  // A page map from an undone layout usually has the wrong number too, but another wouldn't help.
+  if not has_been_in(state, from_layout) { check_is_current(state, from_layout) }
+
   if state.revisions.get(number) is some(earlier) {
     if earlier.from_layout == from_layout and earlier.map == map { return false }
     fail error.conflict("a different page map has this number", code: "revision_taken")
@@ -49,6 +52,16 @@ pub fn upload(edit state: State, number: Int, from_layout: Int, map: PageMap) ->
   check_is_current(state, from_layout)
   state.revisions.insert(number, Revision { from_layout, map })
   true
+}
+
+// Each earlier layout was left by a revision that was made from it.
+fn has_been_in(state: State, layout: Int) -> Bool {
+  if layout == state.layout.stamp { return true }
+  for row in state.revisions.all() {
+    if row.read(revision => revision.from_layout == layout) { return true }
+  }
+
+  false
 }
 
 pub fn next_number(state: State) -> Int { state.revisions.size() + 1 }

@@ -1,6 +1,8 @@
 // What becomes of the copies that people hold, when the data is restored from a backup.
 import server/scenarios { Reply, send_sigterm, start }
-import ./scenes { add_heading, back_up, person, refusal, restore, shifted, with_server }
+import ./scenes {
+  add_heading, back_up, current_layout, person, refusal, restore, shifted, with_server,
+}
 
 with scenarios
 
@@ -60,6 +62,22 @@ test "page numbers from an undone move are refused, though its revision's number
     expect refusal(ann.post("/headings", dogs)) == "409 outdated_layout"
     expect refusal(person("eve").put("/page-maps/2", shifted(undone, 1))) == "409 outdated_layout"
     expect ann.get(cats).json_at("locators") == `["21"]`
+  })
+}
+
+test "a page map from an undone layout is told so, whatever its number" {
+  with_server(() => {
+    (eve, backup) = (person("eve"), back_up())
+    apply_first_revision(shift: 10)
+    from_undone = shifted(current_layout(), 1)
+    restore(backup)
+    expect refusal(eve.put("/page-maps/2", from_undone)) == "409 outdated_layout"
+    apply_first_revision(shift: 20)
+    expect refusal(eve.put("/page-maps/1", from_undone)) == "409 outdated_layout"
+
+    // From a layout that's only past, the number is still looked at first.
+    expect refusal(eve.put("/page-maps/1", shifted(0, 1))) == "409 revision_taken"
+    expect refusal(eve.put("/page-maps/3", shifted(0, 1))) == "409 wrong_number"
   })
 }
 
