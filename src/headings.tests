@@ -27,6 +27,7 @@ test "a malformed heading is refused, with the field at fault" {
       ("term", `{"layout":0,"term":"  "}`),
       ("locators[1]", `{"layout":0,"term":"cats","locators":["1","9-3"]}`),
       ("see", `{"layout":0,"term":"cats","see":["a\u0000"]}`),
+      ("see[1]", "\{\"layout\":0,\"term\":\"cats\",\"see\":[\"a\",\"{"b".repeat(251)}\"]}"),
     ] {
       reply = person("ann").post("/headings", body)
       expect reply.status() == 400 and reply.text_at("field") == field
@@ -43,6 +44,38 @@ test "a term that would print as nothing is refused, as a heading or as a refere
       reply = person("ann").post("/headings", body)
       expect reply.status() == 400 and reply.text_at("field") == field
     }
+  })
+}
+
+fn post_term(term: Str) -> scenarios.Reply {
+  person("ann").post("/headings", json.object().put("layout", 0).put("term", term).finish())
+}
+
+test "look-alike spellings are one term, as headings and as references" {
+  with_server(() => {
+    expect post_term("New\u{a0} York").text_at("term") == "New York"
+    for term in ["New \u{200b} York", "\u{feff}New York", "New Yo\u{ad}rk"] {
+      expect refusal(post_term(term)) == "409 term_taken"
+    }
+
+    gotham = add_heading("Gotham", see: ["New  York", "New\u{202f}York"])
+    expect person("ann").get(gotham).json_at("see") == `["New York"]`
+    expect person("eve").post("/publication", "").status() == 201
+  })
+}
+
+test "NFC and the length limit apply to a term once its look-alike spellings are tidied" {
+  with_server(() => {
+    padded = "a{" ".repeat(300)}b"
+    expect post_term("cafe\u{200b}\u{301}").text_at("term") == "caf\u{e9}"
+    expect post_term("ab").status() == 201 and post_term("a\u{200c}b").status() == 201
+    expect post_term(padded).text_at("term") == "a b"
+    expect post_term("\u{200b} \u{ad}").status() == 400 and post_term("a\tb").status() == 400
+
+    (ann, cats) = (person("ann"), add_heading("cats", see: [padded]))
+    held = ann.get(cats).body.replace("a b", padded).replace("cats", "c{padded}")
+    edited = ann.put(cats, held)
+    expect edited.text_at("term") == "ca b" and edited.json_at("see") == `["a b"]`
   })
 }
 
