@@ -62,3 +62,53 @@ test "only a term's words decide its place, however they're typed" (a: Phrase, b
   expect (a_place < b_place) == (a_words < b_words)
   expect sort_key(typed_any_way(a)).0 == a_place
 }
+
+// Every kind of space that isn't also a control character or a line break.
+const spaces = " \u{a0}\u{1680}\u{2000}\u{2001}\u{2002}\u{2003}\u{2004}\u{2005}\u{2006}\u{2007}"
+  + "\u{2008}\u{2009}\u{200a}\u{202f}\u{205f}\u{3000}"
+
+// Adds what text picks up when it's pasted from proofs, even between a letter and its accent.
+fn pasted(term: Str) -> Text {
+  strays = ["", "", "\u{ad}", "\u{200b}", "\u{2060}", "\u{feff}"]
+  var typed = ""
+  for c in unicode.nfd("{sim.one_of(["", " "])}{term}{sim.one_of(["", " "])}").chars {
+    for _ in 0..if c == ' ' { sim.one_of([1, 2, 130]) } else { 1 } {
+      typed.add(sim.one_of(strays))
+      typed.push_char(if c == ' ' { sim.one_of(spaces.char_list()) } else { c })
+    }
+  }
+
+  typed + sim.one_of(strays)
+}
+
+test "a term is saved in its plain spelling, however it's pasted" (phrase: Phrase) {
+  words = phrase.map(word => word.map(letter => sim.one_of(letter.spellings)).join(""))
+  plain = unicode.nfc(words.join(" "))
+  expect from_typed(pasted(plain)) == plain
+  expect from_typed(plain) == plain
+}
+
+// What tidying drops may have stood between characters that then combine, or two spaces.
+test "a saved term stays as it is when it's sent back, whatever was next to what" {
+  pieces = [
+    "",
+    "e",
+    "\u{301}",
+    "\u{323}",
+    "\u{1100}",
+    "\u{1161}",
+    " ",
+    "\u{2000}",
+    "\u{ad}",
+    "\u{200c}",
+  ]
+
+  var texts: List<Text> = [""]
+  for _ in 0..4 {
+    texts = texts.flat_map(text => pieces.map(piece => text + piece))
+  }
+
+  for text in texts {
+    if from_typed("{text}e") is some(term) { expect from_typed(term) == term }
+  }
+}
