@@ -1,10 +1,6 @@
 # Notes
 
 ## Open questions
-- **Are terms that look alike one term?** "New York" with one space, two or a no-break space is
-  three headings, and "cats" with and without a zero-width space is two. They're listed side by
-  side and can all be published, and a reference has to match exactly. The alternative is to refuse
-  the second one, though some languages tell words apart by an invisible character.
 - **Should alphabetical order ignore punctuation?** It doesn't, so “Ode” in quotes comes before
   every A, and ʿAlī comes after Z. House styles differ, and the spec names none.
 
@@ -17,12 +13,19 @@
    numbers, even across a restore from a backup.
 6. Only editors upload page maps, apply them and publish. Nobody without a token sees anything.
 7. Work that the service has acknowledged survives a crash.
+8. Sending back a term that was saved under today's rules never changes it.
 
 ## Other rules
-- Terms are compared exactly, once outer spaces are trimmed and accents are put in one form (NFC).
-  So "Turkey" and "turkey" are two headings, and a reference has to match its target's case.
-- A term is 1 to 250 bytes, with no control characters or marks that change the text's direction.
-  It can't be just spaces and invisible characters, such as a zero-width space.
+- A term that's sent, as a heading or a reference, is tidied. Soft hyphens, zero-width spaces, word
+  joiners and byte-order marks are dropped, each run of spaces of any kind becomes one ordinary
+  space, outer spaces are trimmed and accents are put in one form (NFC). That's what is saved.
+- Terms are then compared exactly. So "Turkey" and "turkey" are two headings, a reference has to
+  match its target's case, and other invisible characters, such as U+200C, tell terms apart.
+- A term is 1 to 250 bytes once it's tidied. It can't be sent with control characters or marks that
+  change the text's direction, or be just spaces and invisible characters.
+- A heading that was saved with untidy spellings keeps them until it's next edited. Till then its
+  term is a different one from the tidy spelling, so a new reference doesn't find it. The edit gets
+  `term_taken` if another heading has the tidy spelling.
 - Alphabetical order goes word by word, and ignores case, accents, spacing and invisible characters.
 - A heading may have locators, references, both or neither. A chain of references is no fault. A
   circle is one even if its headings have locators too, and so is a heading that refers to itself.

@@ -6,7 +6,7 @@ import server/verbs { Verbs }
 import ./edits
 import ./pages { Locator }
 import ./state { database, Entry, Heading, State }
-import ./terms { Term }
+import ./terms { Term, Typed }
 
 pub fn add_routes(edit router: http.Router<Text>) {
   router.read("GET /headings", list)
@@ -52,7 +52,7 @@ fn show(_: SignedIn<Text>, request: Request, id: Str) -> HeadingView {
 }
 
 // Puts what an indexer typed into the form that's stored.
-fn read_entry(term: Str, locators: [Locator], see: [Term]) -> Entry {
+fn read_entry(term: Str, locators: [Locator], see: [Typed]) -> Entry {
   claim succeeds
     == (terms.from_typed(term) is not none
       and every typed in see { terms.from_typed(typed) is not none })
@@ -65,7 +65,7 @@ fn read_entry(term: Str, locators: [Locator], see: [Term]) -> Entry {
 }
 
 // The entry has every locator and reference that was sent, and no others.
-spec fn is_as_sent(entry: Entry, term: Str, locators: [Locator], see: [Term]) -> Bool {
+spec fn is_as_sent(entry: Entry, term: Str, locators: [Locator], see: [Typed]) -> Bool {
   terms.from_typed(term) == entry.term
     and (every locator: Locator { entry.locators.has(locator) == locators.has(locator) })
     and (every target: Term {
@@ -80,9 +80,9 @@ fn read_term(field: Str, typed: Str) -> Term {
 // `layout` has no default, since only the client knows which proofs its page numbers came from.
 data NewHeading is Json {
   layout: Int,
-  term: Term,
+  term: Typed,
   locators: List<Locator> = [],
-  see: List<Term> = [],
+  see: List<Typed> = [],
 }
 
 fn create(caller: SignedIn<Text>, request: Request, new: NewHeading) -> Response {
@@ -104,9 +104,9 @@ data EditedHeading is Json {
   id: Text? = none,
   version: Int,
   layout: Int,
-  term: Term,
+  term: Typed,
   locators: List<Locator>,
-  see: List<Term>,
+  see: List<Typed>,
 }
 
 fn update(caller: SignedIn<Text>, request: Request, id: Str, edited: EditedHeading) -> Response {

@@ -108,8 +108,8 @@ test "colleagues read each other's headings, in alphabetical order and a page at
 test "a doubled space or an invisible character doesn't put a heading out of order" {
   with_server(() => {
     ann = person("ann")
-    in_order: List<Text> = ["\u{feff}cats", "in\u{200b}dex", "ink", "New Delhi", "New  York"]
-    for term in in_order { _ = add_heading(term) }
+    in_order: List<Text> = ["\u{200d}cats", "in\u{200c}dex", "ink", "New Delhi", "New York"]
+    for term in in_order { _ = add_heading(term.replace(" York", "  York")) }
     expect terms_in(ann.get("/headings")) == in_order
     expect terms_in(ann.get("/headings?starting_at=%20ink")) == in_order[2..]
 

@@ -4,13 +4,28 @@ import unicode
 
 pub type Term = Text where 1 <= it.size <= 250, "must be 1 to 250 bytes long"
 
-// Returns the spelling that's stored and compared, so that an outer space or the way an accent was
-// typed can't make two terms of one. It's none if the text is blank, too long or not printable.
+// A term as it's sent, which may be too long until it's tidied.
+pub type Typed = Text
+  where it.size >= 1 and (it.size <= 250 or tidied(it).size <= 250), "must be 1 to 250 bytes long"
+
+// Returns the spelling that's stored and compared. It's none if the text is blank, too long or not
+// printable.
 pub fn from_typed(typed: Str) -> Term? {
   if typed.chars.any(c => c.is_unsafe_to_print()) { return none }
   if typed.chars.all(c => c.is_space() or unicode.is_default_ignorable(c)) { return none }
-  Term.of(unicode.nfc(unicode.trim(typed)))
+  Term.of(tidied(typed))
 }
+
+// So that spacing, stray characters or the way an accent was typed can't make two terms of one.
+// The strays go first, since one may stand between two spaces, or a letter and its accent.
+fn tidied(typed: Str) -> Text {
+  kept = unicode.split_where(typed, c => is_stray(c)).join("")
+  unicode.nfc(unicode.words(kept).join(" "))
+}
+
+// A soft hyphen, a zero-width space, a word joiner or a byte-order mark. Other invisible characters
+// can be part of a word's spelling.
+fn is_stray(c: Char) -> Bool { c is '\u{ad}' | '\u{200b}' | '\u{2060}' | '\u{feff}' }
 
 // Sorts word by word, whatever the case, accents, spacing and invisible characters. Two terms never
 // have the same key.
@@ -26,7 +41,7 @@ expect sort_key("Turkey") != sort_key("turkey")
 
 // The claims about saved entries take from_typed's word, so only these tests check it.
 expect from_typed("a".repeat(250)) == "a".repeat(250)
-expect from_typed("\u{a0}New  York\u{3000}") == "New  York"
+expect from_typed("\u{a0}New  York\u{3000}") == "New York"
 expect from_typed(each("a\u{202e}b", "a\u{200f}b", "a\u{2066}b", "a\u{85}b")) is none
 expect from_typed("\u{344}".repeat(100)) is none  // It's only too long once it's in NFC.
 

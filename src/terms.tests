@@ -22,10 +22,12 @@ test "a term needs something that a reader can see" {
   }
 }
 
-// Persian is spelled with such characters, for example, and so are some emoji.
-test "a term keeps the invisible characters that are among its letters" {
+// Persian is spelled with other invisible characters, for example, and so are some emoji.
+test "among a term's letters, just the four strays are dropped, and any space becomes a plain one" {
   for blank in blank_chars().filter(c => not c.is_unsafe_to_print()) {
-    expect from_typed("a{blank}b") == unicode.nfc("a{blank}b")
+    is_dropped = [0xad, 0x200b, 0x2060, 0xfeff].has(Int(blank))
+    expected = if is_dropped { "ab" } else if blank.is_space() { "a b" } else { "a{blank}b" }
+    expect from_typed("a{blank}b") == expected
   }
 }
 

@@ -33,3 +33,18 @@ test "old data keeps its versions and its layout, so its copies and revisions ar
     expect heading_at("cats").json_at("locators") == `["31"]`
   })
 }
+
+test "an old heading keeps its spellings, even through a move, until it's next edited" {
+  with_old_data(() => {
+    eve = person("eve")
+    expect eve.post("/page-maps/3/apply", "").status() == 200
+    (gotham, city) = (heading_at("Gotham"), heading_at("New"))
+    expect city.text_at("term") == "New\u{a0}York" and gotham.text_at("see.0") == "New\u{a0}York"
+    expect eve.post("/publication", "").status() == 201
+
+    expect eve.put("/headings/{gotham.text_at("id")}", gotham.body).text_at("see.0") == "New York"
+    expect eve.get("/faults").text_at("missing.0.heading") == "Gotham"
+    expect eve.put("/headings/{city.text_at("id")}", city.body).text_at("term") == "New York"
+    expect eve.post("/publication", "").status() == 201
+  })
+}
