@@ -118,6 +118,28 @@ test "a doubled space or an invisible character doesn't put a heading out of ord
   })
 }
 
+test "quotation marks and apostrophes don't count in the order, but still tell terms apart" {
+  with_server(() => {
+    ann = person("ann")
+    for term in [
+      "zoo", "“Ode to Joy”", "olive", "O’Brien", "oboe", "oak", "ʿAlī", "Adams", "Ode to Joy",
+    ] {
+      _ = add_heading(term)
+    }
+
+    in_order: List<Text> = [
+      "Adams", "ʿAlī", "oak", "oboe", "O’Brien", "Ode to Joy", "“Ode to Joy”", "olive", "zoo",
+    ]
+    expect terms_in(ann.get("/headings")) == in_order
+    for start in ["obrien", "O%27Brien"] {
+      expect terms_in(ann.get("/headings?starting_at={start}")) == in_order[4..]
+    }
+
+    expect person("eve").post("/publication", "").status() == 201
+    expect terms_in(ann.get("/publication")) == in_order
+  })
+}
+
 fn terms_in(reply: scenarios.Reply) -> List<Text> {
   List.filled_by(reply.int_at("headings.size"), at => reply.text_at("headings.{at}.term"))
 }
