@@ -41,17 +41,22 @@ table Letter | spellings: [Str; 3] {
 type Word = List<Letter> where 1 <= it.size <= 3
 type Phrase = List<Word> where 1 <= it.size <= 3
 
-// Types the words in any case, with any accents, any spacing and some invisible characters.
+const skipped_marks = "'\"‘’‚“”„«»‹›ʻʼʿʾ"
+
+fn maybe_mark() -> Text { sim.one_of(["", "{sim.one_of(skipped_marks.char_list())}"]) }
+
+// Types the words in any case, with any accents, any spacing, some invisible characters, and
+// quotation marks in them, around them or standing alone.
 fn typed_any_way(phrase: Phrase) -> Term {
   unseen = ["", "", "\u{ad}", "\u{200b}", "\u{200d}", "\u{2060}", "\u{fe0f}", "\u{feff}"]
   gaps = [" ", "  ", "\u{a0}", " \u{200b} ", "\u{2009}", "\u{3000}"]
-  var typed = Text(sim.one_of(["", sim.one_of(gaps)]))
+  var typed = maybe_mark() + sim.one_of(["", sim.one_of(gaps)])
   for word in phrase {
     for letter in word {
-      typed.add("{sim.one_of(unseen)}{sim.one_of(letter.spellings)}")
+      typed.add("{maybe_mark()}{sim.one_of(unseen)}{sim.one_of(letter.spellings)}")
     }
 
-    typed.add(sim.one_of(gaps))
+    typed.add("{maybe_mark()}{sim.one_of(gaps)}{maybe_mark()}{sim.one_of(["", " "])}")
   }
 
   Term(typed)
@@ -63,6 +68,18 @@ test "only a term's words decide its place, however they're typed" (a: Phrase, b
   (a_place, b_place) = (sort_key(typed_any_way(a)).0, sort_key(typed_any_way(b)).0)
   expect (a_place < b_place) == (a_words < b_words)
   expect sort_key(typed_any_way(a)).0 == a_place
+}
+
+test "of all punctuation and modifier letters, just the listed marks are skipped" {
+  for category in ["P", "Lm", "Sk"] {
+    ranges = unicode.category_ranges(category) else panic("Unicode has this category")
+    for range in ranges.chunks(2) {
+      for code in range[0]..=range[1] {
+        mark = Char.of(u32(code)) else panic("no surrogate is in these")
+        expect (sort_key("a{mark}b").0 == "ab") == skipped_marks.char_list().has(mark)
+      }
+    }
+  }
 }
 
 // Every kind of space that isn't also a control character or a line break.
