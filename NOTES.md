@@ -1,8 +1,7 @@
 # Notes
 
 ## Open questions
-- **Should alphabetical order ignore punctuation?** It doesn't, so “Ode” in quotes comes before
-  every A, and ʿAlī comes after Z. House styles differ, and the spec names none.
+None.
 
 ## What must always hold
 1. A reader of the published index is never sent to a missing heading, or around in a circle.
@@ -27,6 +26,9 @@
   term is a different one from the tidy spelling, so a new reference doesn't find it. The edit gets
   `term_taken` if another heading has the tidy spelling.
 - Alphabetical order goes word by word, and ignores case, accents, spacing and invisible characters.
+  It also skips these marks, which still tell terms apart: ' " ‘ ’ ‚ “ ” „ « » ‹ › ʻ ʼ ʿ ʾ. Other
+  punctuation counts, and terms that tie go in the order of their bytes.
+- A saved edition, or a heading's list of references, keeps the order that it was saved in.
 - A heading may have locators, references, both or neither. A chain of references is no fault. A
   circle is one even if its headings have locators too, and so is a heading that refers to itself.
 - A refused publication names just the headings on a circle, and not one that only leads into it.

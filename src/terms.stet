@@ -27,11 +27,17 @@ fn tidied(typed: Str) -> Text {
 // can be part of a word's spelling.
 fn is_stray(c: Char) -> Bool { c is '\u{ad}' | '\u{200b}' | '\u{2060}' | '\u{feff}' }
 
-// Sorts word by word, whatever the case, accents, spacing and invisible characters. Two terms never
-// have the same key.
+// Sorts word by word, whatever the case, accents, spacing, quotation marks and invisible
+// characters. Two terms never have the same key.
 pub fn sort_key(term: Term) -> (Text, Text) {
-  visible = unicode.split_where(term, c => unicode.is_default_ignorable(c)).join("")
-  (unicode.words(text_search.fold(visible)).join(" "), term)
+  counted = unicode.split_where(term, c => is_quote(c) or unicode.is_default_ignorable(c)).join("")
+  (unicode.words(text_search.fold(counted)).join(" "), term)
+}
+
+// Quotation marks, apostrophes, and the letters like them in transliterated names.
+fn is_quote(c: Char) -> Bool {
+  c is '\'' | '"' | '‘' | '’' | '‚' | '“' | '”' | '„' | '«' | '»' | '‹' | '›' | 'ʻ' | 'ʼ' | 'ʿ'
+    | 'ʾ'
 }
 
 expect from_typed("  cafe\u{301} ") == "café"

@@ -76,7 +76,10 @@ test "of all punctuation and modifier letters, just the listed marks are skipped
     for range in ranges.chunks(2) {
       for code in range[0]..=range[1] {
         mark = Char.of(u32(code)) else panic("no surrogate is in these")
-        expect (sort_key("a{mark}b").0 == "ab") == skipped_marks.char_list().has(mark)
+
+        // Arabic's stretching stroke is dropped along with accents.
+        is_skipped = skipped_marks.char_list().has(mark) or mark == '\u{640}'
+        expect (sort_key("a{mark}b").0 == "ab") == is_skipped
       }
     }
   }

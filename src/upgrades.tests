@@ -34,6 +34,12 @@ test "old data keeps its versions and its layout, so its copies and revisions ar
   })
 }
 
+test "old headings are listed in today's order" {
+  with_old_data(() => {
+    expect person("ann").get("/headings").text_at("headings.3.term") == "“Ode”"
+  })
+}
+
 test "an old heading keeps its spellings, even through a move, until it's next edited" {
   with_old_data(() => {
     eve = person("eve")
