@@ -27,7 +27,8 @@ remove someone, change a list and restart it. In another shell:
     ann /publication            # cats is now on 1-3 and 9
 
 To restore a backup, stop the service, put data/ back and start it. Copies and layouts that the
-restore undid are then refused as outdated.
+restore undid are then refused (see "Versions and layouts" for the limit). Take a backup before an
+upgrade, since an earlier build may refuse data that a later one has saved.
 
 ## The API
 | Route | Who | What it does |
@@ -48,14 +49,14 @@ restore undid are then refused as outdated.
 "All" is everyone who has a token. Only `GET /healthz` needs none.
 
 **Layouts.** The index starts in layout 0, and applying a revision puts it in a new one. `last_applied`
-is the number of the revision that made a layout, or 0. Page numbers are only accepted in the current
-layout. A revision can't be changed, so to correct one that hasn't been applied, upload the next
-number from the same layout and apply that instead.
+is the number of the revision that made a layout, or 0. Page numbers are only accepted in the
+current layout. A revision can't be changed, so to correct one that hasn't been applied, upload the
+next number from the same layout and apply that instead.
 
-**Versions and layouts** are whole numbers below 2^53. Read them and send them back, since they can't
-be worked out: each change raises one by a random step of up to a billion. The clock plays no part.
-- Without a restore, no number comes twice. Refusing one that a restore undid rests on chance: each
-  time it's sent, the chance that it's taken for the current one is at most one in a billion.
+**Versions and layouts** are whole numbers below 2^53. Read them and send them back, since they
+can't be worked out: a change raises one by a random step of up to a billion. No clock is used.
+- Without a restore, an outdated one is always refused. Refusing one that a restore undid rests on
+  chance: each time it's sent, the odds that it's the current one are at most one in a billion.
 - There's room for at least 9 million changes to each heading. An edit or a move that would take a
   version to 2^53 gets 409 `conflict`, until that heading is deleted and added again.
 
@@ -77,6 +78,7 @@ gap. An old page whose text now runs over several pages can be mapped to a range
 The proofs take the store's word that it saves rows, finds them by their index and makes one change
 at a time. They start from a request's values and stop at the answer that goes into the reply. They
 are about calls that finish, and any change may still be refused by the checks in the next section.
+They don't cover a restore, which takes the data back without a change to the store.
 
 **Of every route,** including any that's added later:
 - No edition has a reference to a missing heading or a circle of references.
@@ -84,7 +86,7 @@ are about calls that finish, and any change may still be refused by the checks i
   change marks the revision applied and moves every heading, as described below. No revision is
   marked applied in any other way, and none is altered, removed or made unapplied.
 - Revisions are numbered from 1 with no gaps, and the index never goes back to an earlier layout.
-- A heading that changes gets a higher version, and a move raises them all.
+- A heading that changes gets a higher version. A move raises them all, and the layout's number.
 - Every route but `GET /healthz` asks for a token.
 
 **Of today's routes.** The compiler lets a route change a heading only by one of these edits or by a
@@ -111,15 +113,19 @@ no proof would notice.
 - The routes that upload, apply and publish ask for an editor.
 
 ## What's checked as it runs
-Each change to the store is refused if it goes over a quota, gives two headings one term, or is an
-indexer's and touches anything but headings.
+Each change to the store is refused if it goes over a quota, gives two headings one term, takes a
+version or a layout to 2^53, or is an indexer's and touches anything but headings.
 
 ## What's only tested
 - Reading and writing JSON, including a locator's text, and putting the proved answers in replies.
-- How a term is tidied, and which terms are refused. The proofs about edits take that as given.
+- That what a restore undid is refused, and that what's current in the backup is current again.
+- That data from before versions and layouts took random steps still opens (src/upgrades.tests).
+- How a term is tidied, that a tidy one stays as it is, and which terms are refused. The proofs
+  about edits take that as given.
 - The order of headings and references, and that a refusal or an edition lists nothing twice.
 - The routes that only read, and that a handler goes on to save a valid request. Generated sessions
-  of edits, moves, publications and power cuts are compared with a plain model (src/main.tests).
+  of edits, moves, publications, power cuts and restores are compared with a plain model
+  (src/main.tests).
 - That a deleted heading's id isn't used again, which keeps its copies from matching a new heading.
 - Which token is an editor's, and that the server turns away whoever a route doesn't ask for.
 - Requests that arrive together, and that each kind of acknowledged write survives crashes and disk
