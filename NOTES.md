@@ -9,7 +9,8 @@ None.
 3. A page-map revision moves every locator exactly once, however often it's sent and by whom.
 4. After a move, a heading cites the pages that its old pages went to: all of them, and no others.
 5. An edit from an outdated copy never overwrites a colleague's work or brings back old page
-   numbers, even across a restore from a backup.
+   numbers, even across a restore from a backup. That part rests on chance, and README.md gives the
+   limit.
 6. Only editors upload page maps, apply them and publish. Nobody without a token sees anything.
 7. Work that the service has acknowledged survives a crash.
 8. Sending back a term that was saved under today's rules never changes it.
@@ -39,8 +40,8 @@ None.
   joined, even by a move that makes them neighbors or makes them overlap.
 - Revisions are numbered from 1 with no gaps, and list each old page at most once. Uploading the
   same one again gets 200. Applying one supersedes any others from the same layout, for good.
-- A restore outdates the copies and layouts that it undid, and a copy that's current in the backup is
-  current again. A restart outdates nothing.
+- A restore outdates the copies and layouts that it undid, and a copy that's current in the backup
+  is current again. A restart outdates nothing.
 - A page map from a layout that the index has no record of, such as an undone one, gets
   `outdated_layout` even if its number is wrong or taken too.
 - A revision that lacks a cited page can't be applied. Those locators have to be removed first, or a
