@@ -4,16 +4,21 @@
 None.
 
 ## What must always hold
-1. A reader of the published index is never sent to a missing heading, or around in a circle.
+1. A reader of the published index is never sent to a missing heading, or around in a circle, at
+   any level.
 2. A refused publication names the headings at fault, and a sound index is never refused.
-3. A page-map revision moves every locator exactly once, however often it's sent and by whom.
+3. A page-map revision moves every locator exactly once, at every level, however often it's sent and
+   by whom.
 4. After a move, a heading cites the pages that its old pages went to: all of them, and no others.
-5. An edit from an outdated copy never overwrites a colleague's work or brings back old page
-   numbers, even across a restore from a backup. That part rests on chance, and README.md gives the
-   limit.
+5. An edit from an outdated copy never undoes a colleague's edit or refiling, or brings back old
+   page numbers, even across a restore from a backup. That part rests on chance, and README.md gives
+   the limit.
 6. Only editors upload page maps, apply them and publish. Nobody without a token sees anything.
 7. Work that the service has acknowledged survives a crash.
 8. Sending back a term that was saved under today's rules never changes it.
+9. Every subheading stands under a heading that exists, never under itself and never below the third
+   level, even when requests arrive together.
+10. An edition has every heading exactly once, under its own parent.
 
 ## Other rules
 - A term that's sent, as a heading or a reference, is tidied. Soft hyphens, zero-width spaces, word
@@ -29,13 +34,29 @@ None.
 - Alphabetical order goes word by word, and ignores case, accents, spacing and invisible characters.
   It also skips these marks, which still tell terms apart: ' " ‘ ’ ‚ “ ” „ « » ‹ › ʻ ʼ ʿ ʾ. Other
   punctuation counts, and terms that tie go in the order of their bytes.
+- Reading order has the main headings alphabetically, each followed at once by its subheadings,
+  which are ordered in the same way. The list, an edition, a heading's references and the faults (by
+  `heading` and then by `see`) are all in that order.
 - A saved edition, or a heading's list of references, keeps the order that it was saved in.
+- A cursor stands for a place in reading order, so it still works once its heading is gone. A
+  heading whose path changes between two pages may be on both or on neither. Any other text, such as
+  a cursor from before there were subheadings, gets the first page.
 - A heading may have locators, references, both or neither. A chain of references is no fault. A
   circle is one even if its headings have locators too, and so is a heading that refers to itself.
 - A refused publication names just the headings on a circle, and not one that only leads into it.
-- Renaming or deleting a heading leaves references to it as they are, so they become faults.
-- Headings are flat, with no subheadings. Pages are whole numbers, never roman numerals.
-- Pages run from 1 to 20,000. A range is written in full: "123-125", and not "123-5".
+- A reference is missing unless a heading has exactly its path, so a plain term never finds a
+  subheading. Standing under a heading is no step in a circle.
+- Renaming, refiling or deleting a heading leaves references as they are, so those to it, or to
+  anything under it, become faults.
+- A subheading is a heading in its own right, and counts toward the quotas. Its term need only be
+  free among those with the same parent.
+- Adding, editing, refiling or deleting a heading changes no other heading's version. So a copy
+  stays current when a heading above it is renamed or refiled, though its `path` is outdated.
+- A change to a heading is refused with the first of these that applies: `outdated_layout`, 404,
+  `outdated_version`, `missing_parent`, `bad_nesting`, `has_subheadings`, `term_taken`.
+- A heading that was saved before there were subheadings is a main heading.
+- Pages are whole numbers from 1 to 20,000, never roman numerals. A range is written in full:
+  "123-125", and not "123-5".
 - A heading's locators are kept in page order, without exact repeats. Separate locators are never
   joined, even by a move that makes them neighbors or makes them overlap.
 - Revisions are numbered from 1 with no gaps, and list each old page at most once. Uploading the
