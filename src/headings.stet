@@ -5,6 +5,7 @@ import server/http { Created, Reply, Request, Response, SignedIn }
 import server/verbs { Verbs }
 import ./edits
 import ./pages { Locator }
+import ./paths { Name, TermPath, TypedName }
 import ./state { database, Entry, Heading, State }
 import ./terms { Term, Typed }
 
@@ -22,11 +23,12 @@ data HeadingView is Json {
   layout: Int,
   term: Term,
   locators: List<Locator>,
-  see: List<Term>,
+  see: List<Name>,
 }
 
 fn view(state: State, id: Str, heading: Heading) -> HeadingView {
-  Entry { term, locators, see } = heading.entry
+  Entry { term, locators, .. } = heading.entry
+  see = heading.entry.see.map(paths.name_of)
   HeadingView { id, version: heading.version, layout: state.layout.stamp, term, locators, see }
 }
 
@@ -51,30 +53,29 @@ fn show(_: SignedIn<Text>, request: Request, id: Str) -> HeadingView {
   database.read(request, state => view(state, id, error.found(state.headings.get(id))))
 }
 
+const unprintable = "must be 1 to 250 bytes of printable text"
+
 // Puts what an indexer typed into the form that's stored.
-fn read_entry(term: Str, locators: [Locator], see: [Typed]) -> Entry {
+fn read_entry(term: Str, locators: [Locator], see: [TypedName]) -> Entry {
   claim succeeds
     == (terms.from_typed(term) is not none
-      and every typed in see { terms.from_typed(typed) is not none })
+      and every typed in see { paths.from_typed(typed) is not none })
   claim if succeeds { is_as_sent(result, term, locators, see) }
 
-  var targets = see.map(target => read_term("see", target))
-  targets.sort_by(target => terms.sort_key(target))
+  var targets = see.map(target => error.check_field("see", paths.from_typed(target), unprintable))
+  targets.sort_by(target => paths.sort_key(target))
   targets.dedup()
-  Entry { term: read_term("term", term), locators: pages.in_page_order(locators), see: targets }
+  tidy_term = error.check_field("term", terms.from_typed(term), unprintable)
+  Entry { term: tidy_term, locators: pages.in_page_order(locators), see: targets }
 }
 
 // The entry has every locator and reference that was sent, and no others.
-spec fn is_as_sent(entry: Entry, term: Str, locators: [Locator], see: [Typed]) -> Bool {
+spec fn is_as_sent(entry: Entry, term: Str, locators: [Locator], see: [TypedName]) -> Bool {
   terms.from_typed(term) == entry.term
     and (every locator: Locator { entry.locators.has(locator) == locators.has(locator) })
-    and (every target: Term {
-      entry.see.has(target) == any typed in see { terms.from_typed(typed) == target }
+    and (every target: TermPath {
+      entry.see.has(target) == any typed in see { paths.from_typed(typed) == target }
     })
-}
-
-fn read_term(field: Str, typed: Str) -> Term {
-  error.check_field(field, terms.from_typed(typed), "must be 1 to 250 bytes of printable text")
 }
 
 // `layout` has no default, since only the client knows which proofs its page numbers came from.
@@ -82,7 +83,7 @@ data NewHeading is Json {
   layout: Int,
   term: Typed,
   locators: List<Locator> = [],
-  see: List<Typed> = [],
+  see: List<TypedName> = [],
 }
 
 fn create(caller: SignedIn<Text>, request: Request, new: NewHeading) -> Response {
@@ -106,7 +107,7 @@ data EditedHeading is Json {
   layout: Int,
   term: Typed,
   locators: List<Locator>,
-  see: List<Typed>,
+  see: List<TypedName>,
 }
 
 fn update(caller: SignedIn<Text>, request: Request, id: Str, edited: EditedHeading) -> Response {

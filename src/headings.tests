@@ -47,6 +47,38 @@ test "a term that would print as nothing is refused, as a heading or as a refere
   })
 }
 
+fn post_references(see: Str) -> scenarios.Reply {
+  person("ann").post("/headings", "\{\"layout\":0,\"term\":\"nutrition\",\"see\":{see}}")
+}
+
+test "a reference may be a path, and they're kept tidy, in reading order and without repeats" {
+  with_server(() => {
+    added = post_references(`["dogs",["cats"," diet"],["dogs"],"breeds"]`)
+    expect added.json_at("see") == `["breeds",["cats","diet"],"dogs"]`
+
+    sent = added.body.replace(`"breeds"`, `"cats and mice",["cats","diet","fish"],["cats"]`)
+    expect person("bo").put("/headings/{added.text_at("id")}", sent).json_at("see")
+      == `["cats",["cats","diet"],["cats","diet","fish"],"cats and mice","dogs"]`
+  })
+}
+
+test "a path is one to three terms" {
+  with_server(() => {
+    for path in [
+      `[]`,
+      `["a","b","c","d"]`,
+      `["a",""]`,
+      `["a"," "]`,
+      `["a",["b"]]`,
+      `["a",1]`,
+      `["a",null]`,
+      "[\"a\",\"{"b".repeat(251)}\"]",
+    ] {
+      expect post_references("[{path}]").status() == 400
+    }
+  })
+}
+
 fn post_term(term: Str) -> scenarios.Reply {
   person("ann").post("/headings", json.object().put("layout", 0).put("term", term).finish())
 }

@@ -4,9 +4,10 @@ import json { Json }
 import server/http { Request, Response, SignedIn, Staff }
 import server/verbs { Verbs }
 import ./pages { Locator }
+import ./paths { Name }
 import ./quotas
 import ./references { Faults, Reference }
-import ./state { database, Edition, Entry, State }
+import ./state { database, Edition, Heading, Listing, State }
 import ./terms { Term }
 
 pub fn add_routes(edit router: http.Router<Text>) {
@@ -48,24 +49,41 @@ fn publish(edit state: State, editor: Str, now: Moment) -> Faults {
   faults
 }
 
-// What every heading says, in alphabetical order.
-fn entries_of(state: State) -> List<Entry> {
-  claim every entry: Entry {
-    result.has(entry) == any id: Text { state.headings.row(id)?.entry == entry }
+// What every heading says, in reading order.
+fn entries_of(state: State) -> List<Listing> {
+  claim every entry: Listing {
+    result.has(entry) == any id: Text {
+      state.headings.row(id) is some(heading) and listing(heading) == entry
+    }
   }
 
-  var entries = state.headings.all().values().map(heading => heading.entry)
-  entries.sort_by(entry => terms.sort_key(entry.term))
+  var entries = state.headings.all().values().map(heading => listing(heading))
+  entries.sort_by(entry => paths.sort_key(entry.path))
   entries
 }
 
-data FaultsView is Json { missing: List<Reference>, circular: List<Reference> }
+fn listing(heading: Heading) -> Listing {
+  Listing { path: [heading.entry.term], locators: heading.entry.locators, see: heading.entry.see }
+}
+
+data ReferenceView is Json { heading: Name, see: Name }
+
+// The headings are in reading order already, but one's references may have been saved in an earlier
+// build's order.
+fn view_references(found: [Reference]) -> List<ReferenceView> {
+  found
+    .chunks_by(it => it.heading)
+    .flat_map(from_one => from_one.sorted_by(it => paths.sort_key(it.see)))
+    .map(it => ReferenceView { heading: paths.name_of(it.heading), see: paths.name_of(it.see) })
+}
+
+data FaultsView is Json { missing: List<ReferenceView>, circular: List<ReferenceView> }
 
 // Indexers can't publish, but they're the ones who mend the faults.
 fn list_faults(_: SignedIn<Text>, request: Request) -> FaultsView {
   database.read(request, state => {
     Faults { missing, circular } = references.faults(entries_of(state))
-    FaultsView { missing, circular }
+    FaultsView { missing: view_references(missing), circular: view_references(circular) }
   })
 }
 
@@ -74,15 +92,19 @@ data Published is Json { edition: Int, layout: Int }
 data Refused is Json {
   error: Text = "faulty_references",
   message: Text = "these see-references lead to a missing heading or around in a circle",
-  missing: List<Reference>,
-  circular: List<Reference>,
+  missing: List<ReferenceView>,
+  circular: List<ReferenceView>,
 }
 
 fn create(editor: Staff<Text>, request: Request) -> Response {
   database.write(request, editor, (state, tx) => {
     faults = publish(edit state, tx.user_id, tx.now)
     if not faults.is_empty() {
-      refused = Refused { missing: faults.missing, circular: faults.circular }
+      refused = Refused {
+        missing: view_references(faults.missing),
+        circular: view_references(faults.circular),
+      }
+
       return http.json(409, json.encode(refused))
     }
 
@@ -90,7 +112,7 @@ fn create(editor: Staff<Text>, request: Request) -> Response {
   })
 }
 
-data EntryView is Json { term: Term, locators: List<Locator>, see: List<Term> }
+data EntryView is Json { term: Term, locators: List<Locator>, see: List<Name> }
 
 data EditionView is Json {
   edition: Int,
@@ -105,7 +127,12 @@ fn show(_: SignedIn<Text>, request: Request) -> Response {
   database.read(request, state => {
     Edition { layout, published_by, published_at, entries } =
       error.found(state.editions.get(state.last_edition))
-    headings = entries.map(it => EntryView { term: it.term, locators: it.locators, see: it.see })
+    headings = entries.map(it => EntryView {
+      term: it.path[0],
+      locators: it.locators,
+      see: it.see.map(paths.name_of),
+    })
+
     http.json_of(200, EditionView {
       edition: state.last_edition,
       layout: layout.stamp,

@@ -98,3 +98,12 @@ test "whatever fails during publication, a whole edition is left, and the new on
     if reply.end is :status(201) { expect kept.int_at("edition") == 2 }
   })
 }
+
+test "faults are in reading order, even if their heading's references were saved in another" {
+  found = [
+    Reference { heading: ["a"], see: ["z"] },
+    Reference { heading: ["a"], see: ["“O”", "x"] },
+  ]
+  expect json.encode(view_references(found))
+    == `[{"heading":"a","see":["“O”","x"]},{"heading":"a","see":"z"}]`
+}

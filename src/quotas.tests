@@ -1,7 +1,7 @@
 import server/saved_state
 import ./pages { Locator }
+import ./paths { TermPath }
 import ./state { empty_state, Heading, Revision }
-import ./terms { Term }
 
 fn is_within_quotas(state: State) -> Bool {
   var tx = saved_state.fake_tx("eve", Moment.epoch())
@@ -9,7 +9,7 @@ fn is_within_quotas(state: State) -> Bool {
   tx.broken_rule is none
 }
 
-fn add(edit state: State, locators: List<Locator> = [], see: List<Term> = []) {
+fn add(edit state: State, locators: List<Locator> = [], see: List<TermPath> = []) {
   term = "{state.headings.size()}"
   state.insert_heading(term, Heading { entry: Entry { term, locators, see }, version: 1 })
 }
@@ -24,9 +24,9 @@ test "locators cover at most a million pages" {
 
 test "there are at most 50,000 references" {
   var state = empty_state()
-  add(edit state, see: List.filled_by(50_000, at => Term("{at}")))
+  add(edit state, see: List.filled_by(50_000, at => TermPath(["{at}"])))
   expect is_within_quotas(state)
-  add(edit state, see: ["0"])
+  add(edit state, see: [["0"]])
   expect not is_within_quotas(state)
 }
 

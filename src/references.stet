@@ -1,50 +1,49 @@
 // Finds the see-references that would leave a reader lost.
 part proofs/references
 
-import json { Json }
 import ./circles { Graph }
-import ./state { Entry }
-import ./terms { Term }
+import ./paths { TermPath }
+import ./state { Listing }
 
-pub data Reference is Json { heading: Term, see: Term }
+pub data Reference { heading: TermPath, see: TermPath }
 
 // `missing` has the references to a heading that doesn't exist, and `circular` those on a circle.
 pub data Faults { missing: List<Reference>, circular: List<Reference> }
 
 pub fn Faults.is_empty(self) -> Bool { @missing.is_empty() and @circular.is_empty() }
 
-spec fn has_heading(entries: [Entry], term: Term) -> Bool {
-  any entry in entries { entry.term == term }
+spec fn has_heading(entries: [Listing], path: TermPath) -> Bool {
+  any entry in entries { entry.path == path }
 }
 
-spec fn refers(entries: [Entry], from: Term, to: Term) -> Bool {
-  any entry in entries { entry.term == from and entry.see.has(to) }
+spec fn refers(entries: [Listing], from: TermPath, to: TermPath) -> Bool {
+  any entry in entries { entry.path == from and entry.see.has(to) }
 }
 
-spec data Trail { terms: List<Term> }
+spec data Trail { stops: List<TermPath> }
 
 // A reader can follow references along the trail, and ends up where they began.
-spec fn is_circle(entries: [Entry], trail: Trail) -> Bool {
-  terms = trail.terms
-  terms.size >= 2
-    and terms[0] == terms[terms.size - 1]
-    and every at in 1..terms.size { refers(entries, terms[at - 1], terms[at]) }
+spec fn is_circle(entries: [Listing], trail: Trail) -> Bool {
+  stops = trail.stops
+  stops.size >= 2
+    and stops[0] == stops[stops.size - 1]
+    and every at in 1..stops.size { refers(entries, stops[at - 1], stops[at]) }
 }
 
-spec fn is_on_circle(entries: [Entry], it: Reference) -> Bool {
+spec fn is_on_circle(entries: [Listing], it: Reference) -> Bool {
   any trail: Trail {
-    is_circle(entries, trail) and trail.terms[0] == it.heading and trail.terms[1] == it.see
+    is_circle(entries, trail) and trail.stops[0] == it.heading and trail.stops[1] == it.see
   }
 }
 
 // No reference leads to a missing heading or around in a circle.
-pub spec fn is_sound(entries: [Entry]) -> Bool {
+pub spec fn is_sound(entries: [Listing]) -> Bool {
   (every entry in entries {
     every target in entry.see { has_heading(entries, target) }
   }) and (every trail: Trail { not is_circle(entries, trail) })
 }
 
-pub fn faults(entries: [Entry]) -> Faults {
+pub fn faults(entries: [Listing]) -> Faults {
   claim terminates
   claim never panics
   claim result.is_empty() == is_sound(entries)
@@ -68,33 +67,33 @@ pub fn faults(entries: [Entry]) -> Faults {
   prove if circular.size > 0 { is_on_circle(entries, circular[0]) }
   prove every trail: Trail {
     if is_circle(entries, trail) {
-      circular.has(Reference { heading: trail.terms[0], see: trail.terms[1] })
+      circular.has(Reference { heading: trail.stops[0], see: trail.stops[1] })
     }
   }
 
   Faults { missing, circular }
 }
 
-fn all_references(entries: [Entry]) -> List<Reference> {
+fn all_references(entries: [Listing]) -> List<Reference> {
   claim every it: Reference { result.has(it) == refers(entries, it.heading, it.see) }
 
-  entries.flat_map(entry => entry.see.map(see => Reference { heading: entry.term, see }))
+  entries.flat_map(entry => entry.see.map(see => Reference { heading: entry.path, see }))
 }
 
 // Ranks each heading above those that it refers to, except that the headings on a circle share a
 // rank.
-fn ranks(entries: [Entry]) -> Map<Term, Int> {
+fn ranks(entries: [Listing]) -> Map<TermPath, Int> {
   claim are_ranks(entries, result)
 
   places = places_of(entries)
   graph = graph_of(entries, places)
   by_place = circles.ranks(graph)
 
-  var rank = Map<Term, Int>()
-  for term, place in places { rank[term] = by_place[place] }
-  prove every term: Term {
-    rank.has(term) == places.has(term)
-      and if places.has(term) { rank[term] == by_place[places[term]] }
+  var rank = Map<TermPath, Int>()
+  for path, place in places { rank[path] = by_place[place] }
+  prove every path: TermPath {
+    rank.has(path) == places.has(path)
+      and if places.has(path) { rank[path] == by_place[places[path]] }
   }
 
   prove every it: Reference {
@@ -112,16 +111,16 @@ fn ranks(entries: [Entry]) -> Map<Term, Int> {
   rank
 }
 
-fn places_of(entries: [Entry]) -> Map<Term, Int> {
+fn places_of(entries: [Listing]) -> Map<TermPath, Int> {
   claim are_places(entries, result)
 
-  var places = Map<Term, Int>()
-  for at, entry in entries { places[entry.term] = at }
+  var places = Map<TermPath, Int>()
+  for at, entry in entries { places[entry.path] = at }
   places
 }
 
 // Each heading's node is its place among the entries. A missing target has no edge.
-fn graph_of(entries: [Entry], places: Map<Term, Int>) -> Graph {
+fn graph_of(entries: [Listing], places: Map<TermPath, Int>) -> Graph {
   proved require are_places(entries, places)
   claim has_only_references(entries, result)
   claim every it: Reference {
@@ -132,7 +131,7 @@ fn graph_of(entries: [Entry], places: Map<Term, Int>) -> Graph {
 
   var graph = List.filled(entries.size, List<Int>())
   for entry in entries {
-    graph[places[entry.term]].append(entry.see.filter_map(target => places.get(target)))
+    graph[places[entry.path]].append(entry.see.filter_map(target => places.get(target)))
   }
 
   graph

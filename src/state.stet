@@ -5,14 +5,37 @@ import ./access
 import ./layouts
 import ./page_maps { PageMap }
 import ./pages { Locator }
+import ./paths { TermPath }
 import ./quotas
 import ./references
 import ./stamps
 import ./terms { Term }
 
-// What an indexer writes. Each term in `see` is a see-reference, which may name a heading that
+// What an indexer writes. Each path in `see` is a see-reference, which may name a heading that
 // doesn't exist yet.
-pub data Entry { term: Term, locators: List<Locator>, see: List<Term> }
+pub data Entry { term: Term, locators: List<Locator>, see: List<TermPath> }
+
+pub Entry is store.Row {
+  version = 2
+
+  fn upgrade(take old: FlatEntry) -> Entry {
+    Entry { term: old.term, locators: old.locators, see: old.see.map(term => TermPath([term])) }
+  }
+}
+
+// An entry along with its place in the index, as an edition has it.
+pub data Listing { path: TermPath, locators: List<Locator>, see: List<TermPath> }
+
+pub Listing is store.Row {
+  version = 2
+
+  fn upgrade(take old: FlatEntry) -> Listing {
+    Listing { path: [old.term], locators: old.locators, see: old.see.map(term => TermPath([term])) }
+  }
+}
+
+// What both of those were saved as, while every heading was a main heading.
+data FlatEntry { term: Term, locators: List<Locator>, see: List<Term> }
 
 // `version` is a stamp that rises with each change, so it tells a current copy from an outdated
 // one.
@@ -48,7 +71,12 @@ pub Layout is store.Row {
 pub data Revision { from_layout: Int, map: PageMap, is_applied: Bool = false }
 
 // The index as it was published. Later edits and moves don't touch it.
-pub data Edition { layout: Layout, published_by: Text, published_at: Moment, entries: List<Entry> }
+pub data Edition {
+  layout: Layout,
+  published_by: Text,
+  published_at: Moment,
+  entries: List<Listing>,
+}
 
 pub type State {
   // by id

@@ -69,8 +69,8 @@ test "a revision, old or new, can't be marked applied unless the layout moves to
   })
 }
 
-fn add_edition(edit state: State, see: List<Term>) {
-  entries: List<Entry> = [Entry { term: "cats", locators: [], see }]
+fn add_edition(edit state: State, see: List<TermPath>) {
+  entries: List<Listing> = [Listing { path: ["cats"], locators: [], see }]
   state.editions.insert(1, Edition {
     layout: state.layout,
     published_by: "eve",
@@ -82,7 +82,7 @@ fn add_edition(edit state: State, see: List<Term>) {
 test "an edition takes an editor, and has no faulty references" {
   expect is_allowed(editor_role, state => add_edition(edit state, []))
   expect not is_allowed(indexer_role, state => add_edition(edit state, []))
-  expect not is_allowed(editor_role, state => add_edition(edit state, [each("cats", "dogs")]))
+  expect not is_allowed(editor_role, state => add_edition(edit state, [[each("cats", "dogs")]]))
 }
 
 pub fn empty_state() -> State { State {} }

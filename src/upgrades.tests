@@ -1,18 +1,24 @@
-// Opens data that was saved while versions and layouts still counted in ones. It has four headings
-// on page 21, where revision 2 moved them, an edition of those, and revision 3 waiting.
+// Opens data that earlier builds saved.
 import server/scenarios { Reply }
 import ./scenes { person, restore, with_server }
 
 with scenarios
 
+// From when versions and layouts counted in ones. It has four headings on page 21, where revision 2
+// moved them, an edition of those, and revision 3 waiting.
 const old_files = embed "../test/old_data/"
 
-fn with_old_data(scene: fn()) {
+// From just before subheadings. It has cats, felines with a reference to cats, and their edition.
+const flat_files = embed "../test/flat_data/"
+
+fn with_files(files: [(Str, [u8])], scene: fn()) {
   with_server(() => {
-    restore(Map.of(old_files, ((name, bytes)) => ("data/{name}", copy bytes)))
+    restore(Map.of(files, ((name, bytes)) => ("data/{name}", copy bytes)))
     scene()
   })
 }
+
+fn with_old_data(scene: fn()) { with_files(old_files, scene) }
 
 fn heading_at(term: Str) -> Reply {
   ann = person("ann")
@@ -52,5 +58,19 @@ test "an old heading keeps its spellings, even through a move, until it's next e
     expect eve.get("/faults").text_at("missing.0.heading") == "Gotham"
     expect eve.put("/headings/{city.text_at("id")}", city.body).text_at("term") == "New York"
     expect eve.post("/publication", "").status() == 201
+  })
+}
+
+test "data from before subheadings keeps its references and its edition, and its copies are current" {
+  with_files(flat_files, () => {
+    (ann, id) = (person("ann"), "066463e5eb54e8573e190c6e8ecf643c")
+    kept = "\{\"id\":\"{id}\"," + `"version":1,"layout":0,"term":"cats","locators":["1"],"see":[]}`
+    expect ann.put("/headings/{id}", kept).status() == 200
+    expect heading_at("felines").json_at("see") == `["cats"]`
+
+    edition = ann.get("/publication")
+    expect edition.json_at("headings.0") == `{"term":"cats","locators":["1"],"see":[]}`
+    expect edition.json_at("headings.1") == `{"term":"felines","locators":[],"see":["cats"]}`
+    expect person("eve").post("/publication", "").status() == 201
   })
 }
