@@ -2,19 +2,30 @@
 // which layout its page numbers are in, and is refused if either is outdated.
 import error
 import ./layouts
+import ./nesting
 import ./stamps
-import ./state { Entry, Heading, State }
+import ./state { Entry, Heading, State, term_key }
 import ./terms { Term }
 
-pub fn add(edit state: State, id: Str, layout: Int, entry: Entry) -> Heading {
-  claim succeeds == ((old state).layout.stamp == layout and is_free(old state, id, entry.term))
-  claim if succeeds { result.entry == entry and state.headings.row(id) == result }
+pub fn add(edit state: State, id: Str, layout: Int, parent: Text?, entry: Entry) -> Heading {
+  claim if nesting.is_sound(old state) {
+    succeeds
+      == ((old state).layout.stamp == layout
+        and nesting.has_room(old state, parent)
+        and is_free(old state, id, parent, entry.term))
+  }
+
+  claim if succeeds {
+    result.entry == entry and result.parent == parent and state.headings.row(id) == result
+  }
+
   claim if succeeds { (old state).headings.row(id) is none } else { identical(state, old state) }
   claim changes_only(old state, state, id)
 
   layouts.check_is_current(state, layout)
-  heading = Heading { entry, version: 1 }
-  check_term_is_free(state, id, entry.term)
+  nesting.check_place(state, parent)
+  heading = Heading { entry, version: 1, parent }
+  check_term_is_free(state, id, parent, entry.term)
   state.insert_heading(id, heading)
   heading
 }
@@ -22,31 +33,44 @@ pub fn add(edit state: State, id: Str, layout: Int, entry: Entry) -> Heading {
 pub fn rewrite(edit state: State, id: Str, version: Int, layout: Int, entry: Entry) -> Heading {
   spec is_current =
     (old state).layout.stamp == layout and (old state).headings.row(id)?.version == version
-  claim succeeds == (is_current and is_free(old state, id, entry.term))
-  claim if succeeds { result.entry == entry and state.headings.row(id) == result }
+  spec place = nesting.parent_of(old state, id)
+  claim succeeds == (is_current and is_free(old state, id, place, entry.term))
+  claim if succeeds {
+    result.entry == entry and result.parent == place and state.headings.row(id) == result
+  }
+
   claim if succeeds { result.version > version } else { identical(state, old state) }
   claim changes_only(old state, state, id)
 
   layouts.check_is_current(state, layout)
-  check_version(state, id, version)
-  heading = Heading { entry, version: stamps.after(version) }
-  check_term_is_free(state, id, entry.term)
+  parent = current_heading(state, id, version).parent
+  heading = Heading { entry, version: stamps.after(version), parent }
+  check_term_is_free(state, id, parent, entry.term)
   state.put_heading(id, heading)
   heading
 }
 
 pub fn remove(edit state: State, id: Str, version: Int) {
-  claim succeeds == ((old state).headings.row(id)?.version == version)
+  claim succeeds
+    == ((old state).headings.row(id)?.version == version and not nesting.is_parent(old state, id))
   claim if succeeds { state.headings.row(id) is none } else { identical(state, old state) }
   claim changes_only(old state, state, id)
 
-  check_version(state, id, version)
+  _ = current_heading(state, id, version)
+  if nesting.has_subheadings(state, id) {
+    fail error.conflict("the heading still has subheadings", code: "has_subheadings")
+  }
+
   state.remove_heading(id)
 }
 
-// No heading but the one with this id has the term.
-spec fn is_free(state: State, id: Str, term: Term) -> Bool {
-  every other: Text { other == id or state.headings.row(other)?.entry.term != term }
+// No heading but the one with this id has the term under this parent.
+spec fn is_free(state: State, id: Str, parent: Text?, term: Term) -> Bool {
+  every other: Text {
+    if other != id and state.headings.row(other) is some(heading) {
+      heading.parent != parent or heading.entry.term != term
+    }
+  }
 }
 
 spec fn changes_only(before: State, after: State, id: Str) -> Bool {
@@ -54,16 +78,19 @@ spec fn changes_only(before: State, after: State, id: Str) -> Bool {
 }
 
 // Ids are never used again, so a copy of a deleted heading can't match one that replaces it.
-fn check_version(state: State, id: Str, version: Int) {
-  if error.found(state.headings.get(id)).version != version {
+fn current_heading(state: State, id: Str, version: Int) -> Heading {
+  heading = error.found(state.headings.get(id))
+  if heading.version != version {
     fail error.conflict("the heading has changed since you read it", code: "outdated_version")
   }
+
+  heading
 }
 
-fn check_term_is_free(state: State, id: Str, term: Term) {
-  claim succeeds == is_free(state, id, term)
+fn check_term_is_free(state: State, id: Str, parent: Text?, term: Term) {
+  claim succeeds == is_free(state, id, parent, term)
 
-  holder = state.headings.find(it => it.term, terms.sort_key(term))
+  holder = state.headings.find(it => it.term, term_key(parent, term))
   if holder is some((holder_id, _)) and holder_id != id {
     fail error.conflict("another heading has this term", code: "term_taken")
   }

@@ -4,8 +4,10 @@ import json { Json }
 import server/http { Created, Reply, Request, Response, SignedIn }
 import server/verbs { Verbs }
 import ./edits
+import ./nesting
 import ./pages { Locator }
 import ./paths { Name, TermPath, TypedName }
+import ./reading_order
 import ./state { database, Entry, Heading, State }
 import ./terms { Term, Typed }
 
@@ -17,35 +19,46 @@ pub fn add_routes(edit router: http.Router<Text>) {
   router.write("DELETE /headings/:id", delete)
 }
 
-data HeadingView is Json {
+data HeadingView {
   id: Text,
   version: Int,
   layout: Int,
+  parent: Text?,
+  path: TermPath,
   term: Term,
   locators: List<Locator>,
   see: List<Name>,
 }
 
+HeadingView is Json { writes_null = true }
+
 fn view(state: State, id: Str, heading: Heading) -> HeadingView {
-  Entry { term, locators, .. } = heading.entry
-  see = heading.entry.see.map(paths.name_of)
-  HeadingView { id, version: heading.version, layout: state.layout.stamp, term, locators, see }
+  Entry { term, locators, see } = heading.entry
+  HeadingView {
+    id,
+    version: heading.version,
+    layout: state.layout.stamp,
+    parent: heading.parent,
+    path: nesting.path_of(state, heading),
+    term,
+    locators,
+    see: see.map(paths.name_of),
+  }
 }
 
 type PageSize = Int where 1 <= it <= 1000
 
-// `starting_at` skips the headings that sort before it, and `cursor` is an earlier reply's `next`.
+// `starting_at` skips the main headings that sort before it, and `cursor` is an earlier `next`.
 data Wanted is http.Query { starting_at: Term? = none, cursor: Text = "", limit: PageSize = 100 }
 
 data HeadingList { layout: Int, headings: List<HeadingView>, next: Text? }
 HeadingList is Json { writes_null = true }
 
 fn list(_: SignedIn<Text>, request: Request, wanted: Wanted) -> HeadingList {
-  start = wanted.starting_at.map(term => terms.sort_key(term).0) else ""
   database.read(request, state => {
-    rows = state.headings.all_by(it => it.term).from((start, ""))
-    page = rows.page(wanted.cursor, wanted.limit, (id, heading) => view(state, id, heading))
-    HeadingList { layout: state.layout.stamp, headings: page.items, next: page.next }
+    page = reading_order.page(state, wanted.starting_at, wanted.cursor, wanted.limit)
+    headings = page.rows.map(((id, heading)) => view(state, id, heading))
+    HeadingList { layout: state.layout.stamp, headings, next: page.next }
   })
 }
 
@@ -81,30 +94,35 @@ spec fn is_as_sent(entry: Entry, term: Str, locators: [Locator], see: [TypedName
 // `layout` has no default, since only the client knows which proofs its page numbers came from.
 data NewHeading is Json {
   layout: Int,
+  parent: Text? = none,
   term: Typed,
   locators: List<Locator> = [],
   see: List<TypedName> = [],
 }
 
 fn create(caller: SignedIn<Text>, request: Request, new: NewHeading) -> Response {
-  claim before edits.add(_, _, layout, saved) {
-    layout == new.layout and is_as_sent(saved, new.term, new.locators, new.see)
+  claim before edits.add(_, _, layout, parent, saved) {
+    layout == new.layout
+      and parent == new.parent
+      and is_as_sent(saved, new.term, new.locators, new.see)
   }
 
   entry = read_entry(new.term, new.locators, new.see)
   database.write(request, caller, (state, tx) => {
     id = tx.new_id()
-    heading = edits.add(edit state, id, new.layout, entry)
+    heading = edits.add(edit state, id, new.layout, new.parent, entry)
     Created(view(state, id, heading)).respond()
   })
 }
 
-// Nothing here has a default, so a client that forgets a list doesn't erase it. `id` is allowed so
-// that a client can send back the copy that it read.
+// The lists have no default, so a client that forgets one doesn't erase it. `id`, `parent` and
+// `path` are allowed so that a client can send back the copy that it read.
 data EditedHeading is Json {
   id: Text? = none,
   version: Int,
   layout: Int,
+  parent: Text? = none,
+  path: json.RawJson? = none,
   term: Typed,
   locators: List<Locator>,
   see: List<TypedName>,

@@ -146,6 +146,7 @@ spec fn is_moved(map: PageMap, before: Heading?, after: Heading?) -> Bool {
     and page_maps.is_split_at_gaps(map, was.entry.locators, now.entry.locators)
     and now.entry.term == was.entry.term
     and now.entry.see == was.entry.see
+    and now.parent == was.parent
     and now.version > was.version
 }
 
@@ -162,11 +163,12 @@ fn move_headings(edit state: State, map: PageMap) {
       }
     }
 
-    Heading { entry, version } = state.headings.get(id) else panic("the id was just listed")
+    Heading { entry, version, parent } = state.headings.get(id) else panic("the id was just listed")
     locators = page_maps.moved(map, entry.locators) else panic("no heading is stranded")
     state.put_heading(id, Heading {
       entry: Entry { ..entry, locators },
       version: stamps.after(version),
+      parent,
     })
   }
 }

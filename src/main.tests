@@ -14,14 +14,18 @@ const page_count = 9
 type Span = (Int, Int)
 
 // A heading as a client reads it, and sends it back.
-data HeadingCopy is Json {
+data HeadingCopy {
   id: Text,
   version: Int,
   layout: Int,
+  parent: Text?,
+  path: List<Text>,
   term: Text,
   locators: List<Text>,
   see: List<Text>,
 }
+
+HeadingCopy is Json { writes_null = true }
 
 // The model's versions and layouts are the numbers of the requests that made them, which no restore
 // takes back. It learns from the replies what the server calls each one.
@@ -257,6 +261,8 @@ fn Model.read_copy(edit self, heading: ModelHeading, shown_version: Int) -> Head
     id: heading.id,
     version: shown_version,
     layout: @shown_layout(@layout),
+    parent: none,
+    path: [heading.term],
     term: heading.term,
     locators: written(heading.spans),
     see: heading.see,

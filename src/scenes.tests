@@ -36,6 +36,34 @@ pub fn add_heading(term: Str, locators: List<Text> = [], see: List<Text> = []) -
   "/headings/{person("ann").post("/headings", body.finish()).text_at("id")}"
 }
 
+pub fn post_under(parent: Text?, term: Str, locators: List<Text> = []) -> Reply {
+  body = json.object().put("layout", 0).put("parent", parent).put("term", term)
+  person("ann").post("/headings", body.put("locators", locators).finish())
+}
+
+// The ids of the headings in a small index with three levels.
+pub data Pets { cats: Text, dogs: Text, diet: Text, breeds: Text, siamese: Text }
+
+pub fn add_pets() -> Pets {
+  cats = post_under(none, "cats", ["1"]).text_at("id")
+  dogs = post_under(none, "dogs", ["2"]).text_at("id")
+  diet = post_under(cats, "diet", ["10-12"]).text_at("id")
+  breeds = post_under(cats, "breeds", ["5"]).text_at("id")
+  Pets { cats, dogs, diet, breeds, siamese: post_under(breeds, "Siamese", ["6"]).text_at("id") }
+}
+
+pub fn copy_of(id: Str) -> Reply { person("ann").get("/headings/{id}") }
+
+// Sends back a copy, with the JSON of one field changed.
+pub fn save_with(held: Reply, field: Str, value: Str) -> Reply {
+  body = held.body.replace("\"{field}\":{held.json_at(field)}", "\"{field}\":{value}")
+  person("bo").put("/headings/{held.text_at("id")}", body)
+}
+
+pub fn delete_copy(held: Reply) -> Reply {
+  person("bo").delete("/headings/{held.text_at("id")}?version={held.int_at("version")}")
+}
+
 // Every file on the server's disk, by its path.
 pub type Backup = Map<Text, List<u8>>
 

@@ -3,6 +3,7 @@ import server/saved_state { Tx }
 import server/store
 import ./access
 import ./layouts
+import ./nesting
 import ./page_maps { PageMap }
 import ./pages { Locator }
 import ./paths { TermPath }
@@ -38,11 +39,22 @@ pub Listing is store.Row {
 data FlatEntry { term: Term, locators: List<Locator>, see: List<Term> }
 
 // `version` is a stamp that rises with each change, so it tells a current copy from an outdated
-// one.
-pub data Heading { entry: Entry, version: Int }
+// one. `parent` is the id of the heading that this one stands under.
+pub data Heading { entry: Entry, version: Int, parent: Text? = none }
+
+// Begins the keys of all the headings that have this parent, and no others.
+pub fn sibling_group(parent: Text?) -> Text {
+  if parent is some(id) { "/" + id } else { "" }
+}
+
+pub fn term_key(parent: Text?, term: Term) -> (Text, Text, Text) {
+  (letters, spelling) = terms.sort_key(term)
+  (sibling_group(parent), letters, spelling)
+}
 
 pub data HeadingIndexes {
-  term: store.Index<(Text, Text)>,
+  term: store.Index<(Text, Text, Text)>,
+  parent: store.Index<Text>,
   // Totals for the quotas, each under the one key 0.
   cited_pages: store.Index<Int>,
   references: store.Index<Int>,
@@ -50,7 +62,8 @@ pub data HeadingIndexes {
 
 HeadingIndexes is store.Indexes<Text, Heading> {
   fn add_keys(edit self, _id: Text, heading: Heading) {
-    @term.add_unique(terms.sort_key(heading.entry.term))
+    @term.add_unique(term_key(heading.parent, heading.entry.term))
+    if heading.parent is some(id) { @parent.add(id) }
     @cited_pages.add_amount(0, quotas.cited_pages(heading.entry))
     @references.add_amount(0, heading.entry.see.size)
   }
@@ -186,6 +199,7 @@ pub State is saved_state.Stored {
 
     if not tx.skips_proof {
       proved require if before.is_well_numbered() { after.is_well_numbered() }
+      proved require if nesting.is_sound(before) { nesting.is_sound(after) }
     }
 
     stamps_fit = layout.stamp <= stamps.max_stamp
@@ -216,3 +230,12 @@ spec fn State.is_well_numbered(self) -> Bool {
 }
 
 pub proof fn new_state_is_well_numbered() { claim State {}.is_well_numbered() }
+
+// That covers a new index, and data from before there were subheadings.
+pub proof fn flat_state_is_soundly_nested(flat: State) {
+  require every id: Text {
+    if flat.headings.row(id) is some(heading) { heading.parent is none }
+  }
+
+  claim nesting.is_sound(flat)
+}

@@ -65,6 +65,8 @@ test "data from before subheadings keeps its references and its edition, and its
   with_files(flat_files, () => {
     (ann, id) = (person("ann"), "066463e5eb54e8573e190c6e8ecf643c")
     kept = "\{\"id\":\"{id}\"," + `"version":1,"layout":0,"term":"cats","locators":["1"],"see":[]}`
+    cats = heading_at("cats")
+    expect cats.json_at("parent") == "null" and cats.json_at("path") == `["cats"]`
     expect ann.put("/headings/{id}", kept).status() == 200
     expect heading_at("felines").json_at("see") == `["cats"]`
 

@@ -1,0 +1,76 @@
+import server/scenarios { Reply }
+import ./scenes { add_heading, add_pets, copy_of, delete_copy, person, post_under, with_server }
+
+with scenarios
+
+fn paths_in(reply: Reply) -> List<Text> {
+  List.filled_by(reply.int_at("headings.size"), at => {
+    json.decode<List<Text>>(reply.json_at("headings.{at}.path")).join(", ")
+  })
+}
+
+// Follows `next` from this cursor to the end of the list.
+fn pages_from(first_cursor: Str, query: Str) -> List<List<Text>> {
+  var pages = List<List<Text>>(), cursor: Text = first_cursor
+  loop {
+    reply = person("bo").get("/headings?{query}&cursor={cursor}")
+    pages.push(paths_in(reply))
+    if reply.json_at("next") == "null" { return pages }
+    cursor = reply.text_at("next")
+  }
+}
+
+test "each heading is followed at once by its subheadings, wherever the pages break" {
+  with_server(() => {
+    _ = post_under(add_pets().dogs, "diet")
+    for term in ["diet", "Cats", "cats and mice"] { _ = add_heading(term) }
+    in_order: List<Text> = [
+      "Cats",
+      "cats",
+      "cats, breeds",
+      "cats, breeds, Siamese",
+      "cats, diet",
+      "cats and mice",
+      "diet",
+      "dogs",
+      "dogs, diet",
+    ]
+
+    for limit in 1..=10 {
+      expect pages_from("", "limit={limit}") == in_order.chunks(limit).map(it => copy it)
+      expect pages_from("", "limit={limit}&starting_at=diet").join([]) == in_order[6..]
+    }
+  })
+}
+
+test "a cursor keeps its place when its heading, and the one above that, are deleted" {
+  with_server(() => {
+    pets = add_pets()
+    cursor = person("bo").get("/headings?limit=3").text_at("next")
+    for id in [pets.siamese, pets.breeds] {
+      expect delete_copy(copy_of(id)).status() == 204
+      expect pages_from(cursor, "limit=9") == [["cats, diet", "dogs"]]
+    }
+  })
+}
+
+test "of a cursor and `starting_at` the later one counts, and a made-up cursor skips nothing" {
+  with_server(() => {
+    _ = add_pets()
+    cursor = person("bo").get("/headings?limit=2").text_at("next")
+    expect pages_from(cursor, "starting_at=cats")
+      == [["cats, breeds, Siamese", "cats, diet", "dogs"]]
+    expect pages_from(cursor, "starting_at=cow") == [["dogs"]]
+    for made_up in ["junk", "%21", codec.base64_url("[]"), codec.base64_url(`[""]`)] {
+      expect pages_from(made_up, "limit=2") == pages_from("", "limit=2")
+    }
+  })
+}
+
+test "a page of large headings ends early" {
+  with_server(() => {
+    pages = List.filled_by(20_000, at => "{at + 1}")
+    for term in 1..=5 { _ = add_heading("{term}", pages) }
+    expect pages_from("", "limit=100") == [["1", "2", "3", "4"], ["5"]]
+  })
+}
