@@ -1,8 +1,10 @@
 // How the index goes from one layout of the book to the next.
 import error
 import json { Json }
+import ./nesting
 import ./page_maps { PageMap }
 import ./pages { Locator }
+import ./paths { TermPath }
 import ./stamps
 import ./state { Entry, Heading, Layout, Revision, State }
 import ./terms { Term }
@@ -67,7 +69,7 @@ fn has_been_in(state: State, layout: Int) -> Bool {
 pub fn next_number(state: State) -> Int { state.revisions.size() + 1 }
 
 // A heading that cites pages which a revision has no row for.
-pub data Stranded is Json { id: Text, term: Term, pages: List<Locator> }
+pub data Stranded is Json { id: Text, term: Term, path: TermPath, pages: List<Locator> }
 
 pub type Outcome = applied | already_applied | stranded(List<Stranded>)
 
@@ -178,6 +180,7 @@ spec fn names_stranded(map: PageMap, state: State, stranded: [Stranded]) -> Bool
   (every named in stranded {
     state.headings.row(named.id) is some(heading)
       and named.term == heading.entry.term
+      and nesting.is_path_of(state, heading, named.path)
       and not named.pages.is_empty()
       and page_maps.lists_unmapped(map, heading.entry.locators, named.pages)
   })
@@ -194,10 +197,11 @@ fn stranded_by(state: State, map: PageMap) -> List<Stranded> {
 
   var stranded = List<Stranded>()
   for row in state.headings.all() {
-    entry = row.value().entry
-    pages = page_maps.unmapped(map, entry.locators)
+    heading = row.value()
+    pages = page_maps.unmapped(map, heading.entry.locators)
     if not pages.is_empty() {
-      stranded.push(Stranded { id: row.key(), term: entry.term, pages })
+      path = nesting.path_of(state, heading)
+      stranded.push(Stranded { id: row.key(), term: heading.entry.term, path, pages })
     }
   }
 

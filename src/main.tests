@@ -272,7 +272,12 @@ fn Model.read_copy(edit self, heading: ModelHeading, shown_version: Int) -> Head
   shown
 }
 
-data PublishedHeading is Json { term: Text, locators: List<Text>, see: List<Text> }
+data PublishedHeading is Json {
+  term: Text,
+  locators: List<Text>,
+  see: List<Text>,
+  subheadings: List<Text> = [],
+}
 
 fn Model.compare(edit self) {
   listed = person("ann").get("/headings")

@@ -3,11 +3,12 @@ import error
 import json { Json }
 import server/http { Request, Response, SignedIn, Staff }
 import server/verbs { Verbs }
+import ./nesting
 import ./pages { Locator }
 import ./paths { Name }
 import ./quotas
 import ./references { Faults, Reference }
-import ./state { database, Edition, Heading, Listing, State }
+import ./state { database, Edition, Entry, Heading, Listing, State }
 import ./terms { Term }
 
 pub fn add_routes(edit router: http.Router<Text>) {
@@ -53,17 +54,26 @@ fn publish(edit state: State, editor: Str, now: Moment) -> Faults {
 fn entries_of(state: State) -> List<Listing> {
   claim every entry: Listing {
     result.has(entry) == any id: Text {
-      state.headings.row(id) is some(heading) and listing(heading) == entry
+      state.headings.row(id) is some(heading) and is_listing_of(state, heading, entry)
     }
   }
 
-  var entries = state.headings.all().values().map(heading => listing(heading))
+  claim result.size == state.headings.count_in(:all)
+
+  var entries = state.headings.all().values().map(heading => listing(state, heading))
   entries.sort_by(entry => paths.sort_key(entry.path))
   entries
 }
 
-fn listing(heading: Heading) -> Listing {
-  Listing { path: [heading.entry.term], locators: heading.entry.locators, see: heading.entry.see }
+spec fn is_listing_of(state: State, heading: Heading, entry: Listing) -> Bool {
+  nesting.is_path_of(state, heading, entry.path)
+    and entry.locators == heading.entry.locators
+    and entry.see == heading.entry.see
+}
+
+fn listing(state: State, heading: Heading) -> Listing {
+  Entry { locators, see, .. } = heading.entry
+  Listing { path: nesting.path_of(state, heading), locators, see }
 }
 
 data ReferenceView is Json { heading: Name, see: Name }
@@ -112,7 +122,23 @@ fn create(editor: Staff<Text>, request: Request) -> Response {
   })
 }
 
-data EntryView is Json { term: Term, locators: List<Locator>, see: List<Name> }
+data EntryView is Json {
+  term: Term,
+  locators: List<Locator>,
+  see: List<Name>,
+  subheadings: List<EntryView>,
+}
+
+// The entries' paths are the same above `level`. They're in reading order, so each heading is the
+// first of a run that has just what stands under it.
+fn view_entries(entries: [Listing], level: Int) -> List<EntryView> {
+  entries.chunks_by(it => it.path[level]).map(run => EntryView {
+    term: run[0].path[level],
+    locators: run[0].locators,
+    see: run[0].see.map(paths.name_of),
+    subheadings: view_entries(run[1..], level + 1),
+  })
+}
 
 data EditionView is Json {
   edition: Int,
@@ -127,19 +153,15 @@ fn show(_: SignedIn<Text>, request: Request) -> Response {
   database.read(request, state => {
     Edition { layout, published_by, published_at, entries } =
       error.found(state.editions.get(state.last_edition))
-    headings = entries.map(it => EntryView {
-      term: it.path[0],
-      locators: it.locators,
-      see: it.see.map(paths.name_of),
-    })
-
-    http.json_of(200, EditionView {
+    edition = EditionView {
       edition: state.last_edition,
       layout: layout.stamp,
       last_applied: layout.revision,
       published_by,
       published_at,
-      headings,
-    })
+      headings: view_entries(entries, level: 0),
+    }
+
+    http.json(200, json.encode_deep(edition) catch _ { panic("there are just three levels") })
   })
 }

@@ -1,6 +1,9 @@
 import tasks
 import server/scenarios { Reply, power_loss, start }
-import ./scenes { add_heading, current_layout, person, refusal, shifted, with_server }
+import ./scenes {
+  add_heading, add_pets, copy_of, post_under, save_with, current_layout, person, refusal, shifted,
+  with_server,
+}
 
 with scenarios
 
@@ -23,12 +26,14 @@ test "only an editor publishes, and the edition stays as it was until the next" 
     first = ann.get("/publication")
     expect first.int_at("layout") == 0 and first.text_at("published_by") == "eve"
     expect first.int_at("last_applied") == 0
-    expect first.json_at("headings.0") == `{"term":"cats","locators":["3-4"],"see":[]}`
-    expect first.json_at("headings.1") == `{"term":"Felines","locators":[],"see":["cats"]}`
+    expect first.json_at("headings.0")
+      == `{"term":"cats","locators":["3-4"],"see":[],"subheadings":[]}`
+    expect first.json_at("headings.1")
+      == `{"term":"Felines","locators":[],"see":["cats"],"subheadings":[]}`
 
     expect publish_as("flo").body == "\{\"edition\":2,\"layout\":{current_layout()}}"
     expect ann.get("/publication").json_at("headings")
-      == `[{"term":"cats","locators":["4-5"],"see":[]}]`
+      == `[{"term":"cats","locators":["4-5"],"see":[],"subheadings":[]}]`
   })
 }
 
@@ -63,6 +68,70 @@ test "renaming a heading leaves references to its old term at fault" {
     _ = add_heading("felines", see: ["cats"])
     expect ann.put(cats, ann.get(cats).body.replace("cats", "Cats")).status() == 200
     expect publish_as("eve").json_at("missing") == `[{"heading":"felines","see":"cats"}]`
+  })
+}
+
+fn add_nutrition(see: Str) -> Reply { save_with(post_under(none, "nutrition"), "see", see) }
+
+test "a reference finds a subheading only by its whole path, as it is now" {
+  with_server(() => {
+    pets = add_pets()
+    nutrition = add_nutrition(`["dogs",["cats"," diet"],["dogs"],"breeds"]`)
+    refused = publish_as("eve")
+    expect refusal(refused) == "409 faulty_references"
+    expect refused.json_at("missing") == `[{"heading":"nutrition","see":"breeds"}]`
+    expect save_with(nutrition, "see", `[["cats","diet"],"dogs"]`).status() == 200
+    expect publish_as("eve").status() == 201
+
+    expect save_with(copy_of(pets.cats), "term", `"felines"`).status() == 200
+    expect publish_as("eve").json_at("missing") == `[{"heading":"nutrition","see":["cats","diet"]}]`
+  })
+}
+
+test "a circle may go through a subheading, but a reference to the heading above it makes none" {
+  with_server(() => {
+    pets = add_pets()
+    nutrition = add_nutrition(`[["cats","diet"]]`)
+    expect save_with(copy_of(pets.diet), "see", `["nutrition"]`).status() == 200
+    refused = publish_as("eve")
+    expect refusal(refused) == "409 faulty_references"
+    expect refused.json_at("circular")
+      == `[{"heading":["cats","diet"],"see":"nutrition"},`
+        + `{"heading":"nutrition","see":["cats","diet"]}]`
+
+    expect save_with(nutrition, "see", `["cats"]`).status() == 200
+    expect publish_as("eve").status() == 201
+  })
+}
+
+// A revision that adds 100 to each of these pages.
+fn upload_pages(number: Int, old_pages: [Int]) {
+  rows = old_pages.map(page => json.object().put("old", page).put("new", page + 100).finish())
+  body = "\{\"from_layout\":0,\"pages\":[{rows.join(",")}]}"
+  expect person("eve").put("/page-maps/{number}", body).status() == 201
+}
+
+fn entry_json(term: Str, locator: Str, subheadings: List<Text> = []) -> Text {
+  "\{\"term\":\"{term}\",\"locators\":[\"{locator}\"],\"see\":[],"
+    + "\"subheadings\":[{subheadings.join(",")}]}"
+}
+
+test "a revision moves every level once, and the edition has each heading under its parent" {
+  with_server(() => {
+    (eve, _) = (person("eve"), add_pets())
+    old_pages = List.filled_by(12, at => at + 1)
+    upload_pages(1, old_pages.filter(page => page != 6))
+    refused = eve.post("/page-maps/1/apply", "")
+    expect refusal(refused) == "409 unmapped_pages" and refused.int_at("headings.size") == 1
+    expect refused.json_at("headings.0.path") == `["cats","breeds","Siamese"]`
+    expect refused.json_at("headings.0.pages") == `["6"]`
+
+    upload_pages(2, old_pages)
+    for _ in 0..2 { expect eve.post("/page-maps/2/apply", "").status() == 200 }
+    expect publish_as("eve").status() == 201
+    breeds = entry_json("breeds", "105", [entry_json("Siamese", "106")])
+    cats = entry_json("cats", "101", [breeds, entry_json("diet", "110-112")])
+    expect eve.get("/publication").json_at("headings") == "[{cats},{entry_json("dogs", "102")}]"
   })
 }
 

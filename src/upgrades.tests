@@ -71,8 +71,10 @@ test "data from before subheadings keeps its references and its edition, and its
     expect heading_at("felines").json_at("see") == `["cats"]`
 
     edition = ann.get("/publication")
-    expect edition.json_at("headings.0") == `{"term":"cats","locators":["1"],"see":[]}`
-    expect edition.json_at("headings.1") == `{"term":"felines","locators":[],"see":["cats"]}`
+    expect edition.json_at("headings.0")
+      == `{"term":"cats","locators":["1"],"see":[],"subheadings":[]}`
+    expect edition.json_at("headings.1")
+      == `{"term":"felines","locators":[],"see":["cats"],"subheadings":[]}`
     expect person("eve").post("/publication", "").status() == 201
   })
 }
