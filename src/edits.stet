@@ -11,7 +11,7 @@ pub fn add(edit state: State, id: Str, layout: Int, parent: Text?, entry: Entry)
   claim if nesting.is_sound(old state) {
     succeeds
       == ((old state).layout.stamp == layout
-        and nesting.has_room(old state, parent)
+        and nesting.has_room(old state, id, parent)
         and is_free(old state, id, parent, entry.term))
   }
 
@@ -23,18 +23,33 @@ pub fn add(edit state: State, id: Str, layout: Int, parent: Text?, entry: Entry)
   claim changes_only(old state, state, id)
 
   layouts.check_is_current(state, layout)
-  nesting.check_place(state, parent)
+  nesting.check_place(state, id, parent)
   heading = Heading { entry, version: 1, parent }
   check_term_is_free(state, id, parent, entry.term)
   state.insert_heading(id, heading)
   heading
 }
 
-pub fn rewrite(edit state: State, id: Str, version: Int, layout: Int, entry: Entry) -> Heading {
+// With no `new_parent` the heading stays where it is, and with `some(none)` it's a main heading.
+pub fn rewrite(
+  edit state: State,
+  id: Str,
+  version: Int,
+  layout: Int,
+  new_parent: Text??,
+  entry: Entry,
+) -> Heading {
   spec is_current =
     (old state).layout.stamp == layout and (old state).headings.row(id)?.version == version
-  spec place = nesting.parent_of(old state, id)
-  claim succeeds == (is_current and is_free(old state, id, place, entry.term))
+  spec place = new_parent else nesting.parent_of(old state, id)
+  claim if nesting.is_sound(old state) {
+    succeeds
+      == (is_current
+        and nesting.has_room(old state, id, place)
+        and is_free(old state, id, place, entry.term))
+  }
+
+  claim if succeeds { is_current }
   claim if succeeds {
     result.entry == entry and result.parent == place and state.headings.row(id) == result
   }
@@ -43,7 +58,9 @@ pub fn rewrite(edit state: State, id: Str, version: Int, layout: Int, entry: Ent
   claim changes_only(old state, state, id)
 
   layouts.check_is_current(state, layout)
-  parent = current_heading(state, id, version).parent
+  old_parent = current_heading(state, id, version).parent
+  parent = new_parent else old_parent
+  if parent != old_parent { nesting.check_place(state, id, parent) }
   heading = Heading { entry, version: stamps.after(version), parent }
   check_term_is_free(state, id, parent, entry.term)
   state.put_heading(id, heading)

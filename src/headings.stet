@@ -115,13 +115,13 @@ fn create(caller: SignedIn<Text>, request: Request, new: NewHeading) -> Response
   })
 }
 
-// The lists have no default, so a client that forgets one doesn't erase it. `id`, `parent` and
-// `path` are allowed so that a client can send back the copy that it read.
+// The lists have no default, so a client that forgets one doesn't erase it. `id` and `path` are
+// allowed so that a client can send back the copy that it read.
 data EditedHeading is Json {
   id: Text? = none,
   version: Int,
   layout: Int,
-  parent: Text? = none,
+  parent: Text?? = none,
   path: json.RawJson? = none,
   term: Typed,
   locators: List<Locator>,
@@ -130,10 +130,11 @@ data EditedHeading is Json {
 
 fn update(caller: SignedIn<Text>, request: Request, id: Str, edited: EditedHeading) -> Response {
   // It's the client's own version and layout that are checked, and not ones that were read here.
-  claim before edits.rewrite(_, saved_id, version, layout, saved) {
+  claim before edits.rewrite(_, saved_id, version, layout, parent, saved) {
     saved_id == id
       and version == edited.version
       and layout == edited.layout
+      and parent == edited.parent
       and is_as_sent(saved, edited.term, edited.locators, edited.see)
   }
 
@@ -143,7 +144,7 @@ fn update(caller: SignedIn<Text>, request: Request, id: Str, edited: EditedHeadi
 
   entry = read_entry(edited.term, edited.locators, edited.see)
   database.write(request, caller, (state, _) => {
-    heading = edits.rewrite(edit state, id, edited.version, edited.layout, entry)
+    heading = edits.rewrite(edit state, id, edited.version, edited.layout, edited.parent, entry)
     http.json_of(200, view(state, id, heading))
   })
 }

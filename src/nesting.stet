@@ -58,18 +58,37 @@ pub fn has_subheadings(state: State, id: Str) -> Bool {
   state.headings.count_by(it => it.parent, id) > 0
 }
 
-// A new heading may stand under this parent.
-pub spec fn has_room(state: State, parent: Text?) -> Bool {
-  not is_missing(state, parent) and parent_of(state, parent_of(state, parent)) is none
+// The parent exists, and with this heading under it, no heading would be below the third level or
+// under itself.
+pub spec fn has_room(state: State, id: Str, parent: Text?) -> Bool {
+  not is_missing(state, parent) and every other: Text {
+    first = parent_if_filed(state, id, parent, other)
+    second = parent_if_filed(state, id, parent, first)
+    parent_if_filed(state, id, parent, second) is none
+  }
 }
 
-pub fn check_place(state: State, parent: Text?) {
-  claim if is_sound(state) { succeeds == has_room(state, parent) }
+spec fn parent_if_filed(state: State, id: Str, parent: Text?, other: Text?) -> Text? {
+  if other == id { parent } else { parent_of(state, other) }
+}
+
+// Refuses to put a new heading, or a saved one with all that stands under it, where it doesn't fit.
+pub fn check_place(state: State, id: Str, parent: Text?) {
+  claim if is_sound(state) { succeeds == has_room(state, id, parent) }
 
   parent_id = parent else return
-  level = state.headings.read(parent_id, it => path_of(state, it).size)
+  levels_above = state.headings.read(parent_id, it => path_of(state, it).size)
     else fail error.conflict("no heading has the id in `parent`", code: "missing_parent")
-  if level >= max_levels {
-    fail error.conflict("a heading can't be below the third level", code: "bad_nesting")
+
+  // Under one of its own subheadings, a heading would take at least four levels by this count.
+  if parent_id == id or levels_above + levels_from(state, id) > max_levels {
+    fail error.conflict("no heading can be under itself or on a fourth level", code: "bad_nesting")
   }
+}
+
+// How many levels this heading and those under it take.
+fn levels_from(state: State, id: Str) -> Int {
+  subheadings = state.headings.all_with_key(it => it.parent, id).keys()
+  if subheadings.is_empty() { return 1 }
+  if subheadings.any(subheading => has_subheadings(state, subheading)) { 3 } else { 2 }
 }

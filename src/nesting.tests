@@ -1,7 +1,7 @@
 import tasks
-import server/scenarios
+import server/scenarios { power_loss, start }
 import ./scenes {
-  add_pets, copy_of, delete_copy, person, post_under, refusal, save_with, with_server,
+  Pets, add_pets, copy_of, delete_copy, person, post_under, refile, refusal, save_with, with_server,
 }
 
 with scenarios
@@ -56,6 +56,87 @@ test "a copy stays current when the heading above it is renamed, and its path is
     for path in [`["dogs","diet"]`, "[]", "null", "7"] {
       expect save_with(copy_of(pets.diet), "path", path).json_at("path") == `["felines","diet"]`
     }
+  })
+}
+
+test "a heading is refiled with all that's under it, and only its own copies are outdated" {
+  with_server(() => {
+    pets = add_pets()
+    (breeds, others) = (copy_of(pets.breeds), [pets.cats, pets.dogs, pets.diet].map(copy_of))
+    expect refile(breeds, pets.dogs).json_at("path") == `["dogs","breeds"]`
+    siamese = copy_of(pets.siamese)
+    expect siamese.json_at("path") == `["dogs","breeds","Siamese"]`
+      and siamese.int_at("version") == 1
+    for held in others { expect copy_of(held.text_at("id")).body == held.body }
+    expect refusal(refile(breeds, pets.cats)) == "409 outdated_version"
+
+    no_parent = copy_of(pets.breeds).body.replace("\"parent\":\"{pets.dogs}\",", "")
+    expect not no_parent.contains("parent")
+    expect person("ann").put("/headings/{pets.breeds}", no_parent).text_at("parent") == pets.dogs
+    expect refile(copy_of(pets.breeds), none).json_at("path") == `["breeds"]`
+  })
+}
+
+test "a refiling can't put a heading under itself, or any heading on a fourth level" {
+  with_server(() => {
+    Pets { cats, dogs, diet, breeds, siamese } = add_pets()
+    before = person("ann").get("/headings").body
+    for (id, parent) in [
+      (dogs, dogs),
+      (cats, breeds),
+      (cats, dogs),
+      (cats, siamese),
+      (breeds, siamese),
+      (breeds, diet),
+      (dogs, siamese),
+    ] {
+      expect refusal(refile(copy_of(id), parent)) == "409 bad_nesting"
+    }
+
+    expect person("ann").get("/headings").body == before
+    expect refile(copy_of(dogs), diet).json_at("path") == `["cats","diet","dogs"]`
+  })
+}
+
+test "a refiling is refused for its version first, then its place, and then its term" {
+  with_server(() => {
+    pets = add_pets()
+    (outdated, other) = (copy_of(pets.breeds), post_under(pets.diet, "breeds"))
+    breeds = refile(outdated, pets.cats)
+    expect refusal(refile(outdated, "nothing")) == "409 outdated_version"
+    expect refusal(refile(breeds, "nothing")) == "409 missing_parent"
+    expect refusal(refile(breeds, pets.diet)) == "409 bad_nesting"
+    expect refusal(refile(other, pets.cats)) == "409 term_taken"
+  })
+}
+
+test "of two headings that are refiled under each other at once, just one is" {
+  with_server(() => {
+    held = [copy_of(add_pets().dogs), post_under(none, "emus")]
+    replies = simulate(only: [], () => {
+      tasks.map_index(2, at => refile(held[at], held[1 - at].text_at("id")))
+    })
+
+    expect replies.count(it => it.status() == 200) == 1
+    expect replies.any(it => it.status() == 409 and it.text_at("error") == "bad_nesting")
+  })
+}
+
+test "whatever fails as a branch is refiled and added to at once, it never gets a fourth level" {
+  with_server(() => {
+    pets = add_pets()
+    (dogs, hounds) = (copy_of(pets.dogs), post_under(pets.dogs, "hounds").text_at("id"))
+    (refiled, added) = simulate(() => {
+      tasks.all(() => refile(dogs, pets.cats), () => post_under(hounds, "beagles"))
+    })
+
+    power_loss()
+    start([])
+    is_refiled = copy_of(hounds).json_at("path") == `["cats","dogs","hounds"]`
+    is_added = person("ann").get("/headings").int_at("headings.size") == 7
+    expect not (is_refiled and is_added)
+    if refiled.end is :status(200) { expect is_refiled }
+    if added.end is :status(201) { expect is_added }
   })
 }
 

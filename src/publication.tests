@@ -1,8 +1,8 @@
 import tasks
 import server/scenarios { Reply, power_loss, start }
 import ./scenes {
-  add_heading, add_pets, copy_of, post_under, save_with, current_layout, person, refusal, shifted,
-  with_server,
+  add_heading, add_pets, copy_of, post_under, refile, save_with, current_layout, person, refusal,
+  shifted, with_server,
 }
 
 with scenarios
@@ -83,7 +83,12 @@ test "a reference finds a subheading only by its whole path, as it is now" {
     expect save_with(nutrition, "see", `[["cats","diet"],"dogs"]`).status() == 200
     expect publish_as("eve").status() == 201
 
-    expect save_with(copy_of(pets.cats), "term", `"felines"`).status() == 200
+    changed = match each("refile it", "rename its parent") {
+      "refile it" => refile(copy_of(pets.diet), pets.dogs)
+      else => save_with(copy_of(pets.cats), "term", `"felines"`)
+    }
+
+    expect changed.status() == 200
     expect publish_as("eve").json_at("missing") == `[{"heading":"nutrition","see":["cats","diet"]}]`
   })
 }

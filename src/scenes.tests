@@ -60,6 +60,10 @@ pub fn save_with(held: Reply, field: Str, value: Str) -> Reply {
   person("bo").put("/headings/{held.text_at("id")}", body)
 }
 
+pub fn refile(held: Reply, parent: Text?) -> Reply {
+  save_with(held, "parent", json.encode(parent))
+}
+
 pub fn delete_copy(held: Reply) -> Reply {
   person("bo").delete("/headings/{held.text_at("id")}?version={held.int_at("version")}")
 }
