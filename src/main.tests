@@ -12,6 +12,7 @@ const all_terms: List<Text> = ["a", "b", "c", "d"]
 const page_count = 9
 
 type Span = (Int, Int)
+type Terms = List<Text>
 
 // A heading as a client reads it, and sends it back.
 data HeadingCopy {
@@ -22,7 +23,7 @@ data HeadingCopy {
   path: List<Text>,
   term: Text,
   locators: List<Text>,
-  see: List<Text>,
+  see: List<json.RawJson>,
 }
 
 HeadingCopy is Json { writes_null = true }
@@ -31,7 +32,15 @@ HeadingCopy is Json { writes_null = true }
 // takes back. It learns from the replies what the server calls each one.
 data HeldCopy { shown: HeadingCopy, version: Int, layout: Int }
 
-data ModelHeading { id: Text, version: Int, term: Text, spans: List<Span>, see: List<Text> }
+data ModelHeading {
+  id: Text,
+  version: Int,
+  parent: Text?,
+  term: Text,
+  spans: List<Span>,
+  see: List<Terms>,
+}
+
 data ModelRevision { from_layout: Int, map: Map<Int, Span>, is_applied: Bool = false }
 
 data ModelBackup {
@@ -58,6 +67,22 @@ fn written(spans: [Span]) -> List<Text> {
   spans.map(((first, last)) => if first == last { "{first}" } else { "{first}-{last}" })
 }
 
+fn named(paths: [Terms]) -> List<json.RawJson> {
+  paths.map(path => if path is [term] { json.encode_raw(term) } else { json.encode_raw(path) })
+}
+
+// It's cut off after four terms, since a heading that's under itself has no end of them.
+fn path_in(headings: [ModelHeading], heading: ModelHeading) -> Terms {
+  var path: Terms = [heading.term], parent = heading.parent
+  while path.size < 4 {
+    above = headings.first_where(it => parent == it.id) else break
+    path.insert(0, above.term)
+    parent = above.parent
+  }
+
+  path
+}
+
 fn tidied<T: Ordered + Equal + Copy + Owned>(items: [T]) -> List<T> {
   var ordered = items.sorted()
   ordered.dedup()
@@ -69,12 +94,28 @@ fn Model.draw_span(edit self, max_pages: Int) -> Span {
   (first, min(first + @rng.below(max_pages), page_count))
 }
 
+// It's often that of a heading, but it may lead nowhere.
+fn Model.draw_path(edit self) -> Terms {
+  if @headings.get(@rng.below(2 * @headings.size + 1)) is some(heading) {
+    return path_in(@headings, heading)
+  }
+
+  List.filled_by(1 + @rng.below(5) / 2, _ => all_terms[@rng.below(4)])
+}
+
+// It may be none, the heading itself, or one that's been deleted or undone.
+fn Model.draw_parent(edit self) -> Text? {
+  if @rng.below(3) == 0 { return none }
+  @draw_copy()?.shown.id
+}
+
 fn Model.draw_heading(edit self) -> ModelHeading {
   spans = List.filled_by(@rng.below(3), _ => @draw_span(4))
-  see = List.filled_by(@rng.below(5) / 2, _ => all_terms[@rng.below(4)])
+  see = List.filled_by(@rng.below(5) / 2, _ => @draw_path())
   ModelHeading {
     id: "",
     version: @request,
+    parent: @draw_parent(),
     term: all_terms[@rng.below(4)],
     spans: tidied(spans),
     see: tidied(see),
@@ -93,36 +134,54 @@ fn Model.shown_layout(self, layout: Int) -> Int { @shown_layouts.get(layout) els
 // It's usually recent, but it may be outdated, undone, or of a heading that's been deleted.
 fn Model.draw_copy(edit self) -> HeldCopy? { @copies.get(@copies.size - 1 - @rng.below(4)) }
 
-fn Model.is_taken(self, heading: ModelHeading) -> Bool {
-  @headings.any(other => other.term == heading.term and other.id != heading.id)
+// Puts the heading in a copy of the index, and says what's then wrong with that.
+fn Model.objection_to(self, heading: ModelHeading) -> Text? {
+  others = @headings.filter(it => it.id != heading.id)
+  tried = others + [heading]
+  if heading.parent is some(id) and not tried.any(it => it.id == id) { return "409 missing_parent" }
+  if tried.any(it => path_in(tried, it).size > 3) { return "409 bad_nesting" }
+  if others.any(it => path_in(tried, it) == path_in(tried, heading)) { return "409 term_taken" }
+  none
 }
 
 fn Model.add(edit self) {
   (heading, layout) = (@draw_heading(), @draw_layout())
   body = json.object()
     .put("layout", @shown_layout(layout))
+    .put("parent", heading.parent)
     .put("term", heading.term)
     .put("locators", written(heading.spans))
-    .put("see", heading.see)
+    .put("see", named(heading.see))
   reply = person("ann").post("/headings", body.finish())
-  is_accepted = layout == @layout and not @is_taken(heading)
-  expect reply.status() == if is_accepted { 201 } else { 409 }
-  if is_accepted {
+  if layout != @layout {
+    expect refusal(reply) == "409 outdated_layout"
+  } else if @objection_to(heading) is some(objection) {
+    expect refusal(reply) == objection
+  } else {
+    expect reply.status() == 201
     @headings.push(ModelHeading { ..heading, id: reply.text_at("id") })
   }
 }
 
 fn Model.rewrite(edit self) {
   held = @draw_copy() else return
-  heading = ModelHeading { ..@draw_heading(), id: held.shown.id }
+  var heading = ModelHeading { ..@draw_heading(), id: held.shown.id }
+  if @rng.below(2) == 0 { heading.parent = held.shown.parent }
   sent = HeadingCopy {
     ..held.shown,
+    parent: heading.parent,
     term: heading.term,
     locators: written(heading.spans),
-    see: heading.see,
+    see: named(heading.see),
   }
 
-  reply = person("bo").put("/headings/{sent.id}", json.encode(sent))
+  // If it's left out, the parent of a copy that's current has to stay.
+  var body = json.encode(sent)
+  if sent.parent == held.shown.parent and @rng.below(2) == 0 {
+    body = body.replace("\"parent\":{json.encode(sent.parent)},", "")
+  }
+
+  reply = person("bo").put("/headings/{sent.id}", body)
 
   at = @headings.find_where(it => it.id == sent.id)
   if held.layout != @layout {
@@ -130,8 +189,8 @@ fn Model.rewrite(edit self) {
   } else if at is some(place) {
     if @headings[place].version != held.version {
       expect refusal(reply) == "409 outdated_version"
-    } else if @is_taken(heading) {
-      expect refusal(reply) == "409 term_taken"
+    } else if @objection_to(heading) is some(objection) {
+      expect refusal(reply) == objection
     } else {
       expect reply.status() == 200
       @headings[place] = heading
@@ -143,13 +202,18 @@ fn Model.rewrite(edit self) {
 
 fn Model.delete(edit self) {
   held = @draw_copy() else return
-  status = person("bo").delete("/headings/{held.shown.id}?version={held.shown.version}").status()
+  reply = person("bo").delete("/headings/{held.shown.id}?version={held.shown.version}")
   if @headings.find_where(it => it.id == held.shown.id) is some(at) {
-    is_accepted = @headings[at].version == held.version
-    expect status == if is_accepted { 204 } else { 409 }
-    if is_accepted { _ = @headings.remove(at) }
+    if @headings[at].version != held.version {
+      expect refusal(reply) == "409 outdated_version"
+    } else if @headings.any(it => it.parent == held.shown.id) {
+      expect refusal(reply) == "409 has_subheadings"
+    } else {
+      expect reply.status() == 204
+      _ = @headings.remove(at)
+    }
   } else {
-    expect status == 404
+    expect reply.status() == 404
   }
 }
 
@@ -219,16 +283,16 @@ fn Model.apply(edit self) {
   }
 }
 
-// A reader who starts at `term` may meet a missing heading, or take more than `steps` steps.
-fn Model.gets_lost(self, term: Str, steps: Int) -> Bool {
-  heading = @headings.first_where(it => it.term == term) else return true
+// A reader who starts at `path` may meet a missing heading, or take more than `steps` steps.
+fn Model.gets_lost(self, path: Terms, steps: Int) -> Bool {
+  heading = @headings.first_where(it => path_in(@headings, it) == path) else return true
   steps < 0 or heading.see.any(target => @gets_lost(target, steps - 1))
 }
 
 fn Model.publish(edit self) {
-  is_sound = not @headings.any(it => @gets_lost(it.term, @headings.size))
+  is_sound = not @headings.any(it => @gets_lost(path_in(@headings, it), @headings.size))
   expect person("eve").post("/publication", "").status() == if is_sound { 201 } else { 409 }
-  if is_sound { @edition = @headings.sorted_by(it => it.term) }
+  if is_sound { @edition = @headings }
 }
 
 fn Model.take_backup(edit self) {
@@ -261,45 +325,64 @@ fn Model.read_copy(edit self, heading: ModelHeading, shown_version: Int) -> Head
     id: heading.id,
     version: shown_version,
     layout: @shown_layout(@layout),
-    parent: none,
-    path: [heading.term],
+    parent: heading.parent,
+    path: path_in(@headings, heading),
     term: heading.term,
     locators: written(heading.spans),
-    see: heading.see,
+    see: named(heading.see),
   }
 
   _ = @copies.push_unique(HeldCopy { shown, version: heading.version, layout: @layout })
   shown
 }
 
+fn filed_under(headings: [ModelHeading], parent: Text?) -> List<ModelHeading> {
+  headings.filter(it => it.parent == parent).sorted_by(it => it.term)
+}
+
+fn in_reading_order(headings: [ModelHeading], parent: Text?) -> List<ModelHeading> {
+  filed_under(headings, parent).flat_map(it => [it] + in_reading_order(headings, it.id))
+}
+
 data PublishedHeading is Json {
   term: Text,
   locators: List<Text>,
-  see: List<Text>,
-  subheadings: List<Text> = [],
+  see: List<json.RawJson>,
+  subheadings: json.RawJson,
+}
+
+fn published_under(headings: [ModelHeading], parent: Text?) -> json.RawJson {
+  json.encode_raw(filed_under(headings, parent).map(it => PublishedHeading {
+    term: it.term,
+    locators: written(it.spans),
+    see: named(it.see),
+    subheadings: published_under(headings, it.id),
+  }))
+}
+
+// Reads the whole list, in pages of a random size.
+fn Model.read_list(edit self) -> List<HeadingCopy> {
+  var listed = List<HeadingCopy>(), cursor: Text = ""
+  loop {
+    page = person("ann").get("/headings?limit={1 + @rng.below(8)}&cursor={cursor}")
+    listed.append(json.decode_strict<List<HeadingCopy>>(page.json_at("headings")))
+    if page.json_at("next") == "null" { return listed }
+    cursor = page.text_at("next")
+  }
 }
 
 fn Model.compare(edit self) {
-  listed = person("ann").get("/headings")
-  var current = List<HeadingCopy>()
-  for at, heading in @headings.sorted_by(it => it.term) {
-    current.push(@read_copy(heading, listed.int_at("headings.{at}.version")))
-  }
-
-  expect listed.json_at("headings") == json.encode(current)
+  listed = @read_list()
+  expected = in_reading_order(@headings, none)
+  expect listed.size == @headings.size and expected.size == @headings.size
+  for at, heading in expected { expect listed[at] == @read_copy(heading, listed[at].version) }
 
   last_applied = @revisions.find_last_where(it => it.is_applied).map(at => at + 1) else 0
   expect person("ann").get("/page-maps").int_at("last_applied") == last_applied
 
   published = person("ann").get("/publication")
   if @edition is some(headings) {
-    expected = headings.map(it => PublishedHeading {
-      term: it.term,
-      locators: written(it.spans),
-      see: it.see,
-    })
-
-    expect published.json_at("headings") == json.encode(expected)
+    expect published.json_at("headings") == published_under(headings, none).json()
   } else {
     expect published.status() == 404
   }
