@@ -4,6 +4,8 @@ import ./terms { Term, Typed }
 
 pub const max_levels = 3
 
+pub type Level = Int where 1 <= it <= max_levels
+
 pub type TermPath = List<Term> where 1 <= it.size <= max_levels, "must have 1 to 3 terms"
 
 // Sorts in reading order, since a list comes just before those that begin with it.

@@ -4,11 +4,12 @@ import json { Json }
 import server/http { Request, Response, SignedIn, Staff }
 import server/verbs { Verbs }
 import ./nesting
+import ./outlines { Listing }
 import ./pages { Locator }
 import ./paths { Name }
 import ./quotas
 import ./references { Faults, Reference }
-import ./state { database, Edition, Entry, Heading, Listing, State }
+import ./state { database, Edition, Entry, Heading, Line, State }
 import ./terms { Term }
 
 pub fn add_routes(edit router: http.Router<Text>) {
@@ -28,9 +29,9 @@ fn publish(edit state: State, editor: Str, now: Moment) -> Faults {
   claim if not result.is_empty() { identical(state, old state) }
   claim if result.is_empty() {
     state.editions.row(state.last_edition) is some(edition)
-      and edition.entries == entries_of(old state)
+      and outlines.listings_in(edition.entries) == entries_of(old state)
       and edition.layout == (old state).layout
-      and references.is_sound(edition.entries)
+      and references.is_sound(outlines.listings_in(edition.entries))
       and edition.published_by == editor
       and edition.published_at == now
       and state.last_edition == (old state).last_edition + 1
@@ -39,10 +40,11 @@ fn publish(edit state: State, editor: Str, now: Moment) -> Faults {
   // The headings, the revisions and the layout stay as they were.
   claim state.differs_only_in_editions(old state)
 
-  entries = entries_of(state)
-  faults = references.faults(entries)
+  listings = entries_of(state)
+  faults = references.faults(listings)
   if not faults.is_empty() { return faults }
 
+  entries = outlines.lines_of(listings)
   state.editions.remove(state.last_edition)
   state.last_edition += 1
   edition = Edition { layout: state.layout, published_by: editor, published_at: now, entries }
@@ -129,15 +131,23 @@ data EntryView is Json {
   subheadings: List<EntryView>,
 }
 
-// The entries' paths are the same above `level`. They're in reading order, so each heading is the
-// first of a run that has just what stands under it.
-fn view_entries(entries: [Listing], level: Int) -> List<EntryView> {
-  entries.chunks_by(it => it.path[level]).map(run => EntryView {
-    term: run[0].path[level],
-    locators: run[0].locators,
-    see: run[0].see.map(paths.name_of),
-    subheadings: view_entries(run[1..], level + 1),
-  })
+// A heading has under it all the lines that follow, up to the next at its own level.
+fn view_entries(lines: [Line]) -> List<EntryView> {
+  var views = List<EntryView>(), rest = lines
+  while rest.first() is some(Line { level, entry }) {
+    below = rest[1..]
+    end = below.find_where(it => it.level <= level) else below.size
+    views.push(EntryView {
+      term: entry.term,
+      locators: entry.locators,
+      see: entry.see.map(paths.name_of),
+      subheadings: view_entries(below[..end]),
+    })
+
+    rest = below[end..]
+  }
+
+  views
 }
 
 data EditionView is Json {
@@ -159,7 +169,7 @@ fn show(_: SignedIn<Text>, request: Request) -> Response {
       last_applied: layout.revision,
       published_by,
       published_at,
-      headings: view_entries(entries, level: 0),
+      headings: view_entries(entries),
     }
 
     http.json(200, json.encode_deep(edition) catch _ { panic("there are just three levels") })

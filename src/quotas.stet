@@ -9,9 +9,9 @@ const max_references = 50_000
 const max_cited_pages = 1_000_000
 const max_revisions = 1000
 
-// For routes that go through the whole index. The largest takes up to about a second, which is all
-// that a change usually gets.
-pub const whole_index = http.Options { cpu: 20s }
+// For routes that go through the whole index. The largest takes a few seconds, and with the longest
+// paths its faults alone are 75 MB, so a request's usual limits are too low.
+pub const whole_index = http.Options { cpu: 20s, memory: 1 << 30 }
 
 // A range counts as all of its pages, since a move looks up each one and may split it there.
 pub fn cited_pages(entry: Entry) -> Size { entry.locators.sum(it => it.last - it.first + 1) }

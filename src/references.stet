@@ -2,8 +2,8 @@
 part proofs/references
 
 import ./circles { Graph }
+import ./outlines { Listing }
 import ./paths { TermPath }
-import ./state { Listing }
 
 pub data Reference { heading: TermPath, see: TermPath }
 

@@ -4,9 +4,10 @@ import server/store
 import ./access
 import ./layouts
 import ./nesting
+import ./outlines
 import ./page_maps { PageMap }
 import ./pages { Locator }
-import ./paths { TermPath }
+import ./paths { Level, TermPath }
 import ./quotas
 import ./references
 import ./stamps
@@ -19,24 +20,24 @@ pub data Entry { term: Term, locators: List<Locator>, see: List<TermPath> }
 pub Entry is store.Row {
   version = 2
 
-  fn upgrade(take old: FlatEntry) -> Entry {
-    Entry { term: old.term, locators: old.locators, see: old.see.map(term => TermPath([term])) }
-  }
+  fn upgrade(take old: FlatEntry) -> Entry { old.with_paths() }
 }
 
-// An entry along with its place in the index, as an edition has it.
-pub data Listing { path: TermPath, locators: List<Locator>, see: List<TermPath> }
+// A heading in an edition.
+pub data Line { level: Level, entry: Entry }
 
-pub Listing is store.Row {
+pub Line is store.Row {
   version = 2
 
-  fn upgrade(take old: FlatEntry) -> Listing {
-    Listing { path: [old.term], locators: old.locators, see: old.see.map(term => TermPath([term])) }
-  }
+  fn upgrade(take old: FlatEntry) -> Line { Line { level: 1, entry: old.with_paths() } }
 }
 
 // What both of those were saved as, while every heading was a main heading.
 data FlatEntry { term: Term, locators: List<Locator>, see: List<Term> }
+
+fn FlatEntry.with_paths(take self) -> Entry {
+  Entry { term: @term, locators: @locators, see: @see.map(term => TermPath([term])) }
+}
 
 // `version` is a stamp that rises with each change, so it tells a current copy from an outdated
 // one. `parent` is the id of the heading that this one stands under.
@@ -84,12 +85,7 @@ pub Layout is store.Row {
 pub data Revision { from_layout: Int, map: PageMap, is_applied: Bool = false }
 
 // The index as it was published. Later edits and moves don't touch it.
-pub data Edition {
-  layout: Layout,
-  published_by: Text,
-  published_at: Moment,
-  entries: List<Listing>,
-}
+pub data Edition { layout: Layout, published_by: Text, published_at: Moment, entries: List<Line> }
 
 pub type State {
   // by id
@@ -184,7 +180,7 @@ pub State is saved_state.Stored {
 
     editions_are_sound = editions.all_changes(before.editions, (_, _, new_edition) => {
       edition = new_edition else return true
-      references.faults(edition.entries).is_empty()
+      references.faults(outlines.listings_in(edition.entries)).is_empty()
     })
 
     kept_sound = tx.keeps_rule("an edition has no faulty references", editions_are_sound)

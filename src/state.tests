@@ -70,7 +70,10 @@ test "a revision, old or new, can't be marked applied unless the layout moves to
 }
 
 fn add_edition(edit state: State, see: List<TermPath>) {
-  entries: List<Listing> = [Listing { path: ["cats"], locators: [], see }]
+  entries: List<Line> = [
+    Line { level: 1, entry: Entry { term: "cats", locators: [], see: [] } },
+    Line { level: 2, entry: Entry { term: "diet", locators: [], see } },
+  ]
   state.editions.insert(1, Edition {
     layout: state.layout,
     published_by: "eve",
@@ -80,9 +83,11 @@ fn add_edition(edit state: State, see: List<TermPath>) {
 }
 
 test "an edition takes an editor, and has no faulty references" {
+  faulty = TermPath(each(["cats", "diet"], ["diet"], ["dogs"]))
   expect is_allowed(editor_role, state => add_edition(edit state, []))
+  expect is_allowed(editor_role, state => add_edition(edit state, [["cats"]]))
   expect not is_allowed(indexer_role, state => add_edition(edit state, []))
-  expect not is_allowed(editor_role, state => add_edition(edit state, [[each("cats", "dogs")]]))
+  expect not is_allowed(editor_role, state => add_edition(edit state, [faulty]))
 }
 
 pub fn empty_state() -> State { State {} }

@@ -2,12 +2,10 @@
 // one circle of references, and a million cited pages that a revision scatters one by one.
 import exec
 import json { Json }
-import settings
 import tasks
-import web
+import ./driver { call, scattered, start, term, timed }
 
 const heading_count = 50_000
-const page_count = 20_000
 
 data Heading is Json {
   id: Text? = none,
@@ -24,53 +22,6 @@ data Applied is Json { already_applied: Bool }
 data Entry is Json { term: Text, locators: List<Text> }
 data Edition is Json { headings: List<Entry> }
 
-fn start() -> exec.Child {
-  program = settings.program("PROGRAM") else panic("PROGRAM isn't set")
-  options = exec.Start {
-    output: :pipe,
-    env: [
-      exec.Variable { name: "INDEXER_TOKENS", value: "ann:the-token-of-an-indexer" },
-      exec.Variable { name: "EDITOR_TOKENS", value: "eve:the-token-of-an-editor" },
-    ],
-    overrides: exec.any_environment(),
-  }
-
-  :started(server) = exec.start(program, options) else panic("the server didn't start")
-  if Exec.stream(server, :output)?.next() is none { panic("the server didn't start") }
-  server
-}
-
-fn call<T: Json + Owned>(
-  api: web.Client,
-  method: Str,
-  path: Url,
-  status: Int,
-  body: Str = "",
-) -> T {
-  request = web.Request {
-    method,
-    body: :bytes("application/json", body),
-    max_body: 100 << 20,
-    timeout: 120s,
-  }
-
-  :response(response) = api.send(path, request) else panic("{method} {path} got no response")
-  if response.status != status {
-    panic("{method} {path} got {response.status}: {response.lossy_text().first_bytes(200)}")
-  }
-
-  json.decode<T>(response.body)
-}
-
-fn timed<E>(step: Str, run: fn() fails E) {
-  began = Clock.monotonic()
-  run()
-  Console.print("{step}: {Clock.monotonic() - began}")
-}
-
-// Letters outside ASCII are the slowest to sort.
-fn term(number: Int) -> Text { "Ệ".repeat(81) + number.zero_pad(7) }
-
 fn heading(number: Int) -> Heading {
   first = 10_001 + number % 500 * 20
   Heading {
@@ -81,16 +32,8 @@ fn heading(number: Int) -> Heading {
   }
 }
 
-// Sends neighboring pages far apart, so that every range falls into single pages.
-fn scattered(page: Int) -> Int { page * 7 % page_count + 1 }
-
 fn main() {
-  url = settings.url("URL") else panic("URL isn't set")
-  api = web.Client {
-    site: web.site(url),
-    auth: web.bearer_from_secret("the-token-of-an-editor", url),
-  }
-
+  api = driver.client()
   var server = start()
 
   var last = call<Heading>(api, "POST", "/headings", 201, json.encode(heading(heading_count - 1)))
@@ -119,14 +62,7 @@ fn main() {
   })
 
   timed("move the pages", () => {
-    rows = List.filled_by(page_count, at => "\{\"old\":{at + 1},\"new\":{scattered(at + 1)}}")
-    _ = call<json.Tree>(
-      api,
-      "PUT",
-      "/page-maps/2",
-      201,
-      "\{\"from_layout\":0,\"pages\":[{rows.join(",")}]}",
-    )
+    _ = call<json.Tree>(api, "PUT", "/page-maps/2", 201, driver.scattering_map())
     replies = tasks.map_index(2, _ => call<Applied>(api, "POST", "/page-maps/2/apply", 200))
     if replies.count(it => it.already_applied) != 1 { panic("the revision wasn't applied once") }
   })
