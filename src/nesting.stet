@@ -61,11 +61,14 @@ pub fn has_subheadings(state: State, id: Str) -> Bool {
 // The parent exists, and with this heading under it, no heading would be below the third level or
 // under itself.
 pub spec fn has_room(state: State, id: Str, parent: Text?) -> Bool {
-  not is_missing(state, parent) and every other: Text {
-    first = parent_if_filed(state, id, parent, other)
-    second = parent_if_filed(state, id, parent, first)
-    parent_if_filed(state, id, parent, second) is none
-  }
+  not is_missing(state, parent) and every other: Text { not is_too_deep(state, id, parent, other) }
+}
+
+// With `id` under `parent`, there would still be a heading three steps up from `other`.
+spec fn is_too_deep(state: State, id: Str, parent: Text?, other: Text) -> Bool {
+  first = parent_if_filed(state, id, parent, other)
+  second = parent_if_filed(state, id, parent, first)
+  parent_if_filed(state, id, parent, second) is not none
 }
 
 spec fn parent_if_filed(state: State, id: Str, parent: Text?, other: Text?) -> Text? {
@@ -82,13 +85,35 @@ pub fn check_place(state: State, id: Str, parent: Text?) {
 
   // Under one of its own subheadings, a heading would take at least four levels by this count.
   if parent_id == id or levels_above + levels_from(state, id) > max_levels {
+    proof if is_sound(state) { lowest_is_too_deep(state, id, parent_id) }
     fail error.conflict("no heading can be under itself or on a fourth level", code: "bad_nesting")
   }
 }
 
 // How many levels this heading and those under it take.
 fn levels_from(state: State, id: Str) -> Int {
+  claim 1 <= result <= 3
+  claim (result >= 2) == is_parent(state, id)
+  claim (result == 3) == any other: Text { parent_of(state, parent_of(state, other)) == id }
+
   subheadings = state.headings.all_with_key(it => it.parent, id).keys()
   if subheadings.is_empty() { return 1 }
   if subheadings.any(subheading => has_subheadings(state, subheading)) { 3 } else { 2 }
+}
+
+// The heading that wouldn't fit is the one that's filed, or one that's a level or two under it.
+proof fn lowest_is_too_deep(state: State, id: Str, parent: Text) {
+  require is_sound(state)
+
+  spec above = parent_of(state, parent)
+  claim if parent == id or parent_of(state, above) is not none {
+    is_too_deep(state, id, parent, id)
+  }
+
+  claim every other: Text {
+    if (above is not none and parent_of(state, other) == id)
+        or parent_of(state, parent_of(state, other)) == id {
+      is_too_deep(state, id, parent, other)
+    }
+  }
 }

@@ -141,6 +141,7 @@ fn view_entries(lines: [Line]) -> List<EntryView> {
       term: entry.term,
       locators: entry.locators,
       see: entry.see.map(paths.name_of),
+      // allow(may-not-terminate): each call goes down a level, and there are only three
       subheadings: view_entries(below[..end]),
     })
 

@@ -29,6 +29,8 @@ fn Page.fill(edit self, state: State, parent: Text?, start: Str, passed: [Term],
     is_passed = passed.first() == heading.entry.term
     if not is_passed { @add(state, row.key(), heading, limit) }
     if @next is not none { return }
+
+    // allow(may-not-terminate): each call goes down a level, and there are only three
     @fill(state, row.key(), "", if is_passed { passed[1..] } else { [] }, limit)
   }
 }
