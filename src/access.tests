@@ -18,6 +18,12 @@ fn set_up(name: Str) -> Customer {
     expect ann.put("/headings/{added.text_at("id")}", added.body).status() == 200
   }
 
+  var parent: Text = "null"
+  for term in ["{name} dogs", "breeds", "pugs"] {
+    body = "\{\"layout\":{layout},\"parent\":{parent},\"term\":\"{term}\"}"
+    parent = ann.post("/headings", body).json_at("id")
+  }
+
   spare = ann.post("/headings", "\{\"layout\":{layout},\"term\":\"{name} spare\"}")
   expect ann.delete("/headings/{spare.text_at("id")}?version=1").status() == 204
   expect eve.put("/page-maps/{number}", shifted(layout, 1)).status() == 201
