@@ -33,9 +33,9 @@ upgrade, since an earlier build may refuse data that a later one has saved.
 ## The API
 | Route | Who | What it does |
 |-|-|-|
-| `GET /headings` | all | Lists headings alphabetically. It takes `limit`, `starting_at` (a term) and `cursor` (the last reply's `next`) |
-| `GET /headings/:id` | all | Shows `id`, `version`, `layout`, `term`, `locators` and `see` |
-| `POST /headings` | all | Adds one, from `layout`, `term` and any `locators` and `see` |
+| `GET /headings` | all | Lists the headings of every level, in reading order. It takes `limit`, `starting_at` (a main heading's term) and `cursor` (the last reply's `next`) |
+| `GET /headings/:id` | all | Shows `id`, `version`, `layout`, `parent`, `path`, `term`, `locators` and `see` |
+| `POST /headings` | all | Adds one, from `layout`, `term` and any `parent`, `locators` and `see` |
 | `PUT /headings/:id` | all | Saves an edit. Send back the whole copy that you read, with its `version` and `layout` |
 | `DELETE /headings/:id?version=N` | all | Deletes it |
 | `GET /page-maps` | all | Shows the current `layout`, `last_applied`, the `next_revision` and each revision's status |
@@ -44,9 +44,17 @@ upgrade, since an earlier build may refuse data that a later one has saved.
 | `POST /page-maps/:number/apply` | editors | Moves every locator. A repeat gets 200 with `already_applied: true` |
 | `GET /faults` | all | Lists the `missing` and `circular` references, as `{"heading", "see"}` pairs |
 | `POST /publication` | editors | Publishes the index, or gets 409 with those lists |
-| `GET /publication` | all | Shows the last edition, with its `layout` and `last_applied` |
+| `GET /publication` | all | Shows the last edition, with its `layout` and `last_applied`. Its `headings` are the main ones, and every entry has `subheadings` |
 
 "All" is everyone who has a token. Only `GET /healthz` needs none.
+
+**Subheadings.** There are three levels at most. `parent` is the id of the heading that one stands
+under, or null for a main heading, and `path` is the terms from its main heading down to itself. An
+edit with another `parent` refiles the heading, with all that's under it. One that leaves `parent`
+out keeps the heading where it is, and its `path` is ignored.
+
+**References.** An item of `see` is a main heading's term, or a path of one to three terms, such as
+`["cats", "diet"]`. Replies give a path of one term as the plain term, in `see` and in faults.
 
 **Layouts.** The index starts in layout 0, and applying a revision puts it in a new one. `last_applied`
 is the number of the revision that made a layout, or 0. Page numbers are only accepted in the
@@ -68,9 +76,12 @@ gap. An old page whose text now runs over several pages can be mapped to a range
 | `error` | What to do |
 |-|-|
 | `outdated_version`, `outdated_layout` | Read it again, and redo your change on the new copy |
-| `term_taken` | Edit the heading that has the term |
+| `missing_parent` | Choose a parent that still exists |
+| `bad_nesting` | Choose a parent that leaves no heading under itself or on a fourth level |
+| `has_subheadings` | Delete or refile those first |
+| `term_taken` | Edit the heading that has the term under that parent |
 | `revision_taken`, `wrong_number` | Check `GET /page-maps`, since a colleague may have uploaded it |
-| `unmapped_pages` | Remove the `pages` listed for each of its `headings`, or upload a fuller revision |
+| `unmapped_pages` | Remove the `pages` listed for each of its `headings` (which have `id`, `term` and `path`), or upload a fuller revision |
 | `faulty_references` | Mend the references in `missing` and `circular` |
 | `conflict` | Stay within the quota that the message names |
 
@@ -81,7 +92,9 @@ are about calls that finish, and any change may still be refused by the checks i
 They don't cover a restore, which takes the data back without a change to the store.
 
 **Of every route,** including any that's added later:
-- No edition has a reference to a missing heading or a circle of references.
+- Every subheading stands under a heading that exists, never under itself and never below the third
+  level.
+- No edition has a reference to a missing heading or a circle of references, at any level.
 - The layout changes only by a revision that was made from it and hasn't been applied. That same
   change marks the revision applied and moves every heading, as described below. No revision is
   marked applied in any other way, and none is altered, removed or made unapplied.
@@ -92,39 +105,48 @@ They don't cover a restore, which takes the data back without a change to the st
 **Of today's routes.** The compiler lets a route change a heading only by one of these edits or by a
 move. But a new route could pass in a version that it had just read, in place of the client's, and
 no proof would notice.
-- **Edits.** A new heading is accepted just if it names the current layout and its term is free. An
-  edit also has to name the heading's current version, and a deletion needs only that. The version
-  and layout that are tested are the ones that the client sent. What's saved has every locator and
-  reference that was sent, and no others. Nothing else changes, and a refusal changes nothing.
+- **Edits.** A new heading is accepted just if it names the current layout, any parent exists, no
+  heading would be under itself or on a fourth level, and its term is free under that parent. An
+  edit or a refiling also has to name the heading's current version. A deletion is accepted just if
+  it names that version and the heading has no subheadings. The version and layout that are tested
+  are the ones that the client sent. What's saved has every locator and reference that was sent, and
+  no others, and the parent that was sent, or the same one if an edit left it out. Nothing else
+  changes, not even another heading's version, and a refusal changes nothing.
 - **Uploads.** A page map is accepted just if it lists no old page twice, and is either the next
   revision from the current layout or an exact repeat. A new one is saved unapplied, with just the
   rows that were sent, and nothing else changes.
 - **Moves.** A revision from the current layout is applied just if it has every cited page. If it
   doesn't, nothing changes, and the refusal has just the headings that cite other pages, each with
-  just those pages. Once it's applied, a repeat succeeds and changes nothing. A move leaves the
-  published edition alone.
+  its path and just those pages. Once it's applied, a repeat succeeds and changes nothing. A move
+  leaves the published edition alone.
 - **A moved heading** cites all the pages that its old pages went to, and no others. Each range is
   split at its gaps and nowhere else, and separate locators are never joined, though exact repeats
-  become one. Its term and its references stay as they were.
+  become one. Its term, its parent and its references stay as they were.
 - **Publication** is refused just if a reference is missing its heading or is on a circle, and
   `missing` and `circular` have just those references. The search for them always ends, and never
-  panics. A refusal changes nothing. An edition has the entries of all the headings and no others,
-  and publishing leaves the headings, the revisions and the layout alone.
+  panics. A refusal changes nothing. What's published is the entries of all the headings, each with
+  its own path, and no others or extra ones. Publishing leaves the headings, the revisions and the
+  layout alone.
 - The routes that upload, apply and publish ask for an editor.
 
 ## What's checked as it runs
-Each change to the store is refused if it goes over a quota, gives two headings one term, takes a
-version or a layout to 2^53, or is an indexer's and touches anything but headings.
+Each change to the store is refused if it goes over a quota, gives two headings under one parent the
+same term, takes a version or a layout to 2^53, or is an indexer's and touches anything but
+headings. An edition is saved with levels in place of paths, and each publication checks that those
+put every heading under its own parent.
 
 ## What's only tested
 - Reading and writing JSON, including a locator's text, and putting the proved answers in replies.
+  That includes nesting an edition's `subheadings`.
+- Which refusal is given when several apply.
 - That what a restore undid is refused, and that what's current in the backup is current again.
-- That data from before versions and layouts took random steps still opens (src/upgrades.tests).
+- That data from before subheadings, or before versions and layouts took random steps, still opens
+  with its copies current (src/upgrades.tests).
 - How a term is tidied, that a tidy one stays as it is, and which terms are refused. The proofs
   about edits take that as given.
-- The order of headings and references, and that a refusal or an edition lists nothing twice.
+- The order of headings, references and faults, paging, and that a refusal lists nothing twice.
 - The routes that only read, and that a handler goes on to save a valid request. Generated sessions
-  of edits, moves, publications, power cuts and restores are compared with a plain model
+  of edits, refilings, moves, publications, power cuts and restores are compared with a plain model
   (src/main.tests).
 - That a deleted heading's id isn't used again, which keeps its copies from matching a new heading.
 - Which token is an editor's, and that the server turns away whoever a route doesn't ask for.
@@ -132,3 +154,5 @@ version or a layout to 2^53, or is an indexer's and touches anything but heading
   faults, in simulation.
 - The built server with an index at its quotas, where a move or a publication takes up to about a
   second (test/largest.stet). That has one full page map. A thousand would take 1 GB of memory.
+  With the longest paths too, a publication takes a few seconds, while other changes wait, and that
+  one request may use up to 1 GiB (test/deepest.stet).
