@@ -62,7 +62,16 @@ fn entries_of(state: State) -> List<Listing> {
 
   claim result.size == state.headings.count_in(:all)
 
-  var entries = state.headings.all().values().map(heading => listing(state, heading))
+  headings = state.headings.all().values()
+  spec all = headings
+  var entries = List<Listing>()
+  for at, heading in take headings {
+    invariant entries.size == at
+    invariant every done in 0..at { is_listing_of(state, all[done], entries[done]) }
+
+    entries.push(listing(state, heading))
+  }
+
   entries.sort_by(entry => paths.sort_key(entry.path))
   entries
 }
@@ -73,9 +82,11 @@ spec fn is_listing_of(state: State, heading: Heading, entry: Listing) -> Bool {
     and entry.see == heading.entry.see
 }
 
-fn listing(state: State, heading: Heading) -> Listing {
-  Entry { locators, see, .. } = heading.entry
-  Listing { path: nesting.path_of(state, heading), locators, see }
+fn listing(state: State, take heading: Heading) -> Listing {
+  claim is_listing_of(state, old heading, result)
+
+  path = nesting.path_of(state, heading)
+  Listing { path, locators: take heading.entry.locators, see: take heading.entry.see }
 }
 
 data ReferenceView is Json { heading: Name, see: Name }
