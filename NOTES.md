@@ -1,14 +1,18 @@
 # Notes
 
 ## Open questions
-None.
+- Is it right that an undo moves a heading's pages? The ticket puts a heading back "as it was", but
+  if a revision has been applied since the deletion, that would bring back old page numbers (rules
+  3 to 5). So it comes back on the pages that those went to.
+- Should a heading come back without a page that such a revision has no row for? Today its undo is
+  refused, for good, since the page's new number is unknown and dropping it would lose a locator.
 
 ## What must always hold
 1. A reader of the published index is never sent to a missing heading, or around in a circle, at
    any level.
 2. A refused publication names the headings at fault, and a sound index is never refused.
 3. A page-map revision moves every locator exactly once, at every level, however often it's sent and
-   by whom.
+   by whom. A heading that was deleted at the time is moved as it comes back.
 4. After a move, a heading cites the pages that its old pages went to: all of them, and no others.
 5. An edit from an outdated copy never undoes a colleague's edit or refiling, or brings back old
    page numbers, even across a restore from a backup. That part rests on chance, and README.md gives
@@ -19,6 +23,9 @@ None.
 9. Every subheading stands under a heading that exists, never under itself and never below the third
    level, even when requests arrive together.
 10. An edition has every heading exactly once, under its own parent.
+11. A heading is never both in the index and on the list of deleted ones, and it comes back just
+    once, even if two people ask together.
+12. While a heading is on that list, it's in no listing of the index and no new edition.
 
 ## Other rules
 - A term that's sent, as a heading or a reference, is tidied. Soft hyphens, zero-width spaces, word
@@ -50,10 +57,17 @@ None.
   anything under it, become faults.
 - A subheading is a heading in its own right, and counts toward the quotas. Its term need only be
   free among those with the same parent.
-- Adding, editing, refiling or deleting a heading changes no other heading's version. So a copy
-  stays current when a heading above it is renamed or refiled, though its `path` is outdated.
+- Adding, editing, refiling, deleting or bringing back a heading changes no other's version. So a
+  copy stays current when a heading above it is renamed or refiled, though its `path` is outdated.
 - A change to a heading is refused with the first of these that applies: `outdated_layout`, 404,
   `outdated_version`, `missing_parent`, `bad_nesting`, `has_subheadings`, `term_taken`.
+- A deleted heading's term is free, and it doesn't count toward the quotas or hold up a revision.
+  Nor does it count as a subheading, so its parent can be deleted or refiled.
+- An undo gives the heading a new version, so a copy from before the deletion is outdated, and a
+  repeat of the deletion is refused. It brings back no other heading, not even its parent.
+- An undo is refused with the first of these that applies: 404, `unmapped_pages`, `missing_parent`,
+  `bad_nesting`, `term_taken`, `conflict`.
+- A restore takes the list of deleted headings back to the backup's too.
 - A heading that was saved before there were subheadings is a main heading.
 - Pages are whole numbers from 1 to 20,000, never roman numerals. A range is written in full:
   "123-125", and not "123-5".
