@@ -11,3 +11,4 @@ limits src/main.stet
   // So a route can't go around the tests of version and layout in src/edits.
   only src/edits may use src/state.State.insert_heading, src/state.State.remove_heading
   only src/edits, src/layouts may use src/state.State.put_heading
+  only src/edits, src/deletions may use src/state.State.insert_deletion, src/state.State.remove_deletion

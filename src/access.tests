@@ -51,6 +51,7 @@ test "every read needs a known token" {
   with_server(() => {
     for path in [
       "/headings", "/headings/x", "/page-maps", "/page-maps/1", "/faults", "/publication",
+      "/deleted",
     ] {
       for stranger in [anonymous(), person("mallory")] { expect stranger.get(path).status() == 401 }
     }

@@ -1,6 +1,7 @@
 // An indexer's changes to one heading. Each says which version of the heading it was made from, and
 // which layout its page numbers are in, and is refused if either is outdated.
 import error
+import ./deletions
 import ./layouts
 import ./nesting
 import ./stamps
@@ -67,17 +68,19 @@ pub fn rewrite(
   heading
 }
 
-pub fn remove(edit state: State, id: Str, version: Int) {
+pub fn remove(edit state: State, id: Str, version: Int, deleted_by: Str) {
   claim succeeds
     == ((old state).headings.row(id)?.version == version and not nesting.is_parent(old state, id))
   claim if succeeds { state.headings.row(id) is none } else { identical(state, old state) }
-  claim changes_only(old state, state, id)
+  claim state.headings.differs_only_at((old state).headings, id)
+  claim state.differs_only_in_headings_and_deleted(old state)
 
-  _ = current_heading(state, id, version)
+  heading = current_heading(state, id, version)
   if nesting.has_subheadings(state, id) {
     fail error.conflict("the heading still has subheadings", code: "has_subheadings")
   }
 
+  deletions.record(edit state, id, heading, deleted_by)
   state.remove_heading(id)
 }
 

@@ -17,6 +17,7 @@ pub fn add_routes(edit router: http.Router<Text>) {
   router.write("POST /headings", create)
   router.write("PUT /headings/:id", update)
   router.write("DELETE /headings/:id", delete)
+  router.read("GET /deleted", list_deleted)
 }
 
 data HeadingView {
@@ -152,10 +153,23 @@ fn update(caller: SignedIn<Text>, request: Request, id: Str, edited: EditedHeadi
 data Seen is http.Query { version: Int }
 
 fn delete(caller: SignedIn<Text>, request: Request, id: Str, seen: Seen) -> Response {
-  claim before edits.remove(_, removed_id, version) { removed_id == id and version == seen.version }
+  claim before edits.remove(_, removed_id, version, _) {
+    removed_id == id and version == seen.version
+  }
 
-  database.write(request, caller, (state, _) => {
-    edits.remove(edit state, id, seen.version)
+  database.write(request, caller, (state, tx) => {
+    edits.remove(edit state, id, seen.version, tx.user_id)
     http.empty(204)
+  })
+}
+
+data DeletionView is Json { id: Text, path: TermPath, deleted_by: Text }
+data DeletionList is Json { headings: List<DeletionView> }
+
+fn list_deleted(_: SignedIn<Text>, request: Request) -> DeletionList {
+  database.read(request, state => DeletionList {
+    headings: state.deleted.all_by(it => it.number).reversed().map(row => {
+      row.read(it => DeletionView { id: row.key(), path: it.path, deleted_by: it.deleted_by })
+    }),
   })
 }

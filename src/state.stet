@@ -70,6 +70,22 @@ HeadingIndexes is store.Indexes<Text, Heading> {
   }
 }
 
+// A deleted heading, as it was then. Its pages are in the layout that revision `last_applied` made,
+// and no move changes them while it's on the list. A later deletion has a higher `number`.
+pub data Deletion {
+  number: Int,
+  heading: Heading,
+  last_applied: Int,
+  path: TermPath,
+  deleted_by: Text,
+}
+
+pub data DeletionIndexes { number: store.Index<Int> }
+
+DeletionIndexes is store.Indexes<Text, Deletion> {
+  fn add_keys(edit self, _id: Text, deletion: Deletion) { @number.add(deletion.number) }
+}
+
 // Clients know a layout by its stamp. `revision` is the number of the one that made it, or 0, which
 // can't serve for that, since after a restore another table may get the same number.
 pub data Layout { stamp: Int, revision: Int }
@@ -90,6 +106,9 @@ pub data Edition { layout: Layout, published_by: Text, published_at: Moment, ent
 pub type State {
   // by id
   pub readonly headings: store.Table<Text, Heading, store.InMemory, HeadingIndexes> = store.Table(),
+  // by the heading's id
+  pub readonly deleted: store.Table<Text, Deletion, store.InMemory, DeletionIndexes> =
+    store.Table(),
   pub revisions: store.Table<Int, Revision> = store.Table(),  // by number, from 1
   pub layout: Layout = Layout { stamp: 0, revision: 0 },  // the one that every locator is in
   pub editions: store.Table<Int, Edition> = store.Table(),  // by number, and only the last is kept
@@ -104,9 +123,17 @@ pub fn State.insert_heading(edit self, id: Str, take new: Heading) { @headings.i
 pub fn State.put_heading(edit self, id: Str, take changed: Heading) { @headings.put(id, changed) }
 pub fn State.remove_heading(edit self, id: Str) { @headings.remove(id) }
 
+// package.stet keeps these for `edits` and `deletions`.
+pub fn State.insert_deletion(edit self, id: Str, take new: Deletion) { @deleted.insert(id, new) }
+pub fn State.remove_deletion(edit self, id: Str) { @deleted.remove(id) }
+
 // Each of these says that nothing else differs, including any field that's added later.
 pub spec fn State.differs_only_in_headings(self, before: State) -> Bool {
   identical(self, State { ..before, headings: @headings })
+}
+
+pub spec fn State.differs_only_in_headings_and_deleted(self, before: State) -> Bool {
+  identical(self, State { ..before, headings: @headings, deleted: @deleted })
 }
 
 pub spec fn State.differs_only_in_revisions(self, before: State) -> Bool {
@@ -122,7 +149,7 @@ pub const database = saved_state.Database<State>.new()
 pub State is saved_state.Stored {
   fn rules(before: State, after: State, edit tx: Tx) {
     // A new field won't compile until it's listed here.
-    State { headings, revisions, layout, editions, last_edition } = after
+    State { headings, deleted: _, revisions, layout, editions, last_edition } = after
 
     versions_rise = headings.all_changes(before.headings, (_, old_heading, new_heading) => {
       was = old_heading else return true

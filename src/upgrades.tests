@@ -1,6 +1,6 @@
 // Opens data that earlier builds saved.
 import server/scenarios { Reply }
-import ./scenes { person, restore, with_server }
+import ./scenes { copy_of, delete_copy, person, restore, with_server }
 
 with scenarios
 
@@ -10,6 +10,9 @@ const old_files = embed "../test/old_data/"
 
 // From just before subheadings. It has cats, felines with a reference to cats, and their edition.
 const flat_files = embed "../test/flat_data/"
+
+// From just before deletions were listed. It has cats, and diet under that. Dogs was deleted.
+const nested_files = embed "../test/nested_data/"
 
 fn with_files(files: [(Str, [u8])], scene: fn()) {
   with_server(() => {
@@ -76,5 +79,16 @@ test "data from before subheadings keeps its references and its edition, and its
     expect edition.json_at("headings.1")
       == `{"term":"felines","locators":[],"see":["cats"],"subheadings":[]}`
     expect person("eve").post("/publication", "").status() == 201
+  })
+}
+
+test "data from before deletions were listed opens with an empty list" {
+  with_files(nested_files, () => {
+    (ann, diet) = (person("ann"), "066464b4c7091026c726c2abb8c841be")
+    expect ann.get("/deleted").body == `{"headings":[]}`
+    expect ann.get("/headings").int_at("headings.size") == 2
+
+    expect delete_copy(copy_of(diet)).status() == 204
+    expect ann.get("/deleted").json_at("headings.0.path") == `["cats","diet"]`
   })
 }
