@@ -24,8 +24,10 @@ fn set_up(name: Str) -> Customer {
     parent = ann.post("/headings", body).json_at("id")
   }
 
-  spare = ann.post("/headings", "\{\"layout\":{layout},\"term\":\"{name} spare\"}")
-  expect ann.delete("/headings/{spare.text_at("id")}?version=1").status() == 204
+  spare = ann.post("/headings", "\{\"layout\":{layout},\"term\":\"{name} spare\"}").text_at("id")
+  expect ann.delete("/headings/{spare}?version=1").status() == 204
+  version = ann.post("/deleted/{spare}/undo", "").int_at("version")
+  expect ann.delete("/headings/{spare}?version={version}").status() == 204
   expect eve.put("/page-maps/{number}", shifted(layout, 1)).status() == 201
   expect eve.post("/page-maps/{number}/apply", "").status() == 200
   expect eve.post("/publication", "").status() == 201

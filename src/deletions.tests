@@ -1,6 +1,9 @@
 import json { Json }
-import server/scenarios { Reply, anonymous, kill, start }
-import ./scenes { copy_of, delete_copy, person, post_under, refusal, save_with, with_server }
+import tasks
+import server/scenarios { Reply, anonymous, kill, power_loss, start }
+import ./scenes {
+  copy_of, delete_copy, person, post_under, refile, refusal, save_with, with_server,
+}
 
 with scenarios
 
@@ -15,6 +18,8 @@ fn add_index() -> Ids {
 }
 
 fn delete(id: Str) { expect delete_copy(copy_of(id)).status() == 204 }
+
+fn undo(id: Str, by: Str = "bo") -> Reply { person(by).post("/deleted/{id}/undo", "") }
 
 data Shown is Json { path: List<Text> }
 
@@ -45,24 +50,107 @@ test "a deleted heading is listed with who deleted it, and is in no listing or n
   })
 }
 
-test "a refused deletion isn't listed, and the latest comes first" {
+// Returns why the undo was refused, and expects that nothing changed.
+fn refusal_to_undo(id: Str) -> Text {
+  ann = person("ann")
+  before = (ann.get("/headings").body, ann.get("/deleted").body)
+  refused = undo(id)
+  expect (ann.get("/headings").body, ann.get("/deleted").body) == before
+  "{refusal(refused)}: {refused.text_at("message")}"
+}
+
+test "a colleague undoes a deletion, just once, and gets a current copy" {
+  with_server(() => {
+    ids = add_index()
+    expect person("ann").delete("/headings/{ids.dogs}?version=1").status() == 204
+    back = undo(ids.dogs)
+    expect back.status() == 200 and back.text_at("id") == ids.dogs
+    expect back.json_at("parent") == "null" and back.json_at("locators") == `["2"]`
+    expect back.body == copy_of(ids.dogs).body
+
+    expect paths_at("/deleted").is_empty()
+    expect person("eve").post("/publication", "").status() == 201
+    expect undo(ids.dogs).status() == 404
+    expect save_with(back, "locators", `["2","3"]`).status() == 200
+  })
+}
+
+test "a copy from before a deletion is outdated after the undo" {
+  with_server(() => {
+    held = copy_of(add_index().dogs)
+    expect delete_copy(held).status() == 204 and undo(held.text_at("id")).status() == 200
+    expect refusal(delete_copy(held)) == "409 outdated_version"
+    expect refusal(save_with(held, "locators", "[]")) == "409 outdated_version"
+  })
+}
+
+test "a refused deletion isn't listed, the latest comes first, and a branch comes back from its top" {
   with_server(() => {
     ids = add_index()
     expect refusal(delete_copy(copy_of(ids.cats))) == "409 has_subheadings"
-    expect paths_at("/deleted").is_empty()
+    expect paths_at("/deleted").is_empty() and undo(ids.cats).status() == 404
 
     delete(ids.diet)
     delete(ids.cats)
     expect paths_at("/deleted") == ["cats", "cats/diet"]
+    expect refusal_to_undo(ids.diet)
+      == "409 missing_parent: its parent has been deleted, so undo that first"
+
+    expect undo(ids.cats).status() == 200
+    diet = undo(ids.diet)
+    expect diet.text_at("parent") == ids.cats and diet.json_at("locators") == `["10-12"]`
+    expect diet.json_at("see") == `["dogs"]`
   })
 }
 
-test "the list keeps the path that a heading had when it was deleted" {
+test "the list keeps the path that a heading had, and an undo follows its renamed parent" {
   with_server(() => {
     ids = add_index()
     delete(ids.diet)
-    expect save_with(copy_of(ids.cats), "term", `"felines"`).status() == 200
+    renamed = save_with(copy_of(ids.cats), "term", `"felines"`)
     expect paths_at("/deleted") == ["cats/diet"]
+    expect undo(ids.diet).json_at("path") == `["felines","diet"]`
+    expect copy_of(ids.cats).body == renamed.body
+  })
+}
+
+test "a heading can't come back while another has its term" {
+  with_server(() => {
+    ids = add_index()
+    delete(ids.dogs)
+    successor = post_under(none, "dogs", ["7"])
+    expect successor.status() == 201
+    expect refusal_to_undo(ids.dogs) == "409 term_taken: another heading has this term"
+
+    expect save_with(successor, "term", `"hounds"`).status() == 200
+    expect undo(ids.dogs).status() == 200
+    expect paths_at("/headings") == ["cats", "cats/diet", "dogs", "hounds"]
+    expect copy_of(ids.dogs).json_at("locators") == `["2"]`
+    expect copy_of(successor.text_at("id")).json_at("locators") == `["7"]`
+  })
+}
+
+test "a heading can't come back on a fourth level" {
+  with_server(() => {
+    ids = add_index()
+    delete(ids.diet)
+    expect refile(copy_of(ids.cats), post_under(ids.dogs, "foes").text_at("id")).status() == 200
+    expect refusal_to_undo(ids.diet).starts_with("409 bad_nesting")
+
+    expect refile(copy_of(ids.cats), ids.dogs).status() == 200
+    expect undo(ids.diet).json_at("path") == `["dogs","cats","diet"]`
+  })
+}
+
+test "a deleted heading is outside the quotas, and can't come back over one" {
+  with_server(() => {
+    ids = List.filled_by(50, at => post_under(none, "h{at}", ["1-20000"]).text_at("id"))
+    delete(ids[0])
+    cats = post_under(none, "cats", ["1"])
+    expect refusal_to_undo(ids[0])
+      == "409 conflict: the index's locators can cover at most 1,000,000 pages in all"
+
+    expect delete_copy(cats).status() == 204 and undo(ids[0]).status() == 200
   })
 }
 
@@ -71,15 +159,64 @@ test "the 101st deletion drops the oldest" {
     ids = List.filled_by(101, at => post_under(none, "h{at + 1}").text_at("id"))
     for id in ids { delete(id) }
     expect paths_at("/deleted") == List.filled_by(100, at => "h{101 - at}")
+    expect undo(ids[0]).status() == 404 and undo(ids[1]).status() == 200
+    expect paths_at("/deleted").size == 99
+
+    // It's the order of the deletions that counts, and an undo makes room for one more.
+    delete(ids[1])
+    expect paths_at("/deleted") == ["h2"] + List.filled_by(99, at => "h{101 - at}")
+    delete(post_under(none, "h102").text_at("id"))
+    expect paths_at("/deleted") == ["h102", "h2"] + List.filled_by(98, at => "h{101 - at}")
   })
 }
 
-test "the list survives a crash, and needs a token" {
+test "the list survives a crash and needs a token, and of two undos at once just one is done" {
   with_server(() => {
-    delete(add_index().dogs)
+    dogs = add_index().dogs
+    delete(dogs)
     kill()
     start([])
     expect paths_at("/deleted") == ["dogs"]
     expect anonymous().get("/deleted").status() == 401
+    expect anonymous().post("/deleted/{dogs}/undo", "").status() == 401
+
+    replies = simulate(only: [], () => tasks.map_index(2, at => undo(dogs, by: ["ann", "bo"][at])))
+    expect replies.map(reply => reply.status()).sorted() == [200, 404]
+    expect paths_at("/headings") == ["cats", "cats/diet", "dogs"]
+  })
+}
+
+test "if a heading comes back as its parent is deleted, just one of those happens" {
+  with_server(() => {
+    ids = add_index()
+    delete(ids.diet)
+    cats = copy_of(ids.cats)
+    (deleted, undone) = simulate(only: [], () => {
+      tasks.all(() => delete_copy(cats), () => undo(ids.diet, by: "ann"))
+    })
+
+    if deleted.status() == 204 {
+      expect refusal(undone) == "409 missing_parent"
+    } else {
+      expect refusal(deleted) == "409 has_subheadings" and undone.status() == 200
+    }
+  })
+}
+
+test "whatever fails in a deletion or an undo, the heading is in the index or on the list" {
+  with_server(() => {
+    ids = add_index()
+    delete(ids.dogs)
+    diet = copy_of(ids.diet)
+    (deleted, undone) = simulate(() => {
+      tasks.all(() => delete_copy(diet), () => undo(ids.dogs, by: "ann"))
+    })
+
+    power_loss()
+    start([])
+    (in_index, on_list) = (paths_at("/headings"), paths_at("/deleted"))
+    expect (in_index + on_list).sorted() == ["cats", "cats/diet", "dogs"]
+    if deleted.end is :status(204) { expect on_list.has("cats/diet") }
+    if undone.end is :status(200) { expect in_index.has("dogs") }
   })
 }

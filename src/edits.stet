@@ -1,4 +1,4 @@
-// An indexer's changes to one heading. Each says which version of the heading it was made from, and
+// An indexer's changes to one heading. One that's made from a copy says which version that was, and
 // which layout its page numbers are in, and is refused if either is outdated.
 import error
 import ./deletions
@@ -84,6 +84,28 @@ pub fn remove(edit state: State, id: Str, version: Int, deleted_by: Str) {
   state.remove_heading(id)
 }
 
+// Puts a deleted heading back. It gets a new version, so that a copy from before the deletion can't
+// be saved, and a late repeat of the deletion can't take it away again.
+pub fn undo(edit state: State, id: Str) -> Heading {
+  deletion = error.found(state.deleted.get(id))
+  Heading { entry, version, parent } = deletion.heading
+  if deletion.last_applied != state.layout.revision {
+    fail error.conflict("the pages have moved since it was deleted", code: "outdated_layout")
+  }
+
+  // `check_place` would refuse this too, but in words about a field that an undo doesn't have.
+  if parent is some(parent_id) and not state.headings.has(parent_id) {
+    fail error.conflict("its parent has been deleted, so undo that first", code: "missing_parent")
+  }
+
+  nesting.check_place(state, id, parent)
+  check_term_is_free(state, id, parent, entry.term)
+  heading = Heading { entry, version: stamps.after(version), parent }
+  state.remove_deletion(id)
+  state.insert_heading(id, heading)
+  heading
+}
+
 // No heading but the one with this id has the term under this parent.
 spec fn is_free(state: State, id: Str, parent: Text?, term: Term) -> Bool {
   every other: Text {
@@ -97,7 +119,7 @@ spec fn changes_only(before: State, after: State, id: Str) -> Bool {
   after.headings.differs_only_at(before.headings, id) and after.differs_only_in_headings(before)
 }
 
-// Ids are never used again, so a copy of a deleted heading can't match one that replaces it.
+// No other heading ever gets its id, so a copy of a deleted one can't match one that replaces it.
 fn current_heading(state: State, id: Str, version: Int) -> Heading {
   heading = error.found(state.headings.get(id))
   if heading.version != version {

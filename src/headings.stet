@@ -18,6 +18,7 @@ pub fn add_routes(edit router: http.Router<Text>) {
   router.write("PUT /headings/:id", update)
   router.write("DELETE /headings/:id", delete)
   router.read("GET /deleted", list_deleted)
+  router.write("POST /deleted/:id/undo", undo)
 }
 
 data HeadingView {
@@ -171,5 +172,12 @@ fn list_deleted(_: SignedIn<Text>, request: Request) -> DeletionList {
     headings: state.deleted.all_by(it => it.number).reversed().map(row => {
       row.read(it => DeletionView { id: row.key(), path: it.path, deleted_by: it.deleted_by })
     }),
+  })
+}
+
+fn undo(caller: SignedIn<Text>, request: Request, id: Str) -> Response {
+  database.write(request, caller, (state, _) => {
+    heading = edits.undo(edit state, id)
+    http.json_of(200, view(state, id, heading))
   })
 }
