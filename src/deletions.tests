@@ -2,7 +2,8 @@ import json { Json }
 import tasks
 import server/scenarios { Reply, anonymous, kill, power_loss, start }
 import ./scenes {
-  copy_of, delete_copy, person, post_under, refile, refusal, save_with, with_server,
+  copy_of, current_layout, delete_copy, person, post_under, refile, refusal, save_with, shifted,
+  with_server,
 }
 
 with scenarios
@@ -151,6 +152,59 @@ test "a deleted heading is outside the quotas, and can't come back over one" {
       == "409 conflict: the index's locators can cover at most 1,000,000 pages in all"
 
     expect delete_copy(cats).status() == 204 and undo(ids[0]).status() == 200
+  })
+}
+
+fn upload(number: Int, map: Str) {
+  expect person("eve").put("/page-maps/{number}", map).status() == 201
+}
+
+fn apply(number: Int) {
+  expect person("eve").post("/page-maps/{number}/apply", "").status() == 200
+}
+
+test "a heading comes back moved once by each revision that it missed, and by no other" {
+  with_server(() => {
+    ids = add_index()
+    upload(1, shifted(0, 1))
+    apply(1)
+    upload(2, shifted(current_layout(), 50))  // This one is superseded.
+    upload(3, shifted(current_layout(), 2))
+    delete(ids.diet)
+    apply(3)
+
+    rows = `[{"old":4,"new":4},{"old":5,"new":5},`
+      + `{"old":13,"new":"7-8"},{"old":14,"new":9},{"old":15,"new":18}]`
+    upload(4, "\{\"from_layout\":{current_layout()},\"pages\":{rows}}")
+    apply(4)
+    upload(5, shifted(current_layout(), 50))  // And this one is still waiting.
+
+    back = undo(ids.diet)
+    expect back.json_at("locators") == `["7-9","18"]` and back.int_at("layout") == current_layout()
+    apply(4)
+    delete(ids.diet)
+    expect undo(ids.diet).json_at("locators") == `["7-9","18"]`
+  })
+}
+
+test "a deleted heading doesn't hold up a revision, and can't come back if that lacks its page" {
+  with_server(() => {
+    emus = post_under(none, "emus", ["3", "19-22"]).text_at("id")
+    delete(emus)
+    upload(1, shifted(0, 1))
+    apply(1)
+    expect refusal_to_undo(emus)
+      == "409 unmapped_pages: revision 1 was applied since the deletion, and has no row for its page 21"
+  })
+}
+
+test "a heading that comes back as a revision is applied has moved once" {
+  with_server(() => {
+    diet = add_index().diet
+    delete(diet)
+    upload(1, shifted(0, 1))
+    (undone, _) = simulate(only: [], () => tasks.all(() => undo(diet), () => apply(1)))
+    expect undone.status() == 200 and copy_of(diet).json_at("locators") == `["11-13"]`
   })
 }
 

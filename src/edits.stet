@@ -89,9 +89,7 @@ pub fn remove(edit state: State, id: Str, version: Int, deleted_by: Str) {
 pub fn undo(edit state: State, id: Str) -> Heading {
   deletion = error.found(state.deleted.get(id))
   Heading { entry, version, parent } = deletion.heading
-  if deletion.last_applied != state.layout.revision {
-    fail error.conflict("the pages have moved since it was deleted", code: "outdated_layout")
-  }
+  locators = layouts.moved_since(state, deletion.last_applied, entry.locators)
 
   // `check_place` would refuse this too, but in words about a field that an undo doesn't have.
   if parent is some(parent_id) and not state.headings.has(parent_id) {
@@ -100,7 +98,7 @@ pub fn undo(edit state: State, id: Str) -> Heading {
 
   nesting.check_place(state, id, parent)
   check_term_is_free(state, id, parent, entry.term)
-  heading = Heading { entry, version: stamps.after(version), parent }
+  heading = Heading { entry: Entry { ..entry, locators }, version: stamps.after(version), parent }
   state.remove_deletion(id)
   state.insert_heading(id, heading)
   heading

@@ -175,6 +175,25 @@ fn move_headings(edit state: State, map: PageMap) {
   }
 }
 
+// Takes a deleted heading's locators, from the layout that revision `since` made, through the moves
+// that they missed. Revisions are applied in the order of their numbers.
+pub fn moved_since(state: State, since: Int, locators: [Locator]) -> List<Locator> {
+  var current = copy locators
+  for number in since + 1..state.layout.revision + 1 {
+    revision = state.revisions.get(number) else panic("revisions are numbered with no gaps")
+    if not revision.is_applied { continue }
+    current = page_maps.moved(revision.map, current) else {
+      page = page_maps.unmapped(revision.map, current)[0].first
+      fail error.conflict(
+        "revision {number} was applied since the deletion, and has no row for its page {page}",
+        code: "unmapped_pages",
+      )
+    }
+  }
+
+  current
+}
+
 // The list has each heading that cites a page which the map lacks, with those pages, and no other.
 spec fn names_stranded(map: PageMap, state: State, stranded: [Stranded]) -> Bool {
   (every named in stranded {
