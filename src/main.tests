@@ -41,12 +41,17 @@ data ModelHeading {
   see: List<Terms>,
 }
 
+// Unlike the server, the model moves a deleted heading along with all the others.
+data ModelDeletion { heading: ModelHeading, shown: ListedDeletion, is_stranded: Bool = false }
+data ListedDeletion is Json { id: Text, path: List<Text>, deleted_by: Text }
+
 data ModelRevision { from_layout: Int, map: Map<Int, Span>, is_applied: Bool = false }
 
 data ModelBackup {
   files: Backup,
   layout: Int,
   headings: List<ModelHeading>,
+  deleted: List<ModelDeletion>,
   revisions: List<ModelRevision>,
   edition: List<ModelHeading>?,
 }
@@ -56,6 +61,7 @@ type Model {
   request: Int = 0,
   layout: Int = 0,
   headings: List<ModelHeading> = [],
+  deleted: List<ModelDeletion> = [],  // The latest first. No session is long enough to fill it.
   revisions: List<ModelRevision> = [],
   edition: List<ModelHeading>? = none,
   backups: List<ModelBackup> = [],
@@ -202,7 +208,8 @@ fn Model.rewrite(edit self) {
 
 fn Model.delete(edit self) {
   held = @draw_copy() else return
-  reply = person("bo").delete("/headings/{held.shown.id}?version={held.shown.version}")
+  deleted_by = if @rng.below(2) == 0 { "bo" } else { "eve" }
+  reply = person(deleted_by).delete("/headings/{held.shown.id}?version={held.shown.version}")
   if @headings.find_where(it => it.id == held.shown.id) is some(at) {
     if @headings[at].version != held.version {
       expect refusal(reply) == "409 outdated_version"
@@ -210,10 +217,41 @@ fn Model.delete(edit self) {
       expect refusal(reply) == "409 has_subheadings"
     } else {
       expect reply.status() == 204
-      _ = @headings.remove(at)
+      shown = ListedDeletion {
+        id: held.shown.id,
+        path: path_in(@headings, @headings[at]),
+        deleted_by,
+      }
+
+      heading = @headings.remove(at)
+      @deleted.insert(0, ModelDeletion { heading, shown })
     }
   } else {
     expect reply.status() == 404
+  }
+}
+
+// It's usually of a heading that's on the list.
+fn Model.undo(edit self) {
+  listed_id = @deleted.get(@rng.below(@deleted.size + 1))?.shown.id
+  id = listed_id else @draw_copy()?.shown.id else return
+  reply = person("ann").post("/deleted/{id}/undo", "")
+  at = @deleted.find_where(it => it.shown.id == id) else {
+    expect reply.status() == 404
+    return
+  }
+
+  heading = ModelHeading { ..@deleted[at].heading, version: @request }
+  if @deleted[at].is_stranded {
+    expect refusal(reply) == "409 unmapped_pages"
+  } else if @objection_to(heading) is some(objection) {
+    expect refusal(reply) == objection
+  } else {
+    expect reply.status() == 200
+    _ = @deleted.remove(at)
+    @headings.push(heading)
+    expect json.decode_strict<HeadingCopy>(reply.body)
+      == @read_copy(heading, reply.int_at("version"))
   }
 }
 
@@ -274,6 +312,13 @@ fn Model.apply(edit self) {
       heading.version = @request
     }
 
+    for edit deletion in @deleted {
+      match moved(revision.map, deletion.heading.spans) {
+        some(spans) => deletion.heading.spans = spans
+        none => deletion.is_stranded = true
+      }
+    }
+
     @revisions[number - 1].is_applied = true
     @layout = @request
 
@@ -300,6 +345,7 @@ fn Model.take_backup(edit self) {
     files: back_up(),
     layout: @layout,
     headings: @headings,
+    deleted: @deleted,
     revisions: @revisions,
     edition: @edition,
   })
@@ -311,6 +357,7 @@ fn Model.restore_backup(edit self) {
   restore(backup.files)
   @layout = backup.layout
   @headings = backup.headings
+  @deleted = backup.deleted
   @revisions = backup.revisions
   @edition = backup.edition
 }
@@ -377,6 +424,9 @@ fn Model.compare(edit self) {
   expect listed.size == @headings.size and expected.size == @headings.size
   for at, heading in expected { expect listed[at] == @read_copy(heading, listed[at].version) }
 
+  expect person("ann").get("/deleted").json_at("headings")
+    == json.encode(@deleted.map(it => it.shown))
+
   last_applied = @revisions.find_last_where(it => it.is_applied).map(at => at + 1) else 0
   expect person("ann").get("/page-maps").int_at("last_applied") == last_applied
 
@@ -388,24 +438,25 @@ fn Model.compare(edit self) {
   }
 }
 
-test "the server agrees with a plain model, through edits, moves, power cuts and restores" (
+test "the server agrees with a plain model, through edits, undos, moves, power cuts and restores" (
   seed: u64,
 ) {
   set_time_limit(120s)
   with_server(() => {
     var model = Model { rng: random.new(seed) }
     model.take_backup()
-    for request in 1..=70 {
+    for request in 1..=85 {
       model.request = request
-      match model.rng.below(16) {
+      match model.rng.below(19) {
         0..=2 => model.add()
         3..=5 => model.rewrite()
-        6 => model.delete()
-        7..=8 => model.upload()
-        9..=10 => model.apply()
-        11..=12 => model.publish()
-        13 => model.take_backup()
-        14 => model.restore_backup()
+        6..=7 => model.delete()
+        8..=9 => model.undo()
+        10..=11 => model.upload()
+        12..=13 => model.apply()
+        14..=15 => model.publish()
+        16 => model.take_backup()
+        17 => model.restore_backup()
         else => {
           power_loss()
           start([])
