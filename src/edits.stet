@@ -21,8 +21,10 @@ pub fn add(edit state: State, id: Str, layout: Int, parent: Text?, entry: Entry)
   }
 
   claim if succeeds { (old state).headings.row(id) is none } else { identical(state, old state) }
+  claim if succeeds { state.deleted.row(id) is none }
   claim changes_only(old state, state, id)
 
+  if state.deleted.has(id) { panic("a new heading's id is new") }
   layouts.check_is_current(state, layout)
   nesting.check_place(state, id, parent)
   heading = Heading { entry, version: 1, parent }
@@ -72,6 +74,11 @@ pub fn remove(edit state: State, id: Str, version: Int, deleted_by: Str) {
   claim succeeds
     == ((old state).headings.row(id)?.version == version and not nesting.is_parent(old state, id))
   claim if succeeds { state.headings.row(id) is none } else { identical(state, old state) }
+  claim if succeeds {
+    (old state).headings.row(id) is some(was)
+      and deletions.is_recorded(old state, state, id, was, deleted_by)
+  }
+
   claim state.headings.differs_only_at((old state).headings, id)
   claim state.differs_only_in_headings_and_deleted(old state)
 
@@ -87,6 +94,45 @@ pub fn remove(edit state: State, id: Str, version: Int, deleted_by: Str) {
 // Puts a deleted heading back. It gets a new version, so that a copy from before the deletion can't
 // be saved, and a late repeat of the deletion can't take it away again.
 pub fn undo(edit state: State, id: Str) -> Heading {
+  claim if nesting.is_sound(old state) {
+    succeeds
+      == ((old state).deleted.row(id) is some(listed)
+        and layouts.can_be_moved_since(
+          old state,
+          listed.last_applied,
+          listed.heading.entry.locators,
+        )
+        and nesting.has_room(old state, id, listed.heading.parent)
+        and is_free(old state, id, listed.heading.parent, listed.heading.entry.term))
+  }
+
+  claim if succeeds {
+    (old state).deleted.row(id) is some(listed)
+      and result.parent == listed.heading.parent
+      and result.entry.term == listed.heading.entry.term
+      and result.entry.see == listed.heading.entry.see
+      and result.version > listed.heading.version
+      and layouts.is_moved_since(
+        old state,
+        listed.last_applied,
+        listed.heading.entry.locators,
+        result.entry.locators,
+      )
+  }
+
+  // It replaces no heading, and a second undo finds nothing to bring back.
+  claim if succeeds {
+    (old state).headings.row(id) is none
+      and state.headings.row(id) == result
+      and state.deleted.row(id) is none
+  } else {
+    identical(state, old state)
+  }
+
+  claim state.headings.differs_only_at((old state).headings, id)
+  claim state.deleted.differs_only_at((old state).deleted, id)
+  claim state.differs_only_in_headings_and_deleted(old state)
+
   deletion = error.found(state.deleted.get(id))
   Heading { entry, version, parent } = deletion.heading
   locators = layouts.moved_since(state, deletion.last_applied, entry.locators)

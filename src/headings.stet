@@ -176,6 +176,8 @@ fn list_deleted(_: SignedIn<Text>, request: Request) -> DeletionList {
 }
 
 fn undo(caller: SignedIn<Text>, request: Request, id: Str) -> Response {
+  claim before edits.undo(_, undone_id) { undone_id == id }
+
   database.write(request, caller, (state, _) => {
     heading = edits.undo(edit state, id)
     http.json_of(200, view(state, id, heading))

@@ -3,7 +3,7 @@ import error
 import json { Json }
 import ./nesting
 import ./page_maps { PageMap }
-import ./pages { Locator }
+import ./pages { Locator, Page }
 import ./paths { TermPath }
 import ./stamps
 import ./state { Entry, Heading, Layout, Revision, State }
@@ -98,7 +98,8 @@ pub fn apply(edit state: State, number: Int) -> Outcome {
       and names_stranded(revision.map, old state, headings)
   }
 
-  // The published edition and the other revisions stay as they were.
+  // The published edition, the deleted headings and the other revisions stay as they were.
+  claim identical(state.deleted, (old state).deleted)
   claim identical(state.editions, (old state).editions)
   claim state.last_edition == (old state).last_edition
   claim state.revisions.differs_only_at((old state).revisions, number)
@@ -175,11 +176,62 @@ fn move_headings(edit state: State, map: PageMap) {
   }
 }
 
+// The revisions after `since`, up to and including `last`, took one of the locators' pages to this
+// one. Only those that were applied count.
+spec fn leads_to(state: State, since: Int, last: Int, locators: [Locator], page: Int) -> Bool {
+  decreases max(last - since, 0)
+
+  if last <= since { return page_maps.cites(locators, page) }
+  if state.revisions.row(last) is some(revision) and revision.is_applied {
+    any earlier: Page {
+      leads_to(state, since, last - 1, locators, earlier)
+        and page_maps.sends(revision.map, earlier, page)
+    }
+  } else {
+    leads_to(state, since, last - 1, locators, page)
+  }
+}
+
+// If this revision was applied, it has a row for every page that the locators had reached by then.
+spec fn has_rows_for(state: State, since: Int, number: Int, locators: [Locator]) -> Bool {
+  every page: Page {
+    if state.revisions.row(number) is some(revision)
+        and revision.is_applied
+        and leads_to(state, since, number - 1, locators, page) {
+      revision.map.has(page)
+    }
+  }
+}
+
+pub spec fn can_be_moved_since(state: State, since: Int, locators: [Locator]) -> Bool {
+  every number in since + 1..state.layout.revision + 1 {
+    has_rows_for(state, since, number, locators)
+  }
+}
+
+// `after` cites all the pages that those of `before` have gone to since then, and no others. With
+// no move since, it has the very same locators.
+pub spec fn is_moved_since(state: State, since: Int, before: [Locator], after: [Locator]) -> Bool {
+  if since >= state.layout.revision { return after == before }
+  every page: Int {
+    page_maps.cites(after, page) == leads_to(state, since, state.layout.revision, before, page)
+  }
+}
+
 // Takes a deleted heading's locators, from the layout that revision `since` made, through the moves
 // that they missed. Revisions are applied in the order of their numbers.
 pub fn moved_since(state: State, since: Int, locators: [Locator]) -> List<Locator> {
+  claim succeeds == can_be_moved_since(state, since, locators)
+  claim if succeeds { is_moved_since(state, since, locators, result) }
+
   var current = copy locators
   for number in since + 1..state.layout.revision + 1 {
+    invariant every page: Int {
+      page_maps.cites(current, page) == leads_to(state, since, number - 1, locators, page)
+    }
+
+    invariant every done in since + 1..number { has_rows_for(state, since, done, locators) }
+
     revision = state.revisions.get(number) else panic("revisions are numbered with no gaps")
     if not revision.is_applied { continue }
     current = page_maps.moved(revision.map, current) else {

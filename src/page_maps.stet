@@ -4,11 +4,11 @@ import ./pages { Locator, Page }
 // Where the text of each old page went. That's a range if it now runs over several pages.
 pub type PageMap = Map<Page, Locator>
 
-spec fn cites(locators: [Locator], page: Int) -> Bool {
+pub spec fn cites(locators: [Locator], page: Int) -> Bool {
   any locator in locators { locator.first <= page <= locator.last }
 }
 
-spec fn sends(map: PageMap, old_page: Page, new_page: Int) -> Bool {
+pub spec fn sends(map: PageMap, old_page: Page, new_page: Int) -> Bool {
   map.get(old_page) is some(place) and place.first <= new_page <= place.last
 }
 

@@ -2,6 +2,7 @@
 import server/saved_state { Tx }
 import server/store
 import ./access
+import ./deletions
 import ./layouts
 import ./nesting
 import ./outlines
@@ -149,16 +150,27 @@ pub const database = saved_state.Database<State>.new()
 pub State is saved_state.Stored {
   fn rules(before: State, after: State, edit tx: Tx) {
     // A new field won't compile until it's listed here.
-    State { headings, deleted: _, revisions, layout, editions, last_edition } = after
+    State { headings, deleted, revisions, layout, editions, last_edition } = after
 
-    versions_rise = headings.all_changes(before.headings, (_, old_heading, new_heading) => {
-      was = old_heading else return true
+    versions_rise = headings.all_changes(before.headings, (id, old_heading, new_heading) => {
       now = new_heading else return true
-      now == was or now.version > was.version
+      if old_heading is some(was) { return now == was or now.version > was.version }
+      deletion = before.deleted.get(id) else return true
+      now.version > deletion.heading.version
     })
 
     kept_versions = tx.keeps_rule("a heading that changes gets a higher version", versions_rise)
     proved require kept_versions
+
+    // An undo relies on this to know which moves a heading has missed.
+    listed_as_it_was = deleted.all_changes(before.deleted, (id, old_deletion, new_deletion) => {
+      now = new_deletion else return true
+      if old_deletion is some(was) { return now == was }
+      before.headings.get(id) == now.heading and now.last_applied == before.layout.revision
+    })
+
+    kept_deletions = tx.keeps_rule("a deleted heading is listed as it was", listed_as_it_was)
+    proved require kept_deletions
 
     // So an editor who applies a revision gets the table that they saw.
     revisions_are_fixed = revisions.all_changes(
@@ -223,6 +235,7 @@ pub State is saved_state.Stored {
     if not tx.skips_proof {
       proved require if before.is_well_numbered() { after.is_well_numbered() }
       proved require if nesting.is_sound(before) { nesting.is_sound(after) }
+      proved require if deletions.is_sound(before) { deletions.is_sound(after) }
     }
 
     stamps_fit = layout.stamp <= stamps.max_stamp
@@ -261,4 +274,9 @@ pub proof fn flat_state_is_soundly_nested(flat: State) {
   }
 
   claim nesting.is_sound(flat)
+}
+
+// That covers a new index, and data from before deletions were listed.
+pub proof fn empty_list_is_sound(state: State) {
+  claim deletions.is_sound(State { ..state, deleted: State {}.deleted })
 }

@@ -8,10 +8,12 @@ fn heading(term: Term, version: Int) -> Heading {
   Heading { entry: Entry { term, locators: [], see: [] }, version }
 }
 
-// Returns whether the rules allow this edit of an index that has one heading and one revision.
+// Returns whether the rules allow this edit of an index with a heading, a deleted one and a
+// revision.
 fn is_allowed(role: Int, make_edit: fn(edit State)) -> Bool {
   var before = State {}
   before.headings.insert("h", heading("cats", 2))
+  before.deleted.insert("d", deletion_of(heading("emus", 5)))
   before.revisions.insert(1, revision(from_layout: 0))
   var after = copy before, tx = saved_state.fake_tx("ann", Moment.epoch(), role)
   make_edit(edit after)
@@ -22,6 +24,32 @@ fn is_allowed(role: Int, make_edit: fn(edit State)) -> Bool {
 test "a heading that changes gets a higher version" {
   expect is_allowed(indexer_role, state => state.headings.put("h", heading("dogs", 3)))
   expect not is_allowed(indexer_role, state => state.headings.put("h", heading("dogs", each(1, 2))))
+}
+
+fn deletion_of(deleted: Heading, last_applied: Int = 0) -> Deletion {
+  Deletion { number: 1, heading: deleted, last_applied, path: ["cats"], deleted_by: "ann" }
+}
+
+fn delete_as(edit state: State, listed: Deletion) {
+  state.headings.remove("h")
+  state.deleted.insert("h", listed)
+}
+
+test "a deleted heading is listed as it was, in the layout that it was in, and isn't altered" {
+  cats = heading("cats", 2)
+  expect is_allowed(indexer_role, state => delete_as(edit state, deletion_of(cats)))
+  for wrong in [deletion_of(heading("cats", 1)), deletion_of(cats, last_applied: 1)] {
+    expect not is_allowed(indexer_role, state => delete_as(edit state, wrong))
+    expect not is_allowed(indexer_role, state => state.deleted.put("d", wrong))
+  }
+}
+
+test "a heading comes back with a higher version" {
+  version = each(4, 5, 6)
+  expect (version > 5) == is_allowed(indexer_role, state => {
+    state.deleted.remove("d")
+    state.headings.insert("d", heading("emus", version))
+  })
 }
 
 test "a revision can't be replaced or removed" {
