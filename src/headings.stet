@@ -7,6 +7,7 @@ import ./edits
 import ./nesting
 import ./pages { Locator }
 import ./paths { Name, TermPath, TypedName }
+import ./quotas
 import ./reading_order
 import ./state { database, Entry, Heading, State }
 import ./terms { Term, Typed }
@@ -18,7 +19,9 @@ pub fn add_routes(edit router: http.Router<Text>) {
   router.write("PUT /headings/:id", update)
   router.write("DELETE /headings/:id", delete)
   router.read("GET /deleted", list_deleted)
-  router.write("POST /deleted/:id/undo", undo)
+
+  // A heading may have missed many moves, and each can be as much work as one of the whole index.
+  router.with(quotas.whole_index, group => group.write("POST /deleted/:id/undo", undo))
 }
 
 data HeadingView {

@@ -20,7 +20,7 @@ data Heading is Json {
 
 data Reference is Json { heading: List<Text>, see: List<Text> }
 data Faults is Json { circular: List<Reference> }
-data Listed is Json { path: List<Text> }
+data Listed is Json { id: Text, path: List<Text> }
 data Page is Json { headings: List<Listed>, next: Text? }
 data Entry is Json { term: Text, locators: List<Text>, subheadings: List<Entry> }
 data Edition is Json { headings: List<Entry> }
@@ -98,10 +98,15 @@ fn main() {
   one_too_many = json.encode(Heading { parent: some(top.id), term: "a", locators: [] })
   _ = call<json.Tree>(api, "POST", "/headings", 409, one_too_many)
 
+  first = call<Page>(api, "GET", "/headings?limit=3", 200).headings[2].id
+  driver.delete(api, first, version: 1)
+
   timed("refile them and put them back", () => {
     refiled = save(api, Heading { ..middle, parent: some(none), term: term(1) })
     _ = save(api, Heading { ..middle, version: refiled.version })
   })
+
+  timed("undo a deletion", () => { _ = call<Heading>(api, "POST", "/deleted/{first}/undo", 200) })
 
   timed("refuse the circle", () => {
     listed = call<Faults>(api, "GET", "/faults", 200)

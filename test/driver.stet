@@ -44,6 +44,10 @@ pub fn call<T: Json + Owned>(
   json.decode<T>(response.body)
 }
 
+pub fn delete(api: web.Client, id: Str, version: Int) {
+  _ = api.request("/headings/{id}?version={version}", web.Request { method: "DELETE" })
+}
+
 pub fn timed<E>(step: Str, run: fn() fails E) {
   began = Clock.monotonic()
   run()
