@@ -38,6 +38,8 @@ upgrade, since an earlier build may refuse data that a later one has saved.
 | `POST /headings` | all | Adds one, from `layout`, `term` and any `parent`, `locators` and `see` |
 | `PUT /headings/:id` | all | Saves an edit. Send back the whole copy that you read, with its `version` and `layout` |
 | `DELETE /headings/:id?version=N` | all | Deletes it |
+| `GET /deleted` | all | Lists the deleted `headings`, latest first. Each has its `id`, the `path` that it had, and `deleted_by` |
+| `POST /deleted/:id/undo` | all | Puts one back, and gives a current copy. It takes no body, and an id that isn't listed gets 404 |
 | `GET /page-maps` | all | Shows the current `layout`, `last_applied`, the `next_revision` and each revision's status |
 | `GET /page-maps/:number` | all | Shows a revision's table |
 | `PUT /page-maps/:number` | editors | Uploads the next revision, from `from_layout` and `pages` |
@@ -56,6 +58,11 @@ out keeps the heading where it is, and its `path` is ignored.
 **References.** An item of `see` is a main heading's term, or a path of one to three terms, such as
 `["cats", "diet"]`. Replies give a path of one term as the plain term, in `see` and in faults.
 
+**Deletions.** The list holds 100, and one more deletion drops the oldest for good. A heading comes
+back with its id, parent, term, locators and references, and a new version. If revisions have been
+applied meanwhile, its locators are moved by each in turn. One that can't go back gets 409, and stays
+on the list.
+
 **Layouts.** The index starts in layout 0, and applying a revision puts it in a new one. `last_applied`
 is the number of the revision that made a layout, or 0. Page numbers are only accepted in the
 current layout. A revision can't be changed, so to correct one that hasn't been applied, upload the
@@ -65,8 +72,8 @@ next number from the same layout and apply that instead.
 can't be worked out: a change raises one by a random step of up to a billion. No clock is used.
 - Without a restore, an outdated one is always refused. Refusing one that a restore undid rests on
   chance: each time it's sent, the odds that it's the current one are at most one in a billion.
-- There's room for at least 9 million changes to each heading. An edit or a move that would take a
-  version to 2^53 gets 409 `conflict`, until that heading is deleted and added again.
+- There's room for at least 9 million changes to each heading. An edit, an undo or a move that
+  would take a version to 2^53 gets 409 `conflict`, until that heading is deleted and added afresh.
 
 **Ranges.** Every page of a range is looked up, and the range is split wherever the new pages have a
 gap. An old page whose text now runs over several pages can be mapped to a range.
@@ -76,12 +83,12 @@ gap. An old page whose text now runs over several pages can be mapped to a range
 | `error` | What to do |
 |-|-|
 | `outdated_version`, `outdated_layout` | Read it again, and redo your change on the new copy |
-| `missing_parent` | Choose a parent that still exists |
-| `bad_nesting` | Choose a parent that leaves no heading under itself or on a fourth level |
+| `missing_parent` | Choose a parent that still exists. For an undo, bring the parent back first |
+| `bad_nesting` | Choose a parent that leaves no heading under itself or on a fourth level. For an undo, refile the parent higher up |
 | `has_subheadings` | Delete or refile those first |
 | `term_taken` | Edit the heading that has the term under that parent |
 | `revision_taken`, `wrong_number` | Check `GET /page-maps`, since a colleague may have uploaded it |
-| `unmapped_pages` | Remove the `pages` listed for each of its `headings` (which have `id`, `term` and `path`), or upload a fuller revision |
+| `unmapped_pages` | Remove the `pages` listed for each of its `headings` (which have `id`, `term` and `path`), or upload a fuller revision. For an undo, there's just the message, which names a page that a revision since lacked, and the heading has to be added afresh |
 | `faulty_references` | Mend the references in `missing` and `circular` |
 | `conflict` | Stay within the quota that the message names |
 
@@ -96,44 +103,53 @@ They don't cover a restore, which takes the data back without a change to the st
   level.
 - No edition has a reference to a missing heading or a circle of references, at any level.
 - The layout changes only by a revision that was made from it and hasn't been applied. That same
-  change marks the revision applied and moves every heading, as described below. No revision is
-  marked applied in any other way, and none is altered, removed or made unapplied.
+  change marks the revision applied and moves every heading in the index, as described below. No
+  revision is marked applied in any other way, and none is altered, removed or made unapplied.
 - Revisions are numbered from 1 with no gaps, and the index never goes back to an earlier layout.
-- A heading that changes gets a higher version. A move raises them all, and the layout's number.
+- A heading that changes, or comes back from the list of deleted ones, gets a higher version. A move
+  raises all those in the index, and the layout's number.
+- No heading is both in the index and on that list, which never has more than 100. A heading goes on
+  it just as it was in the index, and isn't altered there.
 - Every route but `GET /healthz` asks for a token.
 
-**Of today's routes.** The compiler lets a route change a heading only by one of these edits or by a
-move. But a new route could pass in a version that it had just read, in place of the client's, and
-no proof would notice.
+**Of today's routes.** The compiler lets a route change a heading only by one of these edits, an undo
+or a move. But a new route could pass in a version that it had just read, in place of the client's,
+and no proof would notice.
 - **Edits.** A new heading is accepted just if it names the current layout, any parent exists, no
   heading would be under itself or on a fourth level, and its term is free under that parent. An
   edit or a refiling also has to name the heading's current version. A deletion is accepted just if
   it names that version and the heading has no subheadings. The version and layout that are tested
   are the ones that the client sent. What's saved has every locator and reference that was sent, and
-  no others, and the parent that was sent, or the same one if an edit left it out. Nothing else
-  changes, not even another heading's version, and a refusal changes nothing.
+  no others, and the parent that was sent, or the same one if an edit left it out. A deletion puts
+  the heading on the list, with its path, as the latest, and drops the oldest just if the list was
+  full. Nothing else changes, not even another heading's version, and a refusal changes nothing.
+- **Undos.** One is accepted just if the heading is on the list, each revision that was applied since
+  has every page that it cited by then, its parent exists and has room for it, and its term is free
+  there. It comes back with its id, parent, term and references, and leaves the list, so a second
+  undo is refused. It has the same locators, or after a move it cites all the pages that its old
+  pages went to, and no others. Nothing else changes, and a refusal changes nothing.
 - **Uploads.** A page map is accepted just if it lists no old page twice, and is either the next
   revision from the current layout or an exact repeat. A new one is saved unapplied, with just the
   rows that were sent, and nothing else changes.
 - **Moves.** A revision from the current layout is applied just if it has every cited page. If it
   doesn't, nothing changes, and the refusal has just the headings that cite other pages, each with
   its path and just those pages. Once it's applied, a repeat succeeds and changes nothing. A move
-  leaves the published edition alone.
+  leaves the published edition and the deleted headings alone.
 - **A moved heading** cites all the pages that its old pages went to, and no others. Each range is
   split at its gaps and nowhere else, and separate locators are never joined, though exact repeats
   become one. Its term, its parent and its references stay as they were.
 - **Publication** is refused just if a reference is missing its heading or is on a circle, and
   `missing` and `circular` have just those references. The search for them always ends, and never
-  panics. A refusal changes nothing. What's published is the entries of all the headings, each with
-  its own path, and no others or extra ones. Publishing leaves the headings, the revisions and the
-  layout alone.
+  panics. A refusal changes nothing. What's published is the entries of all the headings in the
+  index, each with its own path, and no others or extra ones. Publishing leaves the headings, the
+  revisions and the layout alone.
 - The routes that upload, apply and publish ask for an editor.
 
 ## What's checked as it runs
 Each change to the store is refused if it goes over a quota, gives two headings under one parent the
 same term, takes a version or a layout to 2^53, or is an indexer's and touches anything but
-headings. An edition is saved with levels in place of paths, and each publication checks that those
-put every heading under its own parent.
+headings and the list of deleted ones. An edition is saved with levels in place of paths, and each
+publication checks that those put every heading under its own parent.
 
 ## What's only tested
 - Reading and writing JSON, including a locator's text, and putting the proved answers in replies.
@@ -141,14 +157,17 @@ put every heading under its own parent.
 - Which refusal is given when several apply.
 - That what a restore undid is refused, and that what's current in the backup is current again.
 - That data from before subheadings, or before versions and layouts took random steps, still opens
-  with its copies current (src/upgrades.tests).
+  with its copies current, and that data from before undos opens with an empty list
+  (src/upgrades.tests).
+- That `GET /deleted` shows the latest first and names whoever deleted each, that `GET /headings`
+  leaves those out, and where the ranges of a heading that comes back after a move are split.
 - How a term is tidied, that a tidy one stays as it is, and which terms are refused. The proofs
   about edits take that as given.
 - The order of headings, references and faults, paging, and that a refusal lists nothing twice.
 - The routes that only read, and that a handler goes on to save a valid request. Generated sessions
-  of edits, refilings, moves, publications, power cuts and restores are compared with a plain model
-  (src/main.tests).
-- That a deleted heading's id isn't used again, which keeps its copies from matching a new heading.
+  of edits, refilings, undos, moves, publications, power cuts and restores are compared with a plain
+  model (src/main.tests).
+- That a new heading never gets a deleted one's id, which keeps old copies from matching it.
 - Which token is an editor's, and that the server turns away whoever a route doesn't ask for.
 - Requests that arrive together, and that each kind of acknowledged write survives crashes and disk
   faults, in simulation.
@@ -156,3 +175,6 @@ put every heading under its own parent.
   second (test/largest.stet). That has one full page map. A thousand would take 1 GB of memory.
   With the longest paths too, a publication takes a few seconds, while other changes wait, and that
   one request may use up to 1 GiB (test/deepest.stet).
+- An undo after many moves (test/missed_moves.stet). Each move that it missed takes about 12 ms for
+  every million pages that it cites, while other changes wait. If the revisions spread it over so
+  many pages that this needs over 20 s or 1 GiB, the request is stopped and it stays on the list.
