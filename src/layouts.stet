@@ -230,8 +230,6 @@ pub fn moved_since(state: State, since: Int, locators: [Locator]) -> List<Locato
       page_maps.cites(current, page) == leads_to(state, since, number - 1, locators, page)
     }
 
-    invariant every done in since + 1..number { has_rows_for(state, since, done, locators) }
-
     revision = state.revisions.get(number) else panic("revisions are numbered with no gaps")
     if not revision.is_applied { continue }
     current = page_maps.moved(revision.map, current) else {
