@@ -175,6 +175,6 @@ publication checks that those put every heading under its own parent.
   second (test/largest.stet). That has one full page map. A thousand would take 1 GB of memory.
   With the longest paths too, a publication takes a few seconds, while other changes wait, and that
   one request may use up to 1 GiB (test/deepest.stet).
-- An undo after many moves (test/missed_moves.stet). Each move that it missed takes about 12 ms for
+- An undo after many moves (test/missed_moves.stet). Each move that it missed takes 10 to 50 ms for
   every million pages that it cites, while other changes wait. If the revisions spread it over so
   many pages that this needs over 20 s or 1 GiB, the request is stopped and it stays on the list.
