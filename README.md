@@ -93,10 +93,13 @@ gap. An old page whose text now runs over several pages can be mapped to a range
 | `conflict` | Stay within the quota that the message names |
 
 ## What's proved
-The proofs take the store's word that it saves rows, finds them by their index and makes one change
-at a time. They start from a request's values and stop at the answer that goes into the reply. They
-are about calls that finish, and any change may still be refused by the checks in the next section.
-They don't cover a restore, which takes the data back without a change to the store.
+All of the proofs have these limits:
+- They take the store's word that it saves rows, finds them and makes one change at a time. They
+  don't cover a restore from a backup.
+- They don't cover reading a request or writing its reply.
+- "Accepted just if" means that the rule accepts those requests and no others. One may still be
+  refused by a check in the next section, such as a quota, or be stopped by a panic or for lack of
+  time or memory.
 
 **Of every route,** including any that's added later:
 - Every subheading stands under a heading that exists, never under itself and never below the third
@@ -107,27 +110,30 @@ They don't cover a restore, which takes the data back without a change to the st
   revision is marked applied in any other way, and none is altered, removed or made unapplied.
 - Revisions are numbered from 1 with no gaps, and the index never goes back to an earlier layout.
 - A heading that changes, or comes back from the list of deleted ones, gets a higher version. A move
-  raises all those in the index, and the layout's number.
+  raises the version of every heading in the index, and the layout's number.
 - No heading is both in the index and on that list, which never has more than 100. A heading goes on
   it just as it was in the index, and isn't altered there.
 - Every route but `GET /healthz` asks for a token.
 
-**Of today's routes.** The compiler lets a route change a heading only by one of these edits, an undo
-or a move. But a new route could pass in a version that it had just read, in place of the client's,
-and no proof would notice.
+**Of each kind of change.** These rules are proved of the change itself. That a route makes its own
+change and no other is only tested: if the undo's route also edited a colleague's heading, with a
+version that it had just read, no proof would notice. The compiler does make sure that a route can
+change a heading only in one of these ways.
 - **Edits.** A new heading is accepted just if it names the current layout, any parent exists, no
   heading would be under itself or on a fourth level, and its term is free under that parent. An
-  edit or a refiling also has to name the heading's current version. A deletion is accepted just if
-  it names that version and the heading has no subheadings. The version and layout that are tested
-  are the ones that the client sent. What's saved has every locator and reference that was sent, and
-  no others, and the parent that was sent, or the same one if an edit left it out. A deletion puts
-  the heading on the list, with its path, as the latest, and drops the oldest just if the list was
-  full. Nothing else changes, not even another heading's version, and a refusal changes nothing.
-- **Undos.** One is accepted just if the heading is on the list, each revision that was applied since
-  has every page that it cited by then, its parent exists and has room for it, and its term is free
-  there. It comes back with its id, parent, term and references, and leaves the list, so a second
-  undo is refused. It has the same locators, or after a move it cites all the pages that its old
-  pages went to, and no others. Nothing else changes, and a refusal changes nothing.
+  edit or a refiling also has to name the heading's current version. The version and layout that are
+  checked are the ones that the client sent. What's saved has every locator and reference that was
+  sent, and no others. It has the parent that was sent, or the same one if an edit left that out.
+- **Deletions.** One is accepted just if the client names the heading's current version, and it has
+  no subheadings. It goes on the list as the latest, with its path, and the oldest is dropped just
+  if the list was full.
+- **Undos.** One is accepted just if the heading is on the list, any parent exists, it wouldn't be on
+  a fourth level, its term is free there, and no revision applied since lacked a row for one of its
+  pages. It comes back with its id, parent, term and references, and leaves the list, so it comes
+  back once for each deletion. It has the same locators, or after a move it cites all the pages that
+  its old pages went to, and no others.
+- An edit, a deletion or an undo changes nothing else, not even another heading's version. One
+  that's refused changes nothing.
 - **Uploads.** A page map is accepted just if it lists no old page twice, and is either the next
   revision from the current layout or an exact repeat. A new one is saved unapplied, with just the
   rows that were sent, and nothing else changes.
@@ -137,7 +143,8 @@ and no proof would notice.
   leaves the published edition and the deleted headings alone.
 - **A moved heading** cites all the pages that its old pages went to, and no others. Each range is
   split at its gaps and nowhere else, and separate locators are never joined, though exact repeats
-  become one. Its term, its parent and its references stay as they were.
+  become one. Its term, its parent and its references stay as they were. When it's an undo that
+  moves a heading, the pages are proved, but how they're grouped into ranges is only tested.
 - **Publication** is refused just if a reference is missing its heading or is on a circle, and
   `missing` and `circular` have just those references. The search for them always ends, and never
   panics. A refusal changes nothing. What's published is the entries of all the headings in the
@@ -149,7 +156,8 @@ and no proof would notice.
 Each change to the store is refused if it goes over a quota, gives two headings under one parent the
 same term, takes a version or a layout to 2^53, or is an indexer's and touches anything but
 headings and the list of deleted ones. An edition is saved with levels in place of paths, and each
-publication checks that those put every heading under its own parent.
+publication checks that those put every heading under its own parent. Each new heading's id is
+checked against the list of deleted ones.
 
 ## What's only tested
 - Reading and writing JSON, including a locator's text, and putting the proved answers in replies.
@@ -159,14 +167,14 @@ publication checks that those put every heading under its own parent.
 - That data from before subheadings, or before versions and layouts took random steps, still opens
   with its copies current, and that data from before undos opens with an empty list
   (src/upgrades.tests).
-- That `GET /deleted` shows the latest first and names whoever deleted each, that `GET /headings`
-  leaves those out, and where the ranges of a heading that comes back after a move are split.
+- That `GET /deleted` shows the latest first and names whoever deleted each, and that
+  `GET /headings` leaves those out.
 - How a term is tidied, that a tidy one stays as it is, and which terms are refused. The proofs
   about edits take that as given.
 - The order of headings, references and faults, paging, and that a refusal lists nothing twice.
-- The routes that only read, and that a handler goes on to save a valid request. Generated sessions
-  of edits, refilings, undos, moves, publications, power cuts and restores are compared with a plain
-  model (src/main.tests).
+- The routes that only read, and that each of the others saves a valid request and nothing more.
+  Generated sessions of edits, refilings, undos, moves, publications, power cuts and restores are
+  compared with a plain model (src/main.tests).
 - That a new heading never gets a deleted one's id, which keeps old copies from matching it.
 - Which token is an editor's, and that the server turns away whoever a route doesn't ask for.
 - Requests that arrive together, and that each kind of acknowledged write survives crashes and disk
