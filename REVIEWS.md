@@ -41,3 +41,52 @@ Each of these was seen and could hurt a user, but may be what's wanted. The wors
 7. **An undo can hold up other changes and then be stopped** (in README.md). It took an unlikely page
    map: 10,000 cited pages, each sent to 10,001 pages, and then 60 more moves. The undo got 422
    `over_cpu` after 20 s, and a colleague's new heading waited 10 s.
+
+## 2027-01-06, at ef1433a
+**One small bug, in alphabetical order.** This review looked where the one above didn't.
+
+### Bug: case isn't ignored for some letters
+- **Input.** Add the Old English headings "ƿæter", "Ƿulf" and "ƿynn" (with wynn, U+01BF and U+01F7),
+  and publish.
+- **The right answer** is that order, since NOTES.md says that alphabetical order ignores case.
+  `GET /headings?starting_at=Ƿ` should give all three.
+- **What it did.** The list and the edition have ƿæter, ƿynn, Ƿulf, and that search gives only Ƿulf.
+  Likewise with the Coptic "ⲁⲅⲁⲡⲏ", "Ⲡⲁⲩⲗⲟⲥ" and "ⲣⲱⲙⲉ", `starting_at=ⲡ` (U+2CA1) skips Ⲡⲁⲩⲗⲟⲥ.
+- **How far it goes.** Hundreds of capitals sort apart from their small letters: those of Coptic,
+  Cherokee, Glagolitic and Osage, old Georgian, Greek and Cyrillic ones, and rarer Latin ones such
+  as Ꜣ, Ꜥ, Ꞌ and Ɽ. The everyday Latin, Greek and Cyrillic letters are right.
+
+### What was tried, on the built server
+- Misspelled, repeated and null fields, broken UTF-8, a term with 120,000 accents, and a heading
+  with 14,000 references. The order of some 2,300 capital or accented letters.
+- Odd token lists, such as an empty token or one name in both. None got into the log. A refused
+  publication or move, mended and sent again under the same `Idempotency-Key`.
+- Six indexers renaming, refiling, deleting and undoing for a minute, while two editors moved and
+  published. Through 2,500 refilings and 659 moves every listing was a sound tree, and each edition
+  that was read back after the 6,080 publications had sound references and its own layout's pages.
+- 2,000 undos after random moves, against a separate model of how ranges split. All agreed.
+- 1,000 full page maps, with a restart. Four moves and publications of 50,000 headings with the
+  longest paths, and then ten callers at once. With 1 GiB of memory some got 503 or 507, and the
+  server carried on.
+- A data file that can't grow: writes got 507, worked again once it could, and none was lost. 25
+  copies of data/ taken during writes all opened with the acknowledged headings. A backup copied
+  over newer data gave just the backup's headings.
+
+### For the owner to decide
+These are in addition to the seven above. Each was seen, and the worst is first.
+
+1. **A reference can come to mean another heading, with no fault.** "quicksilver" refers to
+   "Mercury" (5). Rename that to "Mercury (metal)", and add a new "Mercury" (90) for the planet.
+   Publication gets 201, and sends the reader to the planet.
+2. **An editor can't say which state of the index to publish.** Publish, add a half-done heading, and
+   resend the request without an `Idempotency-Key`. Edition 2 has that heading, and edition 1 is
+   gone. A body is ignored, so one that names an outdated `layout` gets 201 too.
+3. **A late repeat of an addition makes a second heading.** Add "cats", rename it to "felines", and
+   resend the addition without that header. The index then has both, with the same pages.
+4. **A reference may lead to a heading with nothing in it** (in NOTES.md). One with no locators,
+   references or subheadings is published, and so is a reference to it.
+5. **Saving an old heading unchanged can break its reference** (in NOTES.md). In test/old_data,
+   Gotham refers to "New York", and both spell that with a no-break space. Send back Gotham's copy,
+   and publication is refused for a missing "New York", though the list seems to have it.
+6. **Some scripts aren't in their dictionaries' order.** Japanese がか comes after かく, and Thai เกม
+   after ขา. Numbers go digit by digit, so "Henry 10" comes before "Henry 2".
