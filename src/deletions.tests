@@ -2,8 +2,8 @@ import json { Json }
 import tasks
 import server/scenarios { Reply, anonymous, kill, power_loss, start }
 import ./scenes {
-  copy_of, current_layout, delete_copy, person, post_under, refile, refusal, save_with, shifted,
-  with_server,
+  add_sample, copy_of, current_layout, delete_copy, person, post_under, refile, refusal, save_with,
+  shifted, with_server,
 }
 
 with scenarios
@@ -20,7 +20,11 @@ fn add_index() -> Ids {
 
 fn delete(id: Str) { expect delete_copy(copy_of(id)).status() == 204 }
 
-fn undo(id: Str, by: Str = "bo") -> Reply { person(by).post("/deleted/{id}/undo", "") }
+fn undo(id: Str, by: Str = "bo", query: Str = "") -> Reply {
+  person(by).post("/deleted/{id}/undo?{query}", "")
+}
+
+fn undo_dropping(id: Str) -> Reply { undo(id, query: "drop_lost=true") }
 
 data Shown is Json { path: List<Text> }
 
@@ -187,7 +191,7 @@ test "a heading comes back moved once by each revision that it missed, and by no
   })
 }
 
-test "a deleted heading doesn't hold up a revision, and can't come back if that lacks its page" {
+test "a deleted heading doesn't hold up a revision, and its undo is refused if that lacks its page" {
   with_server(() => {
     emus = post_under(none, "emus", ["3", "19-22"]).text_at("id")
     delete(emus)
@@ -195,6 +199,80 @@ test "a deleted heading doesn't hold up a revision, and can't come back if that 
     apply(1)
     expect refusal_to_undo(emus)
       == "409 unmapped_pages: revision 1 was applied since the deletion, and has no row for its page 21"
+  })
+}
+
+// Each row is an old page and where it went, as in "10:20-21".
+fn apply_rows(number: Int, rows: Str) {
+  pages = rows.words().map(row => {
+    (old_page, place) = row.cut(':')
+    json.object().put("old", old_page.to_int()).put("new", place).finish()
+  })
+
+  upload(number, "\{\"from_layout\":{current_layout()},\"pages\":[{pages.join(",")}]}")
+  apply(number)
+}
+
+test "an undo names the pages that a revision lacked, and goes on without them if it's asked to" {
+  with_server(() => {
+    ids = add_sample()
+    for id in [ids.fish, ids.diet] { delete(id) }
+    apply_rows(1, "1:1 2:2 10:20 11:21 20:30")
+
+    lost = `[{"revision":1,"pages":["12"]}]`
+    for query in ["", "drop_lost=false"] {
+      refused = undo(ids.diet, query: query)
+      expect refusal(refused) == "409 unmapped_pages" and refused.json_at("lost") == lost
+    }
+
+    for value in ["yes", "", "1", "0", "on", "TRUE"] {
+      expect undo(ids.diet, query: "drop_lost={value}").status() == 400
+    }
+
+    expect paths_at("/deleted") == ["cats/diet", "cats/diet/fish"]
+    back = undo_dropping(ids.diet)
+    expect back.status() == 200 and back.json_at("lost") == lost
+    expect back.json_at("heading.locators") == `["20-21","30"]`
+    expect back.json_at("heading.see") == `["dogs"]`
+    expect person("ann").put("/headings/{ids.diet}", back.json_at("heading")).status() == 200
+
+    fish = undo(ids.fish, query: "drop_lost=false")
+    expect fish.status() == 200 and fish.json_at("locators") == `["21"]`
+  })
+}
+
+test "lost pages are numbered as they were before each revision, and may be all that a heading had" {
+  with_server(() => {
+    ids = add_sample()
+    for id in [ids.fish, ids.diet] { delete(id) }
+    apply_rows(1, "1:1 2:2 10:20-21 12:22 20:30")
+    apply_rows(2, "1:1 2:2 20:5 22:7")
+
+    lost = `[{"revision":1,"pages":["11"]},{"revision":2,"pages":["21","30"]}]`
+    refused = undo(ids.diet)
+    expect refusal(refused) == "409 unmapped_pages" and refused.json_at("lost") == lost
+    expect refusal(undo_dropping(ids.fish)) == "409 missing_parent"
+
+    diet = undo_dropping(ids.diet)
+    expect diet.json_at("lost") == lost and diet.json_at("heading.locators") == `["5","7"]`
+    fish = undo_dropping(ids.fish)
+    expect fish.json_at("lost") == `[{"revision":1,"pages":["11"]}]`
+    expect fish.json_at("heading.locators") == "[]"
+
+    delete(ids.dogs)
+    dogs = undo_dropping(ids.dogs)
+    expect dogs.json_at("lost") == "[]" and dogs.json_at("heading.locators") == `["2"]`
+  })
+}
+
+test "lost pages are merged, and a range that loses one is split only where the rest have a gap" {
+  with_server(() => {
+    emus = post_under(none, "emus", ["1-3", "4-7", "6", "8"]).text_at("id")
+    delete(emus)
+    apply_rows(1, "1:11 3:12 4:14 5:16")
+    back = undo_dropping(emus)
+    expect back.json_at("lost") == `[{"revision":1,"pages":["2","6-8"]}]`
+    expect back.json_at("heading.locators") == `["11-12","14","16"]`
   })
 }
 

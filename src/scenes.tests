@@ -52,6 +52,17 @@ pub fn add_pets() -> Pets {
   Pets { cats, dogs, diet, breeds, siamese: post_under(breeds, "Siamese", ["6"]).text_at("id") }
 }
 
+pub data Sample { cats: Text, dogs: Text, diet: Text, fish: Text }
+
+// The main headings are cats and dogs. Under cats is diet, which refers to dogs, and under that is
+// fish.
+pub fn add_sample() -> Sample {
+  cats = post_under(none, "cats", ["1"]).text_at("id")
+  dogs = post_under(none, "dogs", ["2"]).text_at("id")
+  diet = save_with(post_under(cats, "diet", ["10-12", "20"]), "see", `["dogs"]`).text_at("id")
+  Sample { cats, dogs, diet, fish: post_under(diet, "fish", ["11"]).text_at("id") }
+}
+
 pub fn copy_of(id: Str) -> Reply { person("ann").get("/headings/{id}") }
 
 // Sends back a copy, with the JSON of one field changed.
