@@ -42,7 +42,8 @@ data ModelHeading {
 }
 
 // Unlike the server, the model moves a deleted heading along with all the others.
-data ModelDeletion { heading: ModelHeading, shown: ListedDeletion, is_stranded: Bool = false }
+data ModelDeletion { heading: ModelHeading, shown: ListedDeletion, lost: List<LostPages> = [] }
+data LostPages is Json { revision: Int, pages: List<Text> }
 data ListedDeletion is Json { id: Text, path: List<Text>, deleted_by: Text }
 
 data ModelRevision { from_layout: Int, map: Map<Int, Span>, is_applied: Bool = false }
@@ -235,30 +236,40 @@ fn Model.delete(edit self) {
 fn Model.undo(edit self) {
   listed_id = @deleted.get(@rng.below(@deleted.size + 1))?.shown.id
   id = listed_id else @draw_copy()?.shown.id else return
-  reply = person("ann").post("/deleted/{id}/undo", "")
+  query = ["", "drop_lost=false", "drop_lost=true", "drop_lost=true"][@rng.below(4)]
+  drops_lost = query == "drop_lost=true"
+  reply = person("ann").post("/deleted/{id}/undo?{query}", "")
   at = @deleted.find_where(it => it.shown.id == id) else {
     expect reply.status() == 404
     return
   }
 
   heading = ModelHeading { ..@deleted[at].heading, version: @request }
-  if @deleted[at].is_stranded {
-    expect refusal(reply) == "409 unmapped_pages"
+  lost = @deleted[at].lost
+  if not lost.is_empty() and not drops_lost {
+    expect refusal(reply) == "409 unmapped_pages" and reply.json_at("lost") == json.encode(lost)
   } else if @objection_to(heading) is some(objection) {
     expect refusal(reply) == objection
   } else {
     expect reply.status() == 200
     _ = @deleted.remove(at)
     @headings.push(heading)
-    expect json.decode_strict<HeadingCopy>(reply.body)
-      == @read_copy(heading, reply.int_at("version"))
+    if drops_lost { expect reply.json_at("lost") == json.encode(lost) }
+    shown = json.decode_strict<HeadingCopy>(
+      if drops_lost { reply.json_at("heading") } else { reply.body }
+    )
+    expect shown == @read_copy(heading, shown.version)
   }
 }
 
 fn Model.upload(edit self) {
   var revision = ModelRevision { from_layout: @draw_layout(), map: Map() }
+
+  // Half of them leave out many of the pages that only deleted headings cite.
+  is_sparse = @rng.below(2) == 0
   for page in 1..=page_count {
-    if @rng.below(20) > 0 { revision.map[page] = @draw_span(2) }
+    is_spare = is_sparse and not @headings.any(it => cites(it.spans, page))
+    if @rng.below(if is_spare { 2 } else { 20 }) > 0 { revision.map[page] = @draw_span(2) }
   }
 
   rows = revision.map.map(
@@ -271,23 +282,29 @@ fn Model.upload(edit self) {
   if is_accepted { @revisions.push(revision) }
 }
 
-// Marks the pages that each span went to, and reads off the stretches of marked pages.
-fn moved(map: Map<Int, Span>, spans: [Span]) -> List<Span>? {
-  var pieces = List<Span>()
-  for (first, last) in spans {
-    var is_marked = List.filled(page_count + 2, false), start = 0
-    for page in first..=last {
-      (from, to) = try map.get(page)
-      for new_page in from..=to { is_marked[new_page] = true }
-    }
+fn cites(spans: [Span], page: Int) -> Bool { spans.any(((first, last)) => first <= page <= last) }
 
-    for page in 1..=page_count {
-      if not is_marked[page - 1] { start = page }
-      if is_marked[page] and not is_marked[page + 1] { pieces.push((start, page)) }
-    }
+// Reads off the stretches of marked pages.
+fn stretches(is_marked: fn(Int) -> Bool) -> List<Span> {
+  var found = List<Span>(), start = 0
+  for page in 1..=page_count {
+    if not is_marked(page - 1) { start = page }
+    if is_marked(page) and not is_marked(page + 1) { found.push((start, page)) }
   }
 
-  tidied(pieces)
+  found
+}
+
+fn lacking(map: Map<Int, Span>, spans: [Span]) -> List<Span> {
+  stretches(page => cites(spans, page) and not map.has(page))
+}
+
+fn moved(map: Map<Int, Span>, spans: [Span]) -> List<Span> {
+  tidied(spans.flat_map(span => {
+    stretches(
+      new_page => map.any((page, place) => cites([span], page) and cites([place], new_page))
+    )
+  }))
 }
 
 fn Model.apply(edit self) {
@@ -302,21 +319,20 @@ fn Model.apply(edit self) {
     expect reply.json_at("already_applied") == "true"
   } else if revision.from_layout != @layout {
     expect reply.text_at("error") == "outdated_layout"
-  } else if @headings.any(it => moved(revision.map, it.spans) is none) {
+  } else if @headings.any(it => not lacking(revision.map, it.spans).is_empty()) {
     expect reply.int_at("headings.size")
-      == @headings.count(it => moved(revision.map, it.spans) is none)
+      == @headings.count(it => not lacking(revision.map, it.spans).is_empty())
   } else {
     expect reply.json_at("already_applied") == "false"
     for edit heading in @headings {
-      heading.spans = moved(revision.map, heading.spans) else panic("none is stranded")
+      heading.spans = moved(revision.map, heading.spans)
       heading.version = @request
     }
 
     for edit deletion in @deleted {
-      match moved(revision.map, deletion.heading.spans) {
-        some(spans) => deletion.heading.spans = spans
-        none => deletion.is_stranded = true
-      }
+      pages = written(lacking(revision.map, deletion.heading.spans))
+      if not pages.is_empty() { deletion.lost.push(LostPages { revision: number, pages }) }
+      deletion.heading.spans = moved(revision.map, deletion.heading.spans)
     }
 
     @revisions[number - 1].is_applied = true
