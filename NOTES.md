@@ -1,11 +1,7 @@
 # Notes
 
 ## Open questions
-- Is it right that an undo moves a heading's pages? The ticket puts a heading back "as it was", but
-  if a revision has been applied since the deletion, that would bring back old page numbers (rules
-  3 to 5). So it comes back on the pages that those went to.
-- Should a heading come back without a page that such a revision has no row for? Today its undo is
-  refused, for good, since the page's new number is unknown and dropping it would lose a locator.
+None.
 
 ## What must always hold
 1. A reader of the published index is never sent to a missing heading, or around in a circle, at
@@ -26,6 +22,7 @@
 11. A heading is never both in the index and on the list of deleted ones, and it comes back just
     once, even if two people ask together.
 12. While a heading is on that list, it's in no listing of the index and no new edition.
+13. An undo never drops a page unless it's asked to, and names every page that it drops.
 
 ## Other rules
 - A term that's sent, as a heading or a reference, is tidied. Soft hyphens, zero-width spaces, word
@@ -67,6 +64,8 @@
   repeat of the deletion is refused. It brings back no other heading, not even its parent.
 - An undo is refused with the first of these that applies: 404, `unmapped_pages`, `missing_parent`,
   `bad_nesting`, `term_taken`, `conflict`.
+- A range that loses a page in an undo is split only where its other new pages have a gap. So if 10
+  goes to 20, 11 is lost and 12 goes to 21, then 10-12 comes back as 20-21.
 - A restore takes the list of deleted headings back to the backup's too.
 - A heading that was saved before there were subheadings is a main heading.
 - Pages are whole numbers from 1 to 20,000, never roman numerals. A range is written in full:

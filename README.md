@@ -39,7 +39,7 @@ upgrade, since an earlier build may refuse data that a later one has saved.
 | `PUT /headings/:id` | all | Saves an edit. Send back the whole copy that you read, with its `version` and `layout` |
 | `DELETE /headings/:id?version=N` | all | Deletes it |
 | `GET /deleted` | all | Lists the deleted `headings`, latest first. Each has its `id`, the `path` that it had, and `deleted_by` |
-| `POST /deleted/:id/undo` | all | Puts one back, and gives a current copy. It takes no body, and an id that isn't listed gets 404 |
+| `POST /deleted/:id/undo` | all | Puts one back, and gives a current copy. It takes `drop_lost` in its query and no body, and an id that isn't listed gets 404 |
 | `GET /page-maps` | all | Shows the current `layout`, `last_applied`, the `next_revision` and each revision's status |
 | `GET /page-maps/:number` | all | Shows a revision's table |
 | `PUT /page-maps/:number` | editors | Uploads the next revision, from `from_layout` and `pages` |
@@ -62,6 +62,12 @@ out keeps the heading where it is, and its `path` is ignored.
 back with its id, parent, term, locators and references, and a new version. If revisions have been
 applied meanwhile, its locators are moved by each in turn. One that can't go back gets 409, and stays
 on the list.
+
+If any of those revisions had no row for some of its pages, the undo gets `unmapped_pages`, with
+`lost`. That has a `{"revision", "pages"}` for each such revision, oldest first, whose `pages` are
+merged ranges, numbered as they were just before it. With `drop_lost=true` the undo goes on without
+those pages, even if that leaves no locators, and its reply is always `{"heading", "lost"}`.
+`drop_lost=false` is an ordinary undo, and any other value gets 400.
 
 **Layouts.** The index starts in layout 0, and applying a revision puts it in a new one. `last_applied`
 is the number of the revision that made a layout, or 0. Page numbers are only accepted in the
@@ -88,7 +94,7 @@ gap. An old page whose text now runs over several pages can be mapped to a range
 | `has_subheadings` | Delete or refile those first |
 | `term_taken` | Edit the heading that has the term under that parent |
 | `revision_taken`, `wrong_number` | Check `GET /page-maps`, since a colleague may have uploaded it |
-| `unmapped_pages` | Remove the `pages` listed for each of its `headings` (which have `id`, `term` and `path`), or upload a fuller revision. For an undo, there's just the message, which names a page that a revision since lacked, and the heading has to be added afresh |
+| `unmapped_pages` | Remove the `pages` listed for each of its `headings` (which have `id`, `term` and `path`), or upload a fuller revision. For an undo, send it again with `drop_lost=true`, and then add the new numbers of the pages in `lost` |
 | `faulty_references` | Mend the references in `missing` and `circular` |
 | `conflict` | Stay within the quota that the message names |
 
@@ -128,10 +134,12 @@ change a heading only in one of these ways.
   no subheadings. It goes on the list as the latest, with its path, and the oldest is dropped just
   if the list was full.
 - **Undos.** One is accepted just if the heading is on the list, any parent exists, it wouldn't be on
-  a fourth level, its term is free there, and no revision applied since lacked a row for one of its
-  pages. It comes back with its id, parent, term and references, and leaves the list, so it comes
-  back once for each deletion. It has the same locators, or after a move it cites all the pages that
-  its old pages went to, and no others.
+  a fourth level, its term is free there, and either the client sent `drop_lost=true` or no revision
+  applied since lacked a row for one of its pages. It comes back with its id, parent, term and
+  references, and leaves the list, so it comes back once for each deletion. It has the same
+  locators, or after a move it cites all the pages that its old pages went to, and no others.
+  `lost` has just the revisions that lacked some of its pages, oldest first, each with just those
+  pages, as merged ranges in order.
 - An edit, a deletion or an undo changes nothing else, not even another heading's version. One
   that's refused changes nothing.
 - **Uploads.** A page map is accepted just if it lists no old page twice, and is either the next

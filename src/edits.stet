@@ -2,7 +2,7 @@
 // which layout its page numbers are in, and is refused if either is outdated.
 import error
 import ./deletions
-import ./layouts
+import ./layouts { Loss }
 import ./nesting
 import ./stamps
 import ./state { Entry, Heading, State, term_key }
@@ -91,39 +91,59 @@ pub fn remove(edit state: State, id: Str, version: Int, deleted_by: Str) {
   state.remove_heading(id)
 }
 
+// There's no heading if the undo was refused for the pages that it would have lost.
+pub data Undone { heading: Heading?, lost: List<Loss> }
+
 // Puts a deleted heading back. It gets a new version, so that a copy from before the deletion can't
 // be saved, and a late repeat of the deletion can't take it away again.
-pub fn undo(edit state: State, id: Str) -> Heading {
+pub fn undo(edit state: State, id: Str, drop_lost: Bool) -> Undone {
   claim if nesting.is_sound(old state) {
-    succeeds
+    (succeeds and result.heading is not none)
       == ((old state).deleted.row(id) is some(listed)
-        and layouts.can_be_moved_since(
-          old state,
-          listed.last_applied,
-          listed.heading.entry.locators,
-        )
+        and (drop_lost
+          or layouts.can_be_moved_since(
+            old state,
+            listed.last_applied,
+            listed.heading.entry.locators,
+          ))
         and nesting.has_room(old state, id, listed.heading.parent)
         and is_free(old state, id, listed.heading.parent, listed.heading.entry.term))
   }
 
+  // It drops no page unless it's asked to, and names every one that it drops or is refused for.
+  claim if succeeds {
+    (result.heading is not none) == (drop_lost or result.lost.is_empty())
+  }
+
   claim if succeeds {
     (old state).deleted.row(id) is some(listed)
-      and result.parent == listed.heading.parent
-      and result.entry.term == listed.heading.entry.term
-      and result.entry.see == listed.heading.entry.see
-      and result.version > listed.heading.version
+      and layouts.names_lost(
+        old state,
+        listed.last_applied,
+        (old state).layout.revision,
+        listed.heading.entry.locators,
+        result.lost,
+      )
+  }
+
+  claim if succeeds and result.heading is some(back) {
+    (old state).deleted.row(id) is some(listed)
+      and back.parent == listed.heading.parent
+      and back.entry.term == listed.heading.entry.term
+      and back.entry.see == listed.heading.entry.see
+      and back.version > listed.heading.version
       and layouts.is_moved_since(
         old state,
         listed.last_applied,
         listed.heading.entry.locators,
-        result.entry.locators,
+        back.entry.locators,
       )
   }
 
   // It replaces no heading, and a second undo finds nothing to bring back.
-  claim if succeeds {
+  claim if succeeds and result.heading is some(back) {
     (old state).headings.row(id) is none
-      and state.headings.row(id) == result
+      and state.headings.row(id) == back
       and state.deleted.row(id) is none
   } else {
     identical(state, old state)
@@ -135,7 +155,8 @@ pub fn undo(edit state: State, id: Str) -> Heading {
 
   deletion = error.found(state.deleted.get(id))
   Heading { entry, version, parent } = deletion.heading
-  locators = layouts.moved_since(state, deletion.last_applied, entry.locators)
+  (locators, lost) = layouts.moved_since(state, deletion.last_applied, entry.locators)
+  if not lost.is_empty() and not drop_lost { return Undone { heading: none, lost } }
 
   // `check_place` would refuse this too, but in words about a field that an undo doesn't have.
   if parent is some(parent_id) and not state.headings.has(parent_id) {
@@ -147,7 +168,7 @@ pub fn undo(edit state: State, id: Str) -> Heading {
   heading = Heading { entry: Entry { ..entry, locators }, version: stamps.after(version), parent }
   state.remove_deletion(id)
   state.insert_heading(id, heading)
-  heading
+  Undone { heading, lost }
 }
 
 // No heading but the one with this id has the term under this parent.

@@ -3,7 +3,8 @@ import error
 import json { Json }
 import server/http { Created, Reply, Request, Response, SignedIn }
 import server/verbs { Verbs }
-import ./edits
+import ./edits { Undone }
+import ./layouts { Loss }
 import ./nesting
 import ./pages { Locator }
 import ./paths { Name, TermPath, TypedName }
@@ -178,11 +179,33 @@ fn list_deleted(_: SignedIn<Text>, request: Request) -> DeletionList {
   })
 }
 
-fn undo(caller: SignedIn<Text>, request: Request, id: Str) -> Response {
-  claim before edits.undo(_, undone_id) { undone_id == id }
+// A query's Bool would take other words too.
+type TrueOrFalse = Text where it == "true" or it == "false", "must be true or false"
 
+data Undoing is http.Query { drop_lost: TrueOrFalse = "false" }
+
+data HeadingAndLost is Json { heading: HeadingView, lost: List<Loss> }
+data LostPages is Json { error: Text = "unmapped_pages", message: Text, lost: List<Loss> }
+
+fn undo(caller: SignedIn<Text>, request: Request, id: Str, asked: Undoing) -> Response {
+  claim before edits.undo(_, undone_id, may_drop) {
+    undone_id == id and may_drop == (asked.drop_lost == "true")
+  }
+
+  drop_lost = asked.drop_lost == "true"
   database.write(request, caller, (state, _) => {
-    heading = edits.undo(edit state, id)
-    http.json_of(200, view(state, id, heading))
+    Undone { heading, lost } = edits.undo(edit state, id, drop_lost)
+    back = view(state, id, heading else return refusal_for(lost))
+    if drop_lost {
+      return http.json_of(200, HeadingAndLost { heading: back, lost })
+    }
+
+    http.json_of(200, back)
   })
+}
+
+fn refusal_for(take lost: List<Loss>) -> Response {
+  (number, page) = (lost[0].revision, lost[0].pages[0].first)
+  message = "revision {number} was applied since the deletion, and has no row for its page {page}"
+  http.json(409, json.encode(LostPages { message, lost }))
 }

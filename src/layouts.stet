@@ -154,6 +154,7 @@ spec fn is_moved(map: PageMap, before: Heading?, after: Heading?) -> Bool {
 }
 
 fn move_headings(edit state: State, map: PageMap) {
+  proved require covers_index(map, state)
   claim all_are_moved(map, old state, state)
 
   ids = state.headings.keys_in(:all)
@@ -167,7 +168,7 @@ fn move_headings(edit state: State, map: PageMap) {
     }
 
     Heading { entry, version, parent } = state.headings.get(id) else panic("the id was just listed")
-    locators = page_maps.moved(map, entry.locators) else panic("no heading is stranded")
+    locators = page_maps.moved(map, entry.locators)
     state.put_heading(id, Heading {
       entry: Entry { ..entry, locators },
       version: stamps.after(version),
@@ -192,15 +193,16 @@ spec fn leads_to(state: State, since: Int, last: Int, locators: [Locator], page:
   }
 }
 
-// If this revision was applied, it has a row for every page that the locators had reached by then.
+// This revision was applied, and has no row for a page that the locators had reached by then.
+spec fn loses(state: State, since: Int, number: Int, locators: [Locator], page: Page) -> Bool {
+  state.revisions.row(number) is some(revision)
+    and revision.is_applied
+    and leads_to(state, since, number - 1, locators, page)
+    and not revision.map.has(page)
+}
+
 spec fn has_rows_for(state: State, since: Int, number: Int, locators: [Locator]) -> Bool {
-  every page: Page {
-    if state.revisions.row(number) is some(revision)
-        and revision.is_applied
-        and leads_to(state, since, number - 1, locators, page) {
-      revision.map.has(page)
-    }
-  }
+  every page: Page { not loses(state, since, number, locators, page) }
 }
 
 pub spec fn can_be_moved_since(state: State, since: Int, locators: [Locator]) -> Bool {
@@ -218,30 +220,57 @@ pub spec fn is_moved_since(state: State, since: Int, before: [Locator], after: [
   }
 }
 
-// Takes a deleted heading's locators, from the layout that revision `since` made, through the moves
-// that they missed. Revisions are applied in the order of their numbers.
-pub fn moved_since(state: State, since: Int, locators: [Locator]) -> List<Locator> {
-  claim succeeds == can_be_moved_since(state, since, locators)
-  claim if succeeds { is_moved_since(state, since, locators, result) }
+// The pages of a deleted heading that a revision had no row for, as they were numbered before it.
+pub data Loss is Json { revision: Int, pages: List<Locator> }
 
-  var current = copy locators
+// `lost` has each revision after `since`, up to and including `last`, that lacked some of the
+// locators' pages, with just those pages. The oldest is first, and there are no others.
+pub spec fn names_lost(
+  state: State,
+  since: Int,
+  last: Int,
+  locators: [Locator],
+  lost: [Loss],
+) -> Bool {
+  (every loss in lost {
+    since < loss.revision <= last and is_loss(state, since, locators, loss)
+  })
+    and (every number in since + 1..last + 1 {
+      has_rows_for(state, since, number, locators) or any loss in lost { loss.revision == number }
+    })
+    and (every at in 1..lost.size { lost[at - 1].revision < lost[at].revision })
+}
+
+spec fn is_loss(state: State, since: Int, locators: [Locator], loss: Loss) -> Bool {
+  not loss.pages.is_empty() and page_maps.are_apart(loss.pages) and every page: Page {
+    page_maps.cites(loss.pages, page) == loses(state, since, loss.revision, locators, page)
+  }
+}
+
+// Takes a deleted heading's locators, from the layout that revision `since` made, through the moves
+// that they missed, and says which pages were lost on the way. Revisions are applied in the order
+// of their numbers.
+pub fn moved_since(state: State, since: Int, locators: [Locator]) -> (List<Locator>, List<Loss>) {
+  claim is_moved_since(state, since, locators, result.0)
+  claim names_lost(state, since, state.layout.revision, locators, result.1)
+  claim result.1.is_empty() == can_be_moved_since(state, since, locators)
+
+  var current = copy locators, lost = List<Loss>()
   for number in since + 1..state.layout.revision + 1 {
     invariant every page: Int {
       page_maps.cites(current, page) == leads_to(state, since, number - 1, locators, page)
     }
 
+    invariant names_lost(state, since, number - 1, locators, lost)
+
     revision = state.revisions.get(number) else panic("revisions are numbered with no gaps")
     if not revision.is_applied { continue }
-    current = page_maps.moved(revision.map, current) else {
-      page = page_maps.unmapped(revision.map, current)[0].first
-      fail error.conflict(
-        "revision {number} was applied since the deletion, and has no row for its page {page}",
-        code: "unmapped_pages",
-      )
-    }
+    pages = page_maps.unmapped(revision.map, current)
+    if not pages.is_empty() { lost.push(Loss { revision: number, pages }) }
+    current = page_maps.moved(revision.map, current)
   }
 
-  current
+  (current, lost)
 }
 
 // The list has each heading that cites a page which the map lacks, with those pages, and no other.

@@ -48,21 +48,18 @@ pub spec fn is_split_at_gaps(map: PageMap, before: [Locator], after: [Locator]) 
   }
 }
 
-// Returns none if the map lacks a page that's cited. Each locator moves by itself, so two that
-// become neighbors stay two.
-pub fn moved(map: PageMap, locators: [Locator]) -> List<Locator>? {
-  claim (result is not none) == covers(map, locators)
-  claim if result is some(after) { is_moved(map, locators, after) }
-  claim if result is some(after) { is_split_at_gaps(map, locators, after) }
-  claim if result is some(after) {
-    every at in 1..after.size { after[at - 1] < after[at] }
-  }
+// Leaves out the pages that the map lacks, which `unmapped` lists. Each locator moves by itself, so
+// two that become neighbors stay two.
+pub fn moved(map: PageMap, locators: [Locator]) -> List<Locator> {
+  claim is_moved(map, locators, result)
+  claim is_split_at_gaps(map, locators, result)
+  claim every at in 1..result.size { result[at - 1] < result[at] }
 
   var after = List<Locator>()
   for at, locator in locators {
-    invariant covers(map, locators[..at]) and is_moved(map, locators[..at], after)
+    invariant is_moved(map, locators[..at], after)
 
-    after.append(try pieces_of(map, locator))
+    after.append(pieces_of(map, locator))
   }
 
   pages.in_page_order(after)
@@ -78,14 +75,15 @@ pub spec fn lists_unmapped(map: PageMap, locators: [Locator], lacking: [Locator]
 pub fn unmapped(map: PageMap, locators: [Locator]) -> List<Locator> {
   claim lists_unmapped(map, locators, result)
   claim result.is_empty() == covers(map, locators)
+  claim are_apart(result)
 
+  cited = unbroken_runs(locators)  // So a page is looked up once, however many ranges have it.
   var lacking = List<Locator>()
-  for at, locator in locators {
+  for at, locator in cited {
     for page in locator.first..locator.last + 1 {
       invariant every other: Page {
         cites(lacking, other)
-          == ((cites(locators[..at], other) or locator.first <= other < page)
-            and not map.has(other))
+          == ((cites(cited[..at], other) or locator.first <= other < page) and not map.has(other))
       }
 
       if not map.has(page) { lacking.push(Locator { first: page, last: page }) }
@@ -95,23 +93,27 @@ pub fn unmapped(map: PageMap, locators: [Locator]) -> List<Locator> {
   unbroken_runs(lacking)
 }
 
-fn pieces_of(map: PageMap, locator: Locator) -> List<Locator>? {
-  claim (result is not none) == covers(map, [locator])
-  claim if result is some(pieces) { is_moved(map, [locator], pieces) }
-  claim if result is some(pieces) {
-    every piece: Locator { pieces.has(piece) == is_piece_of(map, locator, piece) }
-  }
+fn pieces_of(map: PageMap, locator: Locator) -> List<Locator> {
+  claim is_moved(map, [locator], result)
+  claim every piece: Locator { result.has(piece) == is_piece_of(map, locator, piece) }
 
-  unbroken_runs(try places_of(map, locator))
+  unbroken_runs(places_of(map, locator))
 }
 
 // Looks up every page of a range, and not just its ends, since new pages may have come between.
-fn places_of(map: PageMap, locator: Locator) -> List<Locator>? {
-  claim (result is not none) == covers(map, [locator])
-  claim if result is some(places) { is_moved(map, [locator], places) }
+fn places_of(map: PageMap, locator: Locator) -> List<Locator> {
+  claim is_moved(map, [locator], result)
 
   var places = List<Locator>()
-  for page in locator.first..locator.last + 1 { places.push(try map.get(page)) }
+  for page in locator.first..locator.last + 1 {
+    invariant every new_page: Int {
+      cites(places, new_page)
+        == any done: Page { locator.first <= done < page and sends(map, done, new_page) }
+    }
+
+    if map.get(page) is some(place) { places.push(place) }
+  }
+
   places
 }
 
@@ -141,7 +143,7 @@ fn unbroken_runs(places: [Locator]) -> List<Locator> {
 }
 
 // They're in page order, with a gap between any two.
-spec fn are_apart(runs: [Locator]) -> Bool {
+pub spec fn are_apart(runs: [Locator]) -> Bool {
   every later in 0..runs.size {
     every at in 0..later { runs[at].last + 1 < runs[later].first }
   }

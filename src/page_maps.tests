@@ -1,10 +1,10 @@
 fn locator(text: Str) -> Locator { Locator.read(text) else panic("not a locator") }
 
 // The first of `places` is where page 1 went, and so on.
-fn move(places: Str, locators: Str) -> Text? {
+fn move(places: Str, locators: Str) -> Text {
   var map = Map<Page, Locator>()
   for at, place in places.words().list() { map[at + 1] = locator(place) }
-  after = try moved(map, locators.words().map(word => locator(word)))
+  after = moved(map, locators.words().map(word => locator(word)))
   after.map(locator => "{locator}").join(" ")
 }
 
@@ -30,7 +30,7 @@ test "separate mentions stay separate, unless they land on the same page" {
   expect move("5 5", "1 2") == "5"
 }
 
-test "nothing moves unless the map has every cited page" {
-  expect move("5 6", each("3", "1 3", "1-3")) is none
+test "just the pages that the map has are moved" {
+  expect move("5 6", "3") == "" and move("5 6", "1 3") == "5" and move("5 6", "1-3") == "5-6"
   expect move("", "") == ""
 }
