@@ -1,8 +1,8 @@
 import tasks
-import server/scenarios { Reply, power_loss, start }
+import server/scenarios { Reply, kill, power_loss, start }
 import ./scenes {
-  add_heading, add_pets, copy_of, post_under, refile, save_with, current_layout, person, refusal,
-  shifted, with_server,
+  add_heading, add_pets, add_sample, back_up, copy_of, delete_copy, restore, post_under, refile,
+  save_with, current_layout, person, refusal, shifted, with_server,
 }
 
 with scenarios
@@ -170,6 +170,71 @@ test "whatever fails during publication, a whole edition is left, and the new on
     kept = person("ann").get("/publication")
     expect (kept.int_at("edition"), kept.int_at("headings.size")) is (1, 1) | (2, 2)
     if reply.end is :status(201) { expect kept.int_at("edition") == 2 }
+  })
+}
+
+fn read_draft() -> Text { person("ann").get("/faults").text_at("draft") }
+
+fn publish_draft(draft: Str) -> Reply { person("eve").post("/publication?draft={draft}", "") }
+
+test "a draft is published until a heading changes, whatever is uploaded, published or restarted" {
+  with_server(() => {
+    (eve, ids, first) = (person("eve"), add_sample(), read_draft())
+    expect first == first.percent_encode()
+    _ = add_heading("half done")
+    expect refusal(publish_draft(first)) == "409 outdated_draft"
+    expect eve.get("/publication").status() == 404
+
+    second = read_draft()
+    expect eve.put("/page-maps/1", shifted(0, 1)).status() == 201
+    kill()
+    start([])
+    for _ in 0..2 { expect publish_draft(second).status() == 201 }
+
+    expect save_with(copy_of(ids.dogs), "locators", `["2","3"]`).status() == 200
+    expect refusal(publish_draft(second)) == "409 outdated_draft"
+    edition = eve.get("/publication")
+    expect edition.int_at("edition") == 2 and edition.json_at("headings.1.locators") == `["2"]`
+    expect publish_as("eve").status() == 201
+  })
+}
+
+test "a restore, a move or a deletion outdates a draft, and that comes before any faults" {
+  with_server(() => {
+    (eve, ids, backup) = (person("eve"), add_sample(), back_up())
+    _ = add_heading("emus")
+    undone = read_draft()
+    restore(backup)
+    _ = add_heading("foxes")
+    for draft in [undone, "zz", ""] { expect refusal(publish_draft(draft)) == "409 outdated_draft" }
+
+    before_move = read_draft()
+    expect eve.put("/page-maps/1", shifted(0, 0)).status() == 201
+    expect eve.post("/page-maps/1/apply", "").status() == 200
+    expect refusal(publish_draft(before_move)) == "409 outdated_draft"
+
+    before_deletion = read_draft()
+    expect delete_copy(copy_of(ids.dogs)).status() == 204
+    expect refusal(publish_draft(before_deletion)) == "409 outdated_draft"
+    expect refusal(publish_draft(read_draft())) == "409 faulty_references"
+    expect eve.get("/publication").status() == 404
+  })
+}
+
+test "a heading that's added as a draft is published isn't in the edition" {
+  with_server(() => {
+    _ = add_heading("cats")
+    draft = read_draft()
+    (published, _) = simulate(only: [], () => {
+      tasks.all(() => publish_draft(draft), () => add_heading("half done"))
+    })
+
+    edition = person("ann").get("/publication")
+    if published.status() == 201 {
+      expect edition.int_at("headings.size") == 1
+    } else {
+      expect refusal(published) == "409 outdated_draft" and edition.status() == 404
+    }
   })
 }
 
