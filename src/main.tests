@@ -48,6 +48,9 @@ data ListedDeletion is Json { id: Text, path: List<Text>, deleted_by: Text }
 
 data ModelRevision { from_layout: Int, map: Map<Int, Span>, is_applied: Bool = false }
 
+// What an editor saw when they read a draft.
+data HeldDraft { shown: Text, layout: Int, headings: Text }
+
 data ModelBackup {
   files: Backup,
   layout: Int,
@@ -67,6 +70,7 @@ type Model {
   edition: List<ModelHeading>? = none,
   backups: List<ModelBackup> = [],
   copies: List<HeldCopy> = [],  // Every state that a heading has been in, the newest last.
+  drafts: List<HeldDraft> = [],  // One from after each request, the newest last.
   shown_layouts: Map<Int, Int> = Map.of_pairs([(0, 0)]),  // Every layout that there has been.
 }
 
@@ -350,10 +354,35 @@ fn Model.gets_lost(self, path: Terms, steps: Int) -> Bool {
   steps < 0 or heading.see.any(target => @gets_lost(target, steps - 1))
 }
 
+// Two drafts are the same just if they would make the same edition.
+fn Model.read_draft(edit self) {
+  draft = HeldDraft {
+    shown: person("ann").get("/faults").text_at("draft"),
+    layout: @layout,
+    headings: published_under(@headings, none).json(),
+  }
+
+  for held in @drafts {
+    expect (held.shown == draft.shown)
+      == (held.layout == draft.layout and held.headings == draft.headings)
+  }
+
+  @drafts.push(draft)
+}
+
+// It often names a recent draft, which may be outdated or undone.
 fn Model.publish(edit self) {
-  is_sound = not @headings.any(it => @gets_lost(path_in(@headings, it), @headings.size))
-  expect person("eve").post("/publication", "").status() == if is_sound { 201 } else { 409 }
-  if is_sound { @edition = @headings }
+  held = if @rng.below(2) == 0 { none } else { @drafts.get(@drafts.size - 1 - @rng.below(4)) }
+  reply = person("eve").post("/publication{held.map(it => "?draft={it.shown}") else ""}", "")
+  if held is some(draft)
+      and (draft.layout != @layout or draft.headings != published_under(@headings, none).json()) {
+    expect refusal(reply) == "409 outdated_draft"
+  } else if @headings.any(it => @gets_lost(path_in(@headings, it), @headings.size)) {
+    expect refusal(reply) == "409 faulty_references"
+  } else {
+    expect reply.status() == 201
+    @edition = @headings
+  }
 }
 
 fn Model.take_backup(edit self) {
@@ -480,6 +509,7 @@ test "the server agrees with a plain model, through edits, undos, moves, power c
       }
 
       model.compare()
+      model.read_draft()
     }
   })
 }
