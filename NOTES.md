@@ -23,6 +23,7 @@ None.
     once, even if two people ask together.
 12. While a heading is on that list, it's in no listing of the index and no new edition.
 13. An undo never drops a page unless it's asked to, and names every page that it drops.
+14. A publication that names a draft publishes exactly that draft, or nothing.
 
 ## Other rules
 - A term that's sent, as a heading or a reference, is tidied. Soft hyphens, zero-width spaces, word
@@ -81,6 +82,9 @@ None.
 - A revision that lacks a cited page can't be applied. Those locators have to be removed first, or a
   fuller revision uploaded.
 - A revision that's waiting to be applied doesn't hold up publication.
+- A draft is good whenever the index would make the same edition, in the same layout. So it's good
+  again once a change is taken back, and saving a heading unchanged doesn't outdate it. An empty
+  `draft=` gets `outdated_draft`.
 - An edition doesn't follow later edits or moves, and only the last one is kept.
 - The index may have 50,000 headings, 50,000 references and 1,000 revisions, and its locators may
   cover 1,000,000 pages in all. A move that would go over that is refused whole.

@@ -44,8 +44,8 @@ upgrade, since an earlier build may refuse data that a later one has saved.
 | `GET /page-maps/:number` | all | Shows a revision's table |
 | `PUT /page-maps/:number` | editors | Uploads the next revision, from `from_layout` and `pages` |
 | `POST /page-maps/:number/apply` | editors | Moves every locator. A repeat gets 200 with `already_applied: true` |
-| `GET /faults` | all | Lists the `missing` and `circular` references, as `{"heading", "see"}` pairs |
-| `POST /publication` | editors | Publishes the index, or gets 409 with those lists |
+| `GET /faults` | all | Lists the `missing` and `circular` references, as `{"heading", "see"}` pairs, and gives the `draft` |
+| `POST /publication` | editors | Publishes the index, or gets 409 with those lists. Add `?draft=D` to publish only what you checked |
 | `GET /publication` | all | Shows the last edition, with its `layout` and `last_applied`. Its `headings` are the main ones, and every entry has `subheadings` |
 
 "All" is everyone who has a token. Only `GET /healthz` needs none.
@@ -69,6 +69,11 @@ merged ranges, numbered as they were just before it. With `drop_lost=true` the u
 those pages, even if that leaves no locators, and its reply is always `{"heading", "lost"}`.
 `drop_lost=false` is an ordinary undo, and any other value gets 400.
 
+**Drafts.** Read `draft` before you check the index, and name it when you publish. If the edition's
+headings or layout would then differ, you get `outdated_draft`, ahead of any faults, and nothing
+changes. Uploads, publications and restarts don't outdate a draft. It's an opaque text that's safe in
+a URL. Without one, the index is published as it stands.
+
 **Layouts.** The index starts in layout 0, and applying a revision puts it in a new one. `last_applied`
 is the number of the revision that made a layout, or 0. Page numbers are only accepted in the
 current layout. A revision can't be changed, so to correct one that hasn't been applied, upload the
@@ -89,6 +94,7 @@ gap. An old page whose text now runs over several pages can be mapped to a range
 | `error` | What to do |
 |-|-|
 | `outdated_version`, `outdated_layout` | Read it again, and redo your change on the new copy |
+| `outdated_draft` | Read a new draft from `GET /faults`, and check the index again |
 | `missing_parent` | Choose a parent that still exists. For an undo, bring the parent back first |
 | `bad_nesting` | Choose a parent that leaves no heading under itself or on a fourth level. For an undo, refile the parent higher up |
 | `has_subheadings` | Delete or refile those first |
@@ -153,7 +159,10 @@ change a heading only in one of these ways.
   split at its gaps and nowhere else, and separate locators are never joined, though exact repeats
   become one. Its term, its parent and its references stay as they were. When it's an undo that
   moves a heading, the pages are proved, but how they're grouped into ranges is only tested.
-- **Publication** is refused just if a reference is missing its heading or is on a circle, and
+- **A publication that names a draft** is refused, and changes nothing, unless the draft that the
+  client sent is the hash of the very headings and layout that would be saved. That different
+  editions have different hashes rests on SHA-256, and is only tested.
+- **Publication** is otherwise refused just if a reference is missing its heading or is on a circle, and
   `missing` and `circular` have just those references. The search for them always ends, and never
   panics. A refusal changes nothing. What's published is the entries of all the headings in the
   index, each with its own path, and no others or extra ones. Publishing leaves the headings, the
@@ -170,6 +179,8 @@ checked against the list of deleted ones.
 ## What's only tested
 - Reading and writing JSON, including a locator's text, and putting the proved answers in replies.
   That includes nesting an edition's `subheadings`.
+- That `GET /faults` gives the draft of the index as it stands, and that any change to what would be
+  published gives another.
 - Which refusal is given when several apply.
 - That what a restore undid is refused, and that what's current in the backup is current again.
 - That data from before subheadings, or before versions and layouts took random steps, still opens

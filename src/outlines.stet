@@ -1,12 +1,13 @@
 // How an edition is saved: a line for each heading, indented as in a printed index. With a whole
 // path in each line, the largest index would be over the store's limit of 64 MiB for a row.
+import json { Json }
 import ./pages { Locator }
 import ./paths { TermPath }
 import ./state { Entry, Line }
 import ./terms { Term }
 
 // What a heading says, along with its place in the index.
-pub data Listing { path: TermPath, locators: List<Locator>, see: List<TermPath> }
+pub data Listing is Json { path: TermPath, locators: List<Locator>, see: List<TermPath> }
 
 // Each line stands under the last one that's a level higher.
 pub fn listings_in(lines: [Line]) -> List<Listing> {

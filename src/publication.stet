@@ -3,6 +3,7 @@ import error
 import json { Json }
 import server/http { Request, Response, SignedIn, Staff }
 import server/verbs { Verbs }
+import ./drafts
 import ./nesting
 import ./outlines { Listing }
 import ./pages { Locator }
@@ -22,12 +23,18 @@ pub fn add_routes(edit router: http.Router<Text>) {
   })
 }
 
-// Replaces the last edition with the index as it stands, unless it returns some faults.
-fn publish(edit state: State, editor: Str, now: Moment) -> Faults {
-  claim result == references.faults(entries_of(old state))
-  claim result.is_empty() == references.is_sound(entries_of(old state))
-  claim if not result.is_empty() { identical(state, old state) }
-  claim if result.is_empty() {
+// Replaces the last edition with the index as it stands, unless it returns some faults. It fails if
+// the editor named a draft, and the index isn't that.
+fn publish(edit state: State, draft: Text?, editor: Str, now: Moment) -> Faults {
+  claim succeeds
+    == (draft is none or draft == drafts.name_of((old state).layout, entries_of(old state)))
+  claim if succeeds { result == references.faults(entries_of(old state)) }
+  claim if succeeds {
+    result.is_empty() == references.is_sound(entries_of(old state))
+  }
+
+  claim if fails or not result.is_empty() { identical(state, old state) }
+  claim if succeeds and result.is_empty() {
     state.editions.row(state.last_edition) is some(edition)
       and outlines.listings_in(edition.entries) == entries_of(old state)
       and edition.layout == (old state).layout
@@ -37,10 +44,20 @@ fn publish(edit state: State, editor: Str, now: Moment) -> Faults {
       and state.last_edition == (old state).last_edition + 1
   }
 
+  // What's saved is the draft that was named.
+  claim if succeeds and result.is_empty() and draft is some(named) {
+    state.editions.row(state.last_edition) is some(edition)
+      and named == drafts.name_of(edition.layout, outlines.listings_in(edition.entries))
+  }
+
   // The headings, the revisions and the layout stay as they were.
   claim state.differs_only_in_editions(old state)
 
   listings = entries_of(state)
+  if draft is some(named) and named != drafts.name_of(state.layout, listings) {
+    fail error.conflict("this isn't a draft of the index as it stands", code: "outdated_draft")
+  }
+
   faults = references.faults(listings)
   if not faults.is_empty() { return faults }
 
@@ -100,13 +117,15 @@ fn view_references(found: [Reference]) -> List<ReferenceView> {
     .map(it => ReferenceView { heading: paths.name_of(it.heading), see: paths.name_of(it.see) })
 }
 
-data FaultsView is Json { missing: List<ReferenceView>, circular: List<ReferenceView> }
+data FaultsView is Json { draft: Text, missing: List<ReferenceView>, circular: List<ReferenceView> }
 
 // Indexers can't publish, but they're the ones who mend the faults.
 fn list_faults(_: SignedIn<Text>, request: Request) -> FaultsView {
   database.read(request, state => {
-    Faults { missing, circular } = references.faults(entries_of(state))
-    FaultsView { missing: view_references(missing), circular: view_references(circular) }
+    listings = entries_of(state)
+    Faults { missing, circular } = references.faults(listings)
+    draft = drafts.name_of(state.layout, listings)
+    FaultsView { draft, missing: view_references(missing), circular: view_references(circular) }
   })
 }
 
@@ -119,9 +138,16 @@ data Refused is Json {
   circular: List<ReferenceView>,
 }
 
-fn create(editor: Staff<Text>, request: Request) -> Response {
+data Checked { draft: Text? = none }
+
+// So `?draft=`, as from a script whose variable wasn't set, is refused like any other wrong draft.
+Checked is http.Query { null_is_none = false }
+
+fn create(editor: Staff<Text>, request: Request, checked: Checked) -> Response {
+  claim before publish(_, draft, _, _) { draft == checked.draft }
+
   database.write(request, editor, (state, tx) => {
-    faults = publish(edit state, tx.user_id, tx.now)
+    faults = publish(edit state, checked.draft, tx.user_id, tx.now)
     if not faults.is_empty() {
       refused = Refused {
         missing: view_references(faults.missing),

@@ -20,6 +20,7 @@ data Heading is Json {
 
 data Reference is Json { heading: List<Text>, see: List<Text> }
 data Faults is Json { circular: List<Reference> }
+data Checked is Json { draft: Text }
 data Listed is Json { id: Text, path: List<Text> }
 data Page is Json { headings: List<Listed>, next: Text? }
 data Entry is Json { term: Text, locators: List<Text>, subheadings: List<Entry> }
@@ -129,10 +130,15 @@ fn main() {
   })
 
   timed("publish", () => { _ = call<json.Tree>(api, "POST", "/publication", 201) })
+  draft = call<Checked>(api, "GET", "/faults", 200).draft
 
   timed("restart after a kill", () => {
     _ = exec.stop(server, :kill, 0s)
     server = start()
+  })
+
+  timed("publish a draft", () => {
+    _ = call<json.Tree>(api, "POST", "/publication?draft={draft}", 201)
   })
 
   timed("list them", () => check_list(api))

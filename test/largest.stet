@@ -18,6 +18,7 @@ data Heading is Json {
 
 data Reference is Json { heading: Text, see: Text }
 data Faults is Json { missing: List<Reference>, circular: List<Reference> }
+data Checked is Json { draft: Text }
 data Applied is Json { already_applied: Bool }
 data Entry is Json { term: Text, locators: List<Text> }
 data Edition is Json { headings: List<Entry> }
@@ -68,10 +69,15 @@ fn main() {
   })
 
   timed("publish", () => { _ = call<json.Tree>(api, "POST", "/publication", 201) })
+  draft = call<Checked>(api, "GET", "/faults", 200).draft
 
   timed("restart after a kill", () => {
     _ = exec.stop(server, :kill, 0s)
     server = start()
+  })
+
+  timed("publish a draft", () => {
+    _ = call<json.Tree>(api, "POST", "/publication?draft={draft}", 201)
   })
 
   timed("read it all back", () => {
