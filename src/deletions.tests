@@ -89,6 +89,31 @@ test "a copy from before a deletion is outdated after the undo" {
   })
 }
 
+test "a late undo doesn't take back a colleague's later deletion" {
+  with_server(() => {
+    (ann, dogs) = (person("ann"), copy_of(add_sample().dogs))
+    (id, first) = (dogs.text_at("id"), dogs.int_at("version"))
+    route = "/deleted/{id}/undo"
+    expect delete_copy(dogs).status() == 204
+    expect ann.post("{route}?version={first}", "").status() == 200
+    expect ann.post("{route}?version={first}", "").status() == 404
+
+    again = copy_of(id)
+    expect delete_copy(again).status() == 204
+    for query in ["", "&drop_lost=true"] {
+      expect refusal(ann.post("{route}?version={first}{query}", "")) == "409 outdated_version"
+    }
+
+    for query in ["", "?version=", "?version=x", "?drop_lost=true"] {
+      expect ann.post("{route}{query}", "").status() == 400
+    }
+
+    second = ann.get("/deleted").int_at("headings.0.version")
+    expect paths_at("/deleted") == ["dogs"] and second == again.int_at("version")
+    expect ann.post("{route}?version={second}", "").status() == 200
+  })
+}
+
 test "a refused deletion isn't listed, the latest comes first, and a branch comes back from its top" {
   with_server(() => {
     ids = add_index()
