@@ -44,7 +44,7 @@ data ModelHeading {
 // Unlike the server, the model moves a deleted heading along with all the others.
 data ModelDeletion { heading: ModelHeading, shown: ListedDeletion, lost: List<LostPages> = [] }
 data LostPages is Json { revision: Int, pages: List<Text> }
-data ListedDeletion is Json { id: Text, path: List<Text>, deleted_by: Text }
+data ListedDeletion is Json { id: Text, version: Int, path: List<Text>, deleted_by: Text }
 
 data ModelRevision { from_layout: Int, map: Map<Int, Span>, is_applied: Bool = false }
 
@@ -224,6 +224,7 @@ fn Model.delete(edit self) {
       expect reply.status() == 204
       shown = ListedDeletion {
         id: held.shown.id,
+        version: held.shown.version,
         path: path_in(@headings, @headings[at]),
         deleted_by,
       }
@@ -236,13 +237,15 @@ fn Model.delete(edit self) {
   }
 }
 
-// It's usually of a heading that's on the list.
+// It's usually of a heading that's on the list, but may name any version that the heading has had.
 fn Model.undo(edit self) {
   listed_id = @deleted.get(@rng.below(@deleted.size + 1))?.shown.id
   id = listed_id else @draw_copy()?.shown.id else return
-  query = ["", "drop_lost=false", "drop_lost=true", "drop_lost=true"][@rng.below(4)]
-  drops_lost = query == "drop_lost=true"
-  reply = person("ann").post("/deleted/{id}/undo?{query}", "")
+  copies = @copies.filter(it => it.shown.id == id)
+  held = copies[if @rng.below(2) == 0 { copies.size - 1 } else { @rng.below(copies.size) }]
+  query = ["", "&drop_lost=false", "&drop_lost=true", "&drop_lost=true"][@rng.below(4)]
+  drops_lost = query == "&drop_lost=true"
+  reply = person("ann").post("/deleted/{id}/undo?version={held.shown.version}{query}", "")
   at = @deleted.find_where(it => it.shown.id == id) else {
     expect reply.status() == 404
     return
@@ -250,7 +253,9 @@ fn Model.undo(edit self) {
 
   heading = ModelHeading { ..@deleted[at].heading, version: @request }
   lost = @deleted[at].lost
-  if not lost.is_empty() and not drops_lost {
+  if held.version != @deleted[at].heading.version {
+    expect refusal(reply) == "409 outdated_version"
+  } else if not lost.is_empty() and not drops_lost {
     expect refusal(reply) == "409 unmapped_pages" and reply.json_at("lost") == json.encode(lost)
   } else if @objection_to(heading) is some(objection) {
     expect refusal(reply) == objection
