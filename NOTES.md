@@ -1,7 +1,9 @@
 # Notes
 
 ## Open questions
-None.
+- Should an undo tell two deletions of one version apart, across a restore? Delete dogs, restore a
+  backup that has it, and have a colleague delete it unchanged. Both deletions have the same
+  `version`, which is all that an undo names, so a late undo of the first takes back the second.
 
 ## What must always hold
 1. A reader of the published index is never sent to a missing heading, or around in a circle, at
@@ -24,6 +26,7 @@ None.
 12. While a heading is on that list, it's in no listing of the index and no new edition.
 13. An undo never drops a page unless it's asked to, and names every page that it drops.
 14. A publication that names a draft publishes exactly that draft, or nothing.
+15. An undo takes back only the deletion that it names.
 
 ## Other rules
 - A term that's sent, as a heading or a reference, is tidied. Soft hyphens, zero-width spaces, word
@@ -63,8 +66,8 @@ None.
   Nor does it count as a subheading, so its parent can be deleted or refiled.
 - An undo gives the heading a new version, so a copy from before the deletion is outdated, and a
   repeat of the deletion is refused. It brings back no other heading, not even its parent.
-- An undo is refused with the first of these that applies: 404, `unmapped_pages`, `missing_parent`,
-  `bad_nesting`, `term_taken`, `conflict`.
+- An undo is refused with the first of these that applies: 404, `outdated_version`,
+  `unmapped_pages`, `missing_parent`, `bad_nesting`, `term_taken`, `conflict`.
 - A range that loses a page in an undo is split only where its other new pages have a gap. So if 10
   goes to 20, 11 is lost and 12 goes to 21, then 10-12 comes back as 20-21.
 - A restore takes the list of deleted headings back to the backup's too.

@@ -38,8 +38,8 @@ upgrade, since an earlier build may refuse data that a later one has saved.
 | `POST /headings` | all | Adds one, from `layout`, `term` and any `parent`, `locators` and `see` |
 | `PUT /headings/:id` | all | Saves an edit. Send back the whole copy that you read, with its `version` and `layout` |
 | `DELETE /headings/:id?version=N` | all | Deletes it |
-| `GET /deleted` | all | Lists the deleted `headings`, latest first. Each has its `id`, the `path` that it had, and `deleted_by` |
-| `POST /deleted/:id/undo` | all | Puts one back, and gives a current copy. It takes `drop_lost` in its query and no body, and an id that isn't listed gets 404 |
+| `GET /deleted` | all | Lists the deleted `headings`, latest first. Each has its `id`, the `version` and `path` that it had, and `deleted_by` |
+| `POST /deleted/:id/undo?version=N` | all | Puts one back, if N is its listed `version`, and gives a current copy. It may also have `drop_lost` in its query. It takes no body, and an id that isn't listed gets 404 |
 | `GET /page-maps` | all | Shows the current `layout`, `last_applied`, the `next_revision` and each revision's status |
 | `GET /page-maps/:number` | all | Shows a revision's table |
 | `PUT /page-maps/:number` | editors | Uploads the next revision, from `from_layout` and `pages` |
@@ -93,7 +93,7 @@ gap. An old page whose text now runs over several pages can be mapped to a range
 
 | `error` | What to do |
 |-|-|
-| `outdated_version`, `outdated_layout` | Read it again, and redo your change on the new copy |
+| `outdated_version`, `outdated_layout` | Read it again, and redo your change on the new copy. For an undo, see who deleted it this time |
 | `outdated_draft` | Read a new draft from `GET /faults`, and check the index again |
 | `missing_parent` | Choose a parent that still exists. For an undo, bring the parent back first |
 | `bad_nesting` | Choose a parent that leaves no heading under itself or on a fourth level. For an undo, refile the parent higher up |
@@ -139,13 +139,13 @@ change a heading only in one of these ways.
 - **Deletions.** One is accepted just if the client names the heading's current version, and it has
   no subheadings. It goes on the list as the latest, with its path, and the oldest is dropped just
   if the list was full.
-- **Undos.** One is accepted just if the heading is on the list, any parent exists, it wouldn't be on
-  a fourth level, its term is free there, and either the client sent `drop_lost=true` or no revision
-  applied since lacked a row for one of its pages. It comes back with its id, parent, term and
-  references, and leaves the list, so it comes back once for each deletion. It has the same
-  locators, or after a move it cites all the pages that its old pages went to, and no others.
-  `lost` has just the revisions that lacked some of its pages, oldest first, each with just those
-  pages, as merged ranges in order.
+- **Undos.** One is accepted just if the heading is on the list with the version that the client
+  sent, any parent exists, it wouldn't be on a fourth level, its term is free there, and either the
+  client sent `drop_lost=true` or no revision applied since lacked a row for one of its pages. It
+  comes back with its id, parent, term and references, and leaves the list, so it comes back once
+  for each deletion. It has the same locators, or after a move it cites all the pages that its old
+  pages went to, and no others. `lost` has just the revisions that lacked some of its pages, oldest
+  first, each with just those pages, as merged ranges in order.
 - An edit, a deletion or an undo changes nothing else, not even another heading's version. One
   that's refused changes nothing.
 - **Uploads.** A page map is accepted just if it lists no old page twice, and is either the next

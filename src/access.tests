@@ -26,7 +26,7 @@ fn set_up(name: Str) -> Customer {
 
   spare = ann.post("/headings", "\{\"layout\":{layout},\"term\":\"{name} spare\"}").text_at("id")
   expect ann.delete("/headings/{spare}?version=1").status() == 204
-  version = ann.post("/deleted/{spare}/undo", "").int_at("version")
+  version = ann.post("/deleted/{spare}/undo?version=1", "").int_at("version")
   expect ann.delete("/headings/{spare}?version={version}").status() == 204
   expect eve.put("/page-maps/{number}", shifted(layout, 1)).status() == 201
   expect eve.post("/page-maps/{number}/apply", "").status() == 200

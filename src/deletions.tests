@@ -20,9 +20,19 @@ fn add_index() -> Ids {
 
 fn delete(id: Str) { expect delete_copy(copy_of(id)).status() == 204 }
 
-fn undo(id: Str, by: Str = "bo", query: Str = "") -> Reply {
-  person(by).post("/deleted/{id}/undo?{query}", "")
+data Listed is Json { id: Text, version: Int }
+
+// It's 1 for a heading that isn't on the list.
+fn listed_version(id: Str) -> Int {
+  listed = json.decode<List<Listed>>(person("eve").get("/deleted").json_at("headings"))
+  listed.first_where(it => it.id == id)?.version else 1
 }
+
+fn undo_version(id: Str, version: Int, by: Str = "bo", query: Str = "") -> Reply {
+  person(by).post("/deleted/{id}/undo?version={version}&{query}", "")
+}
+
+fn undo(id: Str, query: Str = "") -> Reply { undo_version(id, listed_version(id), query: query) }
 
 fn undo_dropping(id: Str) -> Reply { undo(id, query: "drop_lost=true") }
 
@@ -40,7 +50,8 @@ test "a deleted heading is listed with who deleted it, and is in no listing or n
     expect ann.get("/deleted").body == `{"headings":[]}`
     expect ann.delete("/headings/{ids.dogs}?version=1").status() == 204
     expect ann.get("/deleted").body
-      == "\{\"headings\":[\{\"id\":\"{ids.dogs}\"," + `"path":["dogs"],"deleted_by":"ann"}]}`
+      == "\{\"headings\":[\{\"id\":\"{ids.dogs}\","
+        + `"version":1,"path":["dogs"],"deleted_by":"ann"}]}`
 
     expect paths_at("/headings") == ["cats", "cats/diet"] and copy_of(ids.dogs).status() == 404
     refused = eve.post("/publication", "")
@@ -306,7 +317,9 @@ test "a heading that comes back as a revision is applied has moved once" {
     diet = add_index().diet
     delete(diet)
     upload(1, shifted(0, 1))
-    (undone, _) = simulate(only: [], () => tasks.all(() => undo(diet), () => apply(1)))
+    version = listed_version(diet)
+    (undone, _) =
+      simulate(only: [], () => tasks.all(() => undo_version(diet, version), () => apply(1)))
     expect undone.status() == 200 and copy_of(diet).json_at("locators") == `["11-13"]`
   })
 }
@@ -337,7 +350,10 @@ test "the list survives a crash and needs a token, and of two undos at once just
     expect anonymous().get("/deleted").status() == 401
     expect anonymous().post("/deleted/{dogs}/undo", "").status() == 401
 
-    replies = simulate(only: [], () => tasks.map_index(2, at => undo(dogs, by: ["ann", "bo"][at])))
+    replies = simulate(
+      only: [],
+      () => tasks.map_index(2, at => undo_version(dogs, 1, by: ["ann", "bo"][at])),
+    )
     expect replies.map(reply => reply.status()).sorted() == [200, 404]
     expect paths_at("/headings") == ["cats", "cats/diet", "dogs"]
   })
@@ -347,9 +363,9 @@ test "if a heading comes back as its parent is deleted, just one of those happen
   with_server(() => {
     ids = add_index()
     delete(ids.diet)
-    cats = copy_of(ids.cats)
+    (cats, version) = (copy_of(ids.cats), listed_version(ids.diet))
     (deleted, undone) = simulate(only: [], () => {
-      tasks.all(() => delete_copy(cats), () => undo(ids.diet, by: "ann"))
+      tasks.all(() => delete_copy(cats), () => undo_version(ids.diet, version, by: "ann"))
     })
 
     if deleted.status() == 204 {
@@ -366,7 +382,7 @@ test "whatever fails in a deletion or an undo, the heading is in the index or on
     delete(ids.dogs)
     diet = copy_of(ids.diet)
     (deleted, undone) = simulate(() => {
-      tasks.all(() => delete_copy(diet), () => undo(ids.dogs, by: "ann"))
+      tasks.all(() => delete_copy(diet), () => undo_version(ids.dogs, 1, by: "ann"))
     })
 
     power_loss()

@@ -94,12 +94,14 @@ pub fn remove(edit state: State, id: Str, version: Int, deleted_by: Str) {
 // There's no heading if the undo was refused for the pages that it would have lost.
 pub data Undone { heading: Heading?, lost: List<Loss> }
 
-// Puts a deleted heading back. It gets a new version, so that a copy from before the deletion can't
-// be saved, and a late repeat of the deletion can't take it away again.
-pub fn undo(edit state: State, id: Str, drop_lost: Bool) -> Undone {
+// Puts back the heading that was deleted at this version. It gets a new one, so that a copy from
+// before the deletion can't be saved, and a late repeat of the deletion or the undo is refused.
+pub fn undo(edit state: State, id: Str, version: Int, drop_lost: Bool) -> Undone {
+  claim if succeeds { (old state).deleted.row(id)?.heading.version == version }
   claim if nesting.is_sound(old state) {
     (succeeds and result.heading is not none)
       == ((old state).deleted.row(id) is some(listed)
+        and listed.heading.version == version
         and (drop_lost
           or layouts.can_be_moved_since(
             old state,
@@ -154,7 +156,11 @@ pub fn undo(edit state: State, id: Str, drop_lost: Bool) -> Undone {
   claim state.differs_only_in_headings_and_deleted(old state)
 
   deletion = error.found(state.deleted.get(id))
-  Heading { entry, version, parent } = deletion.heading
+  if deletion.heading.version != version {
+    fail error.conflict("the list has another deletion of this heading", code: "outdated_version")
+  }
+
+  Heading { entry, parent, .. } = deletion.heading
   (locators, lost) = layouts.moved_since(state, deletion.last_applied, entry.locators)
   if not lost.is_empty() and not drop_lost { return Undone { heading: none, lost } }
 

@@ -168,13 +168,18 @@ fn delete(caller: SignedIn<Text>, request: Request, id: Str, seen: Seen) -> Resp
   })
 }
 
-data DeletionView is Json { id: Text, path: TermPath, deleted_by: Text }
+data DeletionView is Json { id: Text, version: Int, path: TermPath, deleted_by: Text }
 data DeletionList is Json { headings: List<DeletionView> }
 
 fn list_deleted(_: SignedIn<Text>, request: Request) -> DeletionList {
   database.read(request, state => DeletionList {
     headings: state.deleted.all_by(it => it.number).reversed().map(row => {
-      row.read(it => DeletionView { id: row.key(), path: it.path, deleted_by: it.deleted_by })
+      row.read(it => DeletionView {
+        id: row.key(),
+        version: it.heading.version,
+        path: it.path,
+        deleted_by: it.deleted_by,
+      })
     }),
   })
 }
@@ -182,19 +187,19 @@ fn list_deleted(_: SignedIn<Text>, request: Request) -> DeletionList {
 // A query's Bool would take other words too.
 type TrueOrFalse = Text where it == "true" or it == "false", "must be true or false"
 
-data Undoing is http.Query { drop_lost: TrueOrFalse = "false" }
+data Undoing is http.Query { version: Int, drop_lost: TrueOrFalse = "false" }
 
 data HeadingAndLost is Json { heading: HeadingView, lost: List<Loss> }
 data LostPages is Json { error: Text = "unmapped_pages", message: Text, lost: List<Loss> }
 
 fn undo(caller: SignedIn<Text>, request: Request, id: Str, asked: Undoing) -> Response {
-  claim before edits.undo(_, undone_id, may_drop) {
-    undone_id == id and may_drop == (asked.drop_lost == "true")
+  claim before edits.undo(_, undone_id, version, may_drop) {
+    undone_id == id and version == asked.version and may_drop == (asked.drop_lost == "true")
   }
 
   drop_lost = asked.drop_lost == "true"
   database.write(request, caller, (state, _) => {
-    Undone { heading, lost } = edits.undo(edit state, id, drop_lost)
+    Undone { heading, lost } = edits.undo(edit state, id, asked.version, drop_lost)
     back = view(state, id, heading else return refusal_for(lost))
     if drop_lost {
       return http.json_of(200, HeadingAndLost { heading: back, lost })

@@ -107,7 +107,9 @@ fn main() {
     _ = save(api, Heading { ..middle, version: refiled.version })
   })
 
-  timed("undo a deletion", () => { _ = call<Heading>(api, "POST", "/deleted/{first}/undo", 200) })
+  timed("undo a deletion", () => {
+    _ = call<Heading>(api, "POST", "/deleted/{first}/undo?version=1", 200)
+  })
 
   timed("refuse the circle", () => {
     listed = call<Faults>(api, "GET", "/faults", 200)

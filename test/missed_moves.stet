@@ -50,7 +50,7 @@ fn main() {
   timed("undo the oldest deletion", () => {
     listed = call<DeletedList>(api, "GET", "/deleted", 200).headings
     if listed.size != 100 { panic("the list isn't full") }
-    back = call<Heading>(api, "POST", "/deleted/{listed[99].id}/undo", 200)
+    back = call<Heading>(api, "POST", "/deleted/{listed[99].id}/undo?version=1", 200)
     if back.term != term(1) or back.locators != ranges_from(page_count - range_count - 98) {
       panic("the heading came back wrong")
     }
