@@ -1,5 +1,8 @@
 import server/scenarios { Reply }
-import ./scenes { add_heading, add_pets, copy_of, delete_copy, person, post_under, with_server }
+import ./scenes {
+  add_heading, add_pets, add_sample, copy_of, delete_copy, person, post_under, save_with,
+  with_server,
+}
 
 with scenarios
 
@@ -64,6 +67,51 @@ test "of a cursor and `starting_at` the later one counts, and a made-up cursor s
     for made_up in ["junk", "%21", codec.base64_url("[]"), codec.base64_url(`[""]`)] {
       expect pages_from(made_up, "limit=2") == pages_from("", "limit=2")
     }
+  })
+}
+
+data Published is json.Json { term: Text }
+
+// The main headings of a new edition.
+fn published_terms() -> List<Text> {
+  expect person("eve").post("/publication", "").status() == 201
+  headings = person("bo").get("/publication").json_at("headings")
+  json.decode<List<Published>>(headings).map(it => it.term)
+}
+
+const sample_paths: List<Text> = ["cats", "cats, diet", "cats, diet, fish", "dogs"]
+
+test "numbers go by their value, in the list, a search and an edition" {
+  with_server(() => {
+    _ = add_sample()
+    in_order: List<Text> = [
+      "Apollo",
+      "Apollo 08",
+      "Apollo 8",
+      "Apollo 8a",
+      "Apollo 11",
+      "Apollo 100000000000000000000",
+      "Apollo program",
+    ]
+
+    for at in [6, 4, 3, 2, 1, 0, 5] { _ = add_heading(in_order[at]) }
+    expect pages_from("", "limit=1").join([]) == in_order + sample_paths
+    expect published_terms() == in_order + ["cats", "dogs"]
+    expect pages_from("", "starting_at=Apollo%209") == [in_order[4..] + sample_paths]
+  })
+}
+
+test "numbers go by their value in subheadings, references and faults" {
+  with_server(() => {
+    moon = post_under(none, "moon").text_at("id")
+    for term in ["11", "8"] {
+      saved = save_with(post_under(moon, term), "see", `["Luna 10","Luna 9"]`)
+      expect saved.json_at("see") == `["Luna 9","Luna 10"]`
+    }
+
+    expect pages_from("", "limit=1").join([]) == ["moon", "moon, 8", "moon, 11"]
+    expect person("bo").get("/faults").json_at("missing.0")
+      == `{"heading":["moon","8"],"see":"Luna 9"}`
   })
 }
 

@@ -14,6 +14,11 @@ const flat_files = embed "../test/flat_data/"
 // From just before deletions were listed. It has cats, and diet under that. Dogs was deleted.
 const nested_files = embed "../test/nested_data/"
 
+// From just before numbers went by their value. The sample index, Apollo 8, Apollo 11 and moon,
+// which refers to those two, were published. Then fish and diet were deleted, and a revision was
+// applied that lacked page 12.
+const apollo_files = embed "../test/apollo_data/"
+
 fn with_files(files: [(Str, [u8])], scene: fn()) {
   with_server(() => {
     restore(Map.of(files, ((name, bytes)) => ("data/{name}", copy bytes)))
@@ -90,5 +95,32 @@ test "data from before deletions were listed opens with an empty list" {
 
     expect delete_copy(copy_of(diet)).status() == 204
     expect ann.get("/deleted").json_at("headings.0.path") == `["cats","diet"]`
+  })
+}
+
+test "data from before numbers went by value is listed in today's order, and what's saved keeps its own" {
+  with_files(apollo_files, () => {
+    ann = person("ann")
+    (listed, edition) = (ann.get("/headings"), ann.get("/publication"))
+    expect listed.text_at("headings.0.term") == "Apollo 8"
+    expect edition.text_at("headings.0.term") == "Apollo 11"
+    expect heading_at("moon").json_at("see") == `["Apollo 11","Apollo 8"]`
+
+    dogs = `{"version":184261606,"layout":640765531,"term":"dogs","locators":["2"],"see":[]}`
+    expect ann.put("/headings/066467a81e5c3825f288d2241324bad2", dogs).status() == 200
+  })
+}
+
+test "a heading that an earlier build couldn't bring back comes back without its lost page" {
+  with_files(apollo_files, () => {
+    (ann, deleted) = (person("ann"), person("ann").get("/deleted"))
+    for at in 0..2 { expect deleted.int_at("headings.{at}.version") == 1 }
+
+    undo = "/deleted/{deleted.text_at("headings.0.id")}/undo?version=1"
+    lost = `[{"revision":1,"pages":["12"]}]`
+    expect ann.post(undo, "").json_at("lost") == lost
+    diet = ann.post("{undo}&drop_lost=true", "")
+    expect diet.json_at("lost") == lost and diet.json_at("heading.locators") == `["20-21","30"]`
+    expect diet.json_at("heading.see") == `["dogs"]`
   })
 }
