@@ -70,6 +70,43 @@ test "only a term's words decide its place, however they're typed" (a: Phrase, b
   expect sort_key(typed_any_way(a)).0 == a_place
 }
 
+// A term of numbers and other characters, and the place that each of those should have. A number
+// stands where the digit 0 does, and then goes by its value.
+fn with_numbers() -> (Term, List<(u8, Int)>) {
+  var typed = "", places = List<(u8, Int)>()
+  for _ in 0..sim.one_of([1, 2, 3]) {
+    between = sim.one_of(["a", ",", ".", "/", ":", "a a"])
+    if not typed.is_empty() or sim.one_of([true, false]) {
+      typed.add(between)
+      for byte in between.bytes { places.push((byte, 0)) }
+    }
+
+    if typed.is_empty() or sim.one_of([true, true, false]) {
+      value = sim.one_of([0, 1, 2, 9, 10, 11, 20, 99, 100, 999_999_999, 1_000_000_000])
+      typed.add(sim.one_of(["", "", "0", "000"]) + "{value}")
+      places.push(('0', value))
+    }
+  }
+
+  (Term(typed), places)
+}
+
+test "numbers go by their value, and stand where a digit does among other characters" (_seed: u64) {
+  drawn = List.filled_by(20, _ => with_numbers())
+  for (a, a_places) in drawn {
+    for (b, b_places) in drawn {
+      expect (sort_key(a) < sort_key(b)) == ((a_places, a) < (b_places, b))
+    }
+  }
+}
+
+test "a longer number comes later, up to the longest term" {
+  for size in 1..250 {
+    expect sort_key(Term("9".repeat(size))) < sort_key(Term("1" + "0".repeat(size)))
+    expect sort_key(Term("0".repeat(size) + "9")) < sort_key("10")
+  }
+}
+
 test "of all punctuation and modifier letters, just the listed marks are skipped" {
   for category in ["P", "Lm", "Sk"] {
     ranges = unicode.category_ranges(category) else panic("Unicode has this category")
