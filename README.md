@@ -55,6 +55,10 @@ under, or null for a main heading, and `path` is the terms from its main heading
 edit with another `parent` refiles the heading, with all that's under it. One that leaves `parent`
 out keeps the heading where it is, and its `path` is ignored.
 
+**Order.** A run of the digits 0 to 9 goes by its value, however long it is, so "Apollo 8" comes
+before "Apollo 11". Roman numerals are just letters, so "Henry IX" comes before "Henry V". A comma or
+a point ends a number, so "1,000" comes before "2", and "1.5" before "1.25". NOTES.md has the rest.
+
 **References.** An item of `see` is a main heading's term, or a path of one to three terms, such as
 `["cats", "diet"]`. Replies give a path of one term as the plain term, in `see` and in faults.
 
@@ -184,8 +188,9 @@ checked against the list of deleted ones.
 - Which refusal is given when several apply.
 - That what a restore undid is refused, and that what's current in the backup is current again.
 - That data from before subheadings, or before versions and layouts took random steps, still opens
-  with its copies current, and that data from before undos opens with an empty list
-  (src/upgrades.tests).
+  with its copies current, and that data from before undos opens with an empty list. Data from
+  before numbers went by value is listed in today's order, while its edition and its references keep
+  theirs (src/upgrades.tests).
 - That `GET /deleted` shows the latest first and names whoever deleted each, and that
   `GET /headings` leaves those out.
 - How a term is tidied, that a tidy one stays as it is, and which terms are refused. The proofs

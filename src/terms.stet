@@ -28,10 +28,26 @@ fn tidied(typed: Str) -> Text {
 fn is_stray(c: Char) -> Bool { c is '\u{ad}' | '\u{200b}' | '\u{2060}' | '\u{feff}' }
 
 // Sorts word by word, whatever the case, accents, spacing, quotation marks and invisible
-// characters. Two terms never have the same key.
+// characters, and numbers by their value. Two terms never have the same key.
 pub fn sort_key(term: Term) -> (Text, Text) {
   counted = unicode.split_where(term, c => is_quote(c) or unicode.is_default_ignorable(c)).join("")
-  (unicode.words(text_search.fold(counted)).join(" "), term)
+  (with_sized_numbers(unicode.words(text_search.fold(counted)).join(" ")), term)
+}
+
+const digits = ascii_set("0123456789")
+
+// Drops each number's leading zeros, and puts the count of its other digits first, so "08" becomes
+// "0018" and "11" becomes "00211". Three places are enough for any number in a term.
+fn with_sized_numbers(text: Str) -> Text {
+  var sized = "", rest = text
+  while rest.find_in(digits) is some(start) {
+    end = rest.skip(start, digits)
+    number = rest[start..end].trim_start_chars("0")
+    sized.add("{rest[..start]}{number.size.zero_pad(3)}{number}")
+    rest = rest[end..]
+  }
+
+  sized + rest
 }
 
 // Quotation marks, apostrophes, and the letters like them in transliterated names.
@@ -43,6 +59,7 @@ fn is_quote(c: Char) -> Bool {
 expect from_typed("  cafe\u{301} ") == "café"
 expect from_typed(each("", "  ", "a\nb", "a".repeat(251))) is none
 expect sort_key("apple") < sort_key("Éclair") and sort_key("Éclair") < sort_key("fig")
+expect sort_key("9") < sort_key(each("1'000", "1\u{200d}0", "１０", "١٠"))
 expect sort_key("Turkey") != sort_key("turkey")
 
 // The claims about saved entries take from_typed's word, so only these tests check it.
