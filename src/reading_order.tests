@@ -115,6 +115,21 @@ test "numbers go by their value in subheadings, references and faults" {
   })
 }
 
+test "rarer capitals sort with their small letters, and still tell terms apart" {
+  with_server(() => {
+    _ = add_sample()
+    in_order: List<Text> = ["ƿæter", "Ƿulf", "ƿynn", "ⲁⲅⲁⲡⲏ", "Ⲡⲁⲩⲗⲟⲥ", "ⲣⲱⲙⲉ"]
+    for term in in_order.reversed() { _ = add_heading(term) }
+    expect pages_from("", "limit=1").join([]) == sample_paths + in_order
+    expect published_terms() == ["cats", "dogs"] + in_order
+    expect pages_from("", "starting_at={"Ƿ".percent_encode()}") == [in_order]
+    expect pages_from("", "starting_at={"ⲡ".percent_encode()}") == [copy in_order[4..]]
+
+    expect post_under(none, "ƿulf").status() == 201
+    expect pages_from("", "limit=1").join([])[4..7] == ["ƿæter", "ƿulf", "Ƿulf"]
+  })
+}
+
 test "a page of large headings ends early" {
   with_server(() => {
     pages = List.filled_by(20_000, at => "{at + 1}")
