@@ -70,6 +70,20 @@ test "only a term's words decide its place, however they're typed" (a: Phrase, b
   expect sort_key(typed_any_way(a)).0 == a_place
 }
 
+test "every letter sorts with its other cases" {
+  for pair in unicode.case_pairs().chunks(2) {
+    [one, other] = pair.map(code => Char.of(u32(code)) else panic("no surrogate has a case"))
+      else panic("they come in pairs")
+
+    // Unicode pairs the iota that's written under a letter with Ι, but it's an accent.
+    if one == '\u{345}' or other == '\u{345}' { continue }
+    expect sort_key("a{one}b").0 == sort_key("a{other}b").0
+  }
+
+  expect sort_key(each("İ", "ı")).0 == sort_key("i").0
+  expect sort_key(each("ᾳ", "ᾼ", "α\u{345}")).0 == sort_key("α").0
+}
+
 // A term of numbers and other characters, and the place that each of those should have. A number
 // stands where the digit 0 does, and then goes by its value.
 fn with_numbers() -> (Term, List<(u8, Int)>) {
