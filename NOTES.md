@@ -42,6 +42,8 @@
 - Alphabetical order goes word by word, and ignores case, accents, spacing and invisible characters.
   It also skips these marks, which still tell terms apart: ' " ‘ ’ ‚ “ ” „ « » ‹ › ʻ ʼ ʿ ʾ. Other
   punctuation counts, and terms that tie go in the order of their bytes.
+- A letter's variant forms, such as ϑ, sort with it if they have the same capital. A symbol that has
+  no small letter, such as ℂ, has a place of its own.
 - What that order ignores or skips doesn't end a number, so 1'000 is a thousand. Leading zeros don't
   count. Full-width, Arabic, Persian, Devanagari, Bengali, Thai and Burmese digits count as 0 to 9.
 - Reading order has the main headings alphabetically, each followed at once by its subheadings,

@@ -30,8 +30,14 @@ fn is_stray(c: Char) -> Bool { c is '\u{ad}' | '\u{200b}' | '\u{2060}' | '\u{fef
 // Sorts word by word, whatever the case, accents, spacing, quotation marks and invisible
 // characters, and numbers by their value. Two terms never have the same key.
 pub fn sort_key(term: Term) -> (Text, Text) {
-  counted = unicode.split_where(term, c => is_quote(c) or unicode.is_default_ignorable(c)).join("")
-  (with_sized_numbers(unicode.words(text_search.fold(counted)).join(" ")), term)
+  counted = unicode.split_where(term, c => is_skipped(c)).join("")
+  letters = text_search.fold(unicode.fold_simple(counted))  // `fold` leaves out rare capitals.
+  (with_sized_numbers(unicode.words(letters).join(" ")), term)
+}
+
+// U+0345 is a Greek accent, which `fold_simple` would turn into a letter.
+fn is_skipped(c: Char) -> Bool {
+  is_quote(c) or unicode.is_default_ignorable(c) or c == '\u{345}'
 }
 
 const digits = ascii_set("0123456789")
