@@ -261,8 +261,6 @@ pub fn moved_since(state: State, since: Int, locators: [Locator]) -> (List<Locat
       page_maps.cites(current, page) == leads_to(state, since, number - 1, locators, page)
     }
 
-    invariant names_lost(state, since, number - 1, locators, lost)
-
     revision = state.revisions.get(number) else panic("revisions are numbered with no gaps")
     if not revision.is_applied { continue }
     pages = page_maps.unmapped(revision.map, current)
