@@ -70,8 +70,9 @@ on the list.
 If any of those revisions had no row for some of its pages, the undo gets `unmapped_pages`, with
 `lost`. That has a `{"revision", "pages"}` for each such revision, oldest first, whose `pages` are
 merged ranges, numbered as they were just before it. With `drop_lost=true` the undo goes on without
-those pages, even if that leaves no locators, and its reply is always `{"heading", "lost"}`.
-`drop_lost=false` is an ordinary undo, and any other value gets 400.
+those pages, even if that leaves no locators, though the other refusals still apply. Its 200 has a
+current copy and that list, as `{"heading", "lost"}`, even if nothing was lost. `drop_lost=false` is
+an ordinary undo, and any other value gets 400.
 
 **Drafts.** Read `draft` before you check the index, and name it when you publish. If the edition's
 headings or layout would then differ, you get `outdated_draft`, ahead of any faults, and nothing
@@ -166,11 +167,11 @@ change a heading only in one of these ways.
 - **A publication that names a draft** is refused, and changes nothing, unless the draft that the
   client sent is the hash of the very headings and layout that would be saved. That different
   editions have different hashes rests on SHA-256, and is only tested.
-- **Publication** is otherwise refused just if a reference is missing its heading or is on a circle, and
-  `missing` and `circular` have just those references. The search for them always ends, and never
-  panics. A refusal changes nothing. What's published is the entries of all the headings in the
-  index, each with its own path, and no others or extra ones. Publishing leaves the headings, the
-  revisions and the layout alone.
+- **Publication** is otherwise refused just if a reference is missing its heading or is on a circle,
+  and `missing` and `circular` have just those references. The search for them always ends, and
+  never panics. A refusal changes nothing. What's published is the entries of all the headings in
+  the index, each with its own path, and no others or extra ones. Publishing leaves the headings,
+  the revisions and the layout alone.
 - The routes that upload, apply and publish ask for an editor.
 
 ## What's checked as it runs
@@ -197,8 +198,8 @@ checked against the list of deleted ones.
   about edits take that as given.
 - The order of headings, references and faults, paging, and that a refusal lists nothing twice.
 - The routes that only read, and that each of the others saves a valid request and nothing more.
-  Generated sessions of edits, refilings, undos, moves, publications, power cuts and restores are
-  compared with a plain model (src/main.tests).
+  Generated sessions of edits, refilings, undos, moves, drafts, publications, power cuts and
+  restores are compared with a plain model (src/main.tests).
 - That a new heading never gets a deleted one's id, which keeps old copies from matching it.
 - Which token is an editor's, and that the server turns away whoever a route doesn't ask for.
 - Requests that arrive together, and that each kind of acknowledged write survives crashes and disk
