@@ -1,10 +1,5 @@
 # Notes
 
-## Open questions
-- Should an undo tell two deletions of one version apart, across a restore? Delete dogs, restore a
-  backup that has it, and have a colleague delete it unchanged. Both deletions have the same
-  `version`, which is all that an undo names, so a late undo of the first takes back the second.
-
 ## What must always hold
 1. A reader of the published index is never sent to a missing heading, or around in a circle, at
    any level.
@@ -26,7 +21,7 @@
 12. While a heading is on that list, it's in no listing of the index and no new edition.
 13. An undo never drops a page unless it's asked to, and names every page that it drops.
 14. A publication that names a draft publishes exactly that draft, or nothing.
-15. An undo takes back only the deletion that it names.
+15. An undo takes back only a deletion with the id and the version that it names.
 
 ## Other rules
 - A term that's sent, as a heading or a reference, is tidied. Soft hyphens, zero-width spaces, word

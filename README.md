@@ -1,8 +1,8 @@
 # Shared Index Editor
 
 An HTTP service where indexers edit one book's index together. Editors move its page numbers when
-the book is laid out again, and publish it once its see-references are sound. NOTES.md has the open
-questions, the rules and the smaller decisions.
+the book is laid out again, and publish it once its see-references are sound. NOTES.md has the
+rules and the smaller decisions.
 
 ## Running it
 Each list is `name:token` pairs, separated by commas. Use long random tokens of your own.
@@ -108,6 +108,16 @@ gap. An old page whose text now runs over several pages can be mapped to a range
 | `unmapped_pages` | Remove the `pages` listed for each of its `headings` (which have `id`, `term` and `path`), or upload a fuller revision. For an undo, send it again with `drop_lost=true`, and then add the new numbers of the pages in `lost` |
 | `faulty_references` | Mend the references in `missing` and `circular` |
 | `conflict` | Stay within the quota that the message names |
+
+## Limits
+- A reference goes by name, so after a rename it leads to any heading that takes the old term.
+- A late repeat of an addition, after a rename, makes a second heading, unless both requests had the
+  same `Idempotency-Key` header. The service remembers each caller's keys for a day.
+- After a restore, a late request to apply a revision applies whichever table now has that number.
+- An undo names a deletion by id and version, so it can't tell apart two deletions of one version
+  across a restore.
+- A data file that's cut short after the service was killed can open with work missing.
+- Japanese and Thai aren't in their dictionaries' order.
 
 ## What's proved
 All of the proofs have these limits:
