@@ -1,7 +1,7 @@
 import server/access_test { Customer }
 import server/request_search
 import server/scenarios { anonymous, kill, start }
-import ./scenes { current_layout, person, shifted, token, with_server }
+import ./scenes { add_revision, current_layout, move_pages, person, shifted, token, with_server }
 
 with scenarios
 
@@ -28,12 +28,11 @@ fn set_up(name: Str) -> Customer {
   expect ann.delete("/headings/{spare}?version=1").status() == 204
   version = ann.post("/deleted/{spare}/undo?version=1", "").int_at("version")
   expect ann.delete("/headings/{spare}?version={version}").status() == 204
-  expect eve.put("/page-maps/{number}", shifted(layout, 1)).status() == 201
-  expect eve.post("/page-maps/{number}/apply", "").status() == 200
+  move_pages(number, shifted(layout, 1))
   expect eve.post("/publication", "").status() == 201
 
   // A search can't guess a layout, so it needs a revision that's there to be applied.
-  expect eve.put("/page-maps/{number + 1}", shifted(current_layout(), 1)).status() == 201
+  add_revision(number + 1, shifted(current_layout(), 1))
   Customer {
     people: [eve, ann],
     refused: [(ann, "PUT POST /page-maps/*"), (ann, "POST /publication")],

@@ -2,8 +2,8 @@ import json { Json }
 import tasks
 import server/scenarios { Reply, anonymous, kill, power_loss, start }
 import ./scenes {
-  add_sample, copy_of, current_layout, delete_copy, person, post_under, refile, refusal, save_with,
-  shifted, with_server,
+  add_revision, add_sample, copy_of, current_layout, delete_copy, move_pages, page_map, person,
+  post_apply, post_under, refile, refusal, save_with, shifted, with_server,
 }
 
 with scenarios
@@ -195,33 +195,21 @@ test "a deleted heading is outside the quotas, and can't come back over one" {
   })
 }
 
-fn upload(number: Int, map: Str) {
-  expect person("eve").put("/page-maps/{number}", map).status() == 201
-}
-
-fn apply(number: Int) {
-  expect person("eve").post("/page-maps/{number}/apply", "").status() == 200
-}
-
 test "a heading comes back moved once by each revision that it missed, and by no other" {
   with_server(() => {
     ids = add_index()
-    upload(1, shifted(0, 1))
-    apply(1)
-    upload(2, shifted(current_layout(), 50))  // This one is superseded.
-    upload(3, shifted(current_layout(), 2))
+    move_pages(1, shifted(0, 1))
+    add_revision(2, shifted(current_layout(), 50))  // This one is superseded.
+    add_revision(3, shifted(current_layout(), 2))
     delete(ids.diet)
-    apply(3)
+    expect post_apply(3).status() == 200
 
-    rows = `[{"old":4,"new":4},{"old":5,"new":5},`
-      + `{"old":13,"new":"7-8"},{"old":14,"new":9},{"old":15,"new":18}]`
-    upload(4, "\{\"from_layout\":{current_layout()},\"pages\":{rows}}")
-    apply(4)
-    upload(5, shifted(current_layout(), 50))  // And this one is still waiting.
+    move_pages(4, page_map(current_layout(), "4:4 5:5 13:7-8 14:9 15:18"))
+    add_revision(5, shifted(current_layout(), 50))  // And this one is still waiting.
 
     back = undo(ids.diet)
     expect back.json_at("locators") == `["7-9","18"]` and back.int_at("layout") == current_layout()
-    apply(4)
+    expect post_apply(4).status() == 200
     delete(ids.diet)
     expect undo(ids.diet).json_at("locators") == `["7-9","18"]`
   })
@@ -231,29 +219,17 @@ test "a deleted heading doesn't hold up a revision, and its undo is refused if t
   with_server(() => {
     emus = post_under(none, "emus", ["3", "19-22"]).text_at("id")
     delete(emus)
-    upload(1, shifted(0, 1))
-    apply(1)
+    move_pages(1, shifted(0, 1))
     expect refusal_to_undo(emus)
       == "409 unmapped_pages: revision 1 was applied since the deletion, and has no row for its page 21"
   })
-}
-
-// Each row is an old page and where it went, as in "10:20-21".
-fn apply_rows(number: Int, rows: Str) {
-  pages = rows.words().map(row => {
-    (old_page, place) = row.cut(':')
-    json.object().put("old", old_page.to_int()).put("new", place).finish()
-  })
-
-  upload(number, "\{\"from_layout\":{current_layout()},\"pages\":[{pages.join(",")}]}")
-  apply(number)
 }
 
 test "an undo names the pages that a revision lacked, and goes on without them if it's asked to" {
   with_server(() => {
     ids = add_sample()
     for id in [ids.fish, ids.diet] { delete(id) }
-    apply_rows(1, "1:1 2:2 10:20 11:21 20:30")
+    move_pages(1, page_map(0, "1:1 2:2 10:20 11:21 20:30"))
 
     lost = `[{"revision":1,"pages":["12"]}]`
     for query in ["", "drop_lost=false"] {
@@ -281,8 +257,8 @@ test "lost pages are numbered as they were before each revision, and may be all 
   with_server(() => {
     ids = add_sample()
     for id in [ids.fish, ids.diet] { delete(id) }
-    apply_rows(1, "1:1 2:2 10:20-21 12:22 20:30")
-    apply_rows(2, "1:1 2:2 20:5 22:7")
+    move_pages(1, page_map(0, "1:1 2:2 10:20-21 12:22 20:30"))
+    move_pages(2, page_map(current_layout(), "1:1 2:2 20:5 22:7"))
 
     lost = `[{"revision":1,"pages":["11"]},{"revision":2,"pages":["21","30"]}]`
     refused = undo(ids.diet)
@@ -305,7 +281,7 @@ test "lost pages are merged, and a range that loses one is split only where the 
   with_server(() => {
     emus = post_under(none, "emus", ["1-3", "4-7", "6", "8"]).text_at("id")
     delete(emus)
-    apply_rows(1, "1:11 3:12 4:14 5:16")
+    move_pages(1, page_map(0, "1:11 3:12 4:14 5:16"))
     back = undo_dropping(emus)
     expect back.json_at("lost") == `[{"revision":1,"pages":["2","6-8"]}]`
     expect back.json_at("heading.locators") == `["11-12","14","16"]`
@@ -316,10 +292,11 @@ test "a heading that comes back as a revision is applied has moved once" {
   with_server(() => {
     diet = add_index().diet
     delete(diet)
-    upload(1, shifted(0, 1))
+    add_revision(1, shifted(0, 1))
     version = listed_version(diet)
-    (undone, _) =
-      simulate(only: [], () => tasks.all(() => undo_version(diet, version), () => apply(1)))
+    (undone, applied) =
+      simulate(only: [], () => tasks.all(() => undo_version(diet, version), () => post_apply(1)))
+    expect applied.status() == 200
     expect undone.status() == 200 and copy_of(diet).json_at("locators") == `["11-13"]`
   })
 }

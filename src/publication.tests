@@ -1,8 +1,9 @@
 import tasks
 import server/scenarios { Reply, kill, power_loss, start }
 import ./scenes {
-  add_heading, add_pets, add_sample, back_up, copy_of, delete_copy, restore, post_under, refile,
-  save_with, current_layout, person, refusal, shifted, with_server,
+  add_heading, add_pets, add_revision, add_sample, back_up, copy_of, current_layout, delete_copy,
+  move_pages, page_map, person, post_apply, post_under, refile, refusal, restore, save_with,
+  shifted, with_server,
 }
 
 with scenarios
@@ -11,15 +12,14 @@ fn publish_as(name: Str) -> Reply { person(name).post("/publication", "") }
 
 test "only an editor publishes, and the edition stays as it was until the next" {
   with_server(() => {
-    (ann, eve) = (person("ann"), person("eve"))
+    ann = person("ann")
     felines = add_heading("Felines", see: ["cats"])
     _ = add_heading("cats", ["3-4"])
     expect publish_as("ann").status() == 403 and ann.get("/publication").status() == 404
     expect publish_as("eve").body == `{"edition":1,"layout":0}`
 
     expect ann.delete("{felines}?version=1").status() == 204
-    expect eve.put("/page-maps/1", shifted(0, 1)).status() == 201
-    expect eve.post("/page-maps/1/apply", "").status() == 200
+    move_pages(1, shifted(0, 1))
     power_loss()
     start([])
 
@@ -109,13 +109,6 @@ test "a circle may go through a subheading, but a reference to the heading above
   })
 }
 
-// A revision that adds 100 to each of these pages.
-fn upload_pages(number: Int, old_pages: [Int]) {
-  rows = old_pages.map(page => json.object().put("old", page).put("new", page + 100).finish())
-  body = "\{\"from_layout\":0,\"pages\":[{rows.join(",")}]}"
-  expect person("eve").put("/page-maps/{number}", body).status() == 201
-}
-
 fn entry_json(term: Str, locator: Str, subheadings: List<Text> = []) -> Text {
   "\{\"term\":\"{term}\",\"locators\":[\"{locator}\"],\"see\":[],"
     + "\"subheadings\":[{subheadings.join(",")}]}"
@@ -124,15 +117,15 @@ fn entry_json(term: Str, locator: Str, subheadings: List<Text> = []) -> Text {
 test "a revision moves every level once, and the edition has each heading under its parent" {
   with_server(() => {
     (eve, _) = (person("eve"), add_pets())
-    old_pages = List.filled_by(12, at => at + 1)
-    upload_pages(1, old_pages.filter(page => page != 6))
-    refused = eve.post("/page-maps/1/apply", "")
+    rows = List.filled_by(12, at => "{at + 1}:{at + 101}")
+    add_revision(1, page_map(0, rows.filter(row => row != "6:106").join(" ")))
+    refused = post_apply(1)
     expect refusal(refused) == "409 unmapped_pages" and refused.int_at("headings.size") == 1
     expect refused.json_at("headings.0.path") == `["cats","breeds","Siamese"]`
     expect refused.json_at("headings.0.pages") == `["6"]`
 
-    upload_pages(2, old_pages)
-    for _ in 0..2 { expect eve.post("/page-maps/2/apply", "").status() == 200 }
+    add_revision(2, page_map(0, rows.join(" ")))
+    for _ in 0..2 { expect post_apply(2).status() == 200 }
     expect publish_as("eve").status() == 201
     breeds = entry_json("breeds", "105", [entry_json("Siamese", "106")])
     cats = entry_json("cats", "101", [breeds, entry_json("diet", "110-112")])
@@ -186,7 +179,7 @@ test "a draft is published until a heading changes, whatever is uploaded, publis
     expect eve.get("/publication").status() == 404
 
     second = read_draft()
-    expect eve.put("/page-maps/1", shifted(0, 1)).status() == 201
+    add_revision(1, shifted(0, 1))
     kill()
     start([])
     for _ in 0..2 { expect publish_draft(second).status() == 201 }
@@ -209,8 +202,7 @@ test "a restore, a move or a deletion outdates a draft, and that comes before an
     for draft in [undone, "zz", ""] { expect refusal(publish_draft(draft)) == "409 outdated_draft" }
 
     before_move = read_draft()
-    expect eve.put("/page-maps/1", shifted(0, 0)).status() == 201
-    expect eve.post("/page-maps/1/apply", "").status() == 200
+    move_pages(1, shifted(0, 0))
     expect refusal(publish_draft(before_move)) == "409 outdated_draft"
 
     before_deletion = read_draft()

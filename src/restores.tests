@@ -1,7 +1,8 @@
 // What becomes of the copies that people hold, when the data is restored from a backup.
 import server/scenarios { Reply, send_sigterm, start }
 import ./scenes {
-  add_heading, back_up, current_layout, person, refusal, restore, shifted, with_server,
+  add_heading, back_up, current_layout, move_pages, person, post_apply, put_revision, refusal,
+  restore, shifted, with_server,
 }
 
 with scenarios
@@ -14,11 +15,6 @@ fn save(held: Reply, locators: Str) -> Reply {
 
 fn delete(held: Reply) -> Reply {
   person("ann").delete("/headings/{held.text_at("id")}?version={held.int_at("version")}")
-}
-
-fn apply_first_revision(shift: Int) {
-  expect person("eve").put("/page-maps/1", shifted(0, shift)).status() == 201
-  expect person("eve").post("/page-maps/1/apply", "").status() == 200
 }
 
 test "a copy from an undone edit can't overwrite or delete a colleague's later work" {
@@ -41,7 +37,7 @@ test "a copy from an undone edit can't delete a heading that has since moved" {
     backup = back_up()
     kept = save(person("ann").get(cats), "[1,2]")
     restore(backup)
-    apply_first_revision(shift: 20)
+    move_pages(1, shifted(0, 20))
 
     expect refusal(delete(kept)) == "409 outdated_version"
   })
@@ -51,33 +47,33 @@ test "page numbers from an undone move are refused, though its revision's number
   with_server(() => {
     (ann, cats) = (person("ann"), add_heading("cats", ["1"]))
     backup = back_up()
-    apply_first_revision(shift: 10)
+    move_pages(1, shifted(0, 10))
     kept = ann.get(cats)
     restore(backup)
-    apply_first_revision(shift: 20)
+    move_pages(1, shifted(0, 20))
 
     undone = kept.int_at("layout")
     dogs = "\{\"layout\":{undone},\"term\":\"dogs\",\"locators\":[11]}"
     expect refusal(save(kept, "[11]")) == "409 outdated_layout"
     expect refusal(ann.post("/headings", dogs)) == "409 outdated_layout"
-    expect refusal(person("eve").put("/page-maps/2", shifted(undone, 1))) == "409 outdated_layout"
+    expect refusal(put_revision(2, shifted(undone, 1))) == "409 outdated_layout"
     expect ann.get(cats).json_at("locators") == `["21"]`
   })
 }
 
 test "a page map from an undone layout is told so, whatever its number" {
   with_server(() => {
-    (eve, backup) = (person("eve"), back_up())
-    apply_first_revision(shift: 10)
+    backup = back_up()
+    move_pages(1, shifted(0, 10))
     from_undone = shifted(current_layout(), 1)
     restore(backup)
-    expect refusal(eve.put("/page-maps/2", from_undone)) == "409 outdated_layout"
-    apply_first_revision(shift: 20)
-    expect refusal(eve.put("/page-maps/1", from_undone)) == "409 outdated_layout"
+    expect refusal(put_revision(2, from_undone)) == "409 outdated_layout"
+    move_pages(1, shifted(0, 20))
+    expect refusal(put_revision(1, from_undone)) == "409 outdated_layout"
 
     // From a layout that's only past, the number is still looked at first.
-    expect refusal(eve.put("/page-maps/1", shifted(0, 1))) == "409 revision_taken"
-    expect refusal(eve.put("/page-maps/3", shifted(0, 1))) == "409 wrong_number"
+    expect refusal(put_revision(1, shifted(0, 1))) == "409 revision_taken"
+    expect refusal(put_revision(3, shifted(0, 1))) == "409 wrong_number"
   })
 }
 
@@ -85,7 +81,7 @@ test "a copy that's current in the backup is current again" {
   with_server(() => {
     first = person("ann").get(add_heading("cats", ["1"]))
     backup = back_up()
-    apply_first_revision(shift: 10)
+    move_pages(1, shifted(0, 10))
     restore(backup)
     send_sigterm()
     start([])
@@ -99,12 +95,12 @@ test "a copy that's current in the backup is current again" {
 test "a restart outdates nothing" {
   with_server(() => {
     (eve, cats) = (person("eve"), add_heading("cats", ["1"]))
-    apply_first_revision(shift: 10)
+    move_pages(1, shifted(0, 10))
     kept = eve.get(cats)
     send_sigterm()
     start([])
 
-    expect eve.post("/page-maps/1/apply", "").json_at("already_applied") == "true"
+    expect post_apply(1).json_at("already_applied") == "true"
     expect save(kept, "[11,12]").status() == 200
     expect eve.post("/publication", "").status() == 201
     edition = eve.get("/publication")

@@ -21,15 +21,6 @@ pub fn person(name: Str) -> TestClient {
 
 pub fn refusal(reply: Reply) -> Text { "{reply.status()} {reply.text_at("error")}" }
 
-pub fn current_layout() -> Int { person("ann").get("/page-maps").int_at("layout") }
-
-// A page map that moves pages 1 to 20 on by `shift`.
-pub fn shifted(from_layout: Int, shift: Int) -> Text {
-  rows =
-    List.filled_by(20, at => json.object().put("old", at + 1).put("new", at + 1 + shift).finish())
-  "\{\"from_layout\":{from_layout},\"pages\":[{rows.join(",")}]}"
-}
-
 // Adds a heading in layout 0, and returns its path.
 pub fn add_heading(term: Str, locators: List<Text> = [], see: List<Text> = []) -> Text {
   body = json.object().put("layout", 0).put("term", term).put("locators", locators).put("see", see)
@@ -77,6 +68,41 @@ pub fn refile(held: Reply, parent: Text?) -> Reply {
 
 pub fn delete_copy(held: Reply) -> Reply {
   person("bo").delete("/headings/{held.text_at("id")}?version={held.int_at("version")}")
+}
+
+pub fn current_layout() -> Int { person("ann").get("/page-maps").int_at("layout") }
+
+// Each of the rows is an old page and where it went, as in "9:19 10:20-21".
+pub fn page_map(from_layout: Int, rows: Str) -> Text {
+  pages = rows.words().map(row => {
+    (old_page, place) = row.cut(':')
+    sent = json.object().put("old", old_page.to_int())
+    if place?.to_int() is some(page) { return sent.put("new", page).finish() }
+    sent.put("new", place).finish()
+  })
+
+  "\{\"from_layout\":{from_layout},\"pages\":[{pages.join(",")}]}"
+}
+
+// A page map that moves pages 1 to 20 on by `shift`.
+pub fn shifted(from_layout: Int, shift: Int) -> Text {
+  page_map(from_layout, List.filled_by(20, at => "{at + 1}:{at + 1 + shift}").join(" "))
+}
+
+pub fn put_revision(number: Int, map: Str, by: Str = "eve") -> Reply {
+  person(by).put("/page-maps/{number}", map)
+}
+
+pub fn post_apply(number: Int, by: Str = "eve") -> Reply {
+  person(by).post("/page-maps/{number}/apply", "")
+}
+
+pub fn add_revision(number: Int, map: Str) { expect put_revision(number, map).status() == 201 }
+
+// Uploads a revision and applies it.
+pub fn move_pages(number: Int, map: Str) {
+  add_revision(number, map)
+  expect post_apply(number).status() == 200
 }
 
 // Every file on the server's disk, by its path.

@@ -1,6 +1,6 @@
 // Opens data that earlier builds saved.
 import server/scenarios { Reply }
-import ./scenes { copy_of, delete_copy, person, restore, with_server }
+import ./scenes { copy_of, delete_copy, person, post_apply, restore, with_server }
 
 with scenarios
 
@@ -42,8 +42,8 @@ test "old data keeps its versions and its layout, so its copies and revisions ar
 
     expect cats.int_at("version") == 2 and cats.int_at("layout") == 2
     expect eve.put("/headings/{cats.text_at("id")}", cats.body).status() == 200
-    expect eve.post("/page-maps/2/apply", "").json_at("already_applied") == "true"
-    expect eve.post("/page-maps/3/apply", "").json_at("already_applied") == "false"
+    expect post_apply(2).json_at("already_applied") == "true"
+    expect post_apply(3).json_at("already_applied") == "false"
     expect heading_at("cats").json_at("locators") == `["31"]`
   })
 }
@@ -57,7 +57,7 @@ test "old headings are listed in today's order" {
 test "an old heading keeps its spellings, even through a move, until it's next edited" {
   with_old_data(() => {
     eve = person("eve")
-    expect eve.post("/page-maps/3/apply", "").status() == 200
+    expect post_apply(3).status() == 200
     (gotham, city) = (heading_at("Gotham"), heading_at("New"))
     expect city.text_at("term") == "New\u{a0}York" and gotham.text_at("see.0") == "New\u{a0}York"
     expect eve.post("/publication", "").status() == 201
