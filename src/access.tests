@@ -1,7 +1,10 @@
 import server/access_test { Customer }
 import server/request_search
 import server/scenarios { anonymous, kill, start }
-import ./scenes { add_revision, current_layout, move_pages, person, shifted, token, with_server }
+import ./scenes {
+  add_revision, current_layout, delete_version, move_pages, person, put_heading, shifted, token,
+  with_server,
+}
 
 with scenarios
 
@@ -15,7 +18,7 @@ fn set_up(name: Str) -> Customer {
       "/headings",
       "\{\"layout\":{layout},\"term\":\"{term}\",\"locators\":[\"2-3\"],\"see\":{see}}",
     )
-    expect ann.put("/headings/{added.text_at("id")}", added.body).status() == 200
+    expect put_heading(added.text_at("id"), added.body).status() == 200
   }
 
   var parent: Text = "null"
@@ -25,9 +28,9 @@ fn set_up(name: Str) -> Customer {
   }
 
   spare = ann.post("/headings", "\{\"layout\":{layout},\"term\":\"{name} spare\"}").text_at("id")
-  expect ann.delete("/headings/{spare}?version=1").status() == 204
+  expect delete_version(spare, 1).status() == 204
   version = ann.post("/deleted/{spare}/undo?version=1", "").int_at("version")
-  expect ann.delete("/headings/{spare}?version={version}").status() == 204
+  expect delete_version(spare, version).status() == 204
   move_pages(number, shifted(layout, 1))
   expect eve.post("/publication", "").status() == 201
 

@@ -2,23 +2,17 @@ import json { Json }
 import tasks
 import server/scenarios { Reply, anonymous, kill, power_loss, start }
 import ./scenes {
-  add_revision, add_sample, copy_of, current_layout, delete_copy, move_pages, page_map, person,
-  post_apply, post_under, refile, refusal, save_with, shifted, with_server,
+  Sample, add_heading, add_revision, add_sample, copy_of, current_layout, delete_copy,
+  delete_version, move_pages, page_map, person, post_apply, post_heading, post_undo, put_heading,
+  refile, refusal, remove_heading, save_with, shifted, with_server,
 }
 
 with scenarios
 
-data Ids { cats: Text, dogs: Text, diet: Text }
-
-// The main headings are cats and dogs. Under cats is diet, which refers to dogs.
-fn add_index() -> Ids {
-  cats = post_under(none, "cats", ["1"]).text_at("id")
-  dogs = post_under(none, "dogs", ["2"]).text_at("id")
-  diet = save_with(post_under(cats, "diet", ["10-12"]), "see", `["dogs"]`).text_at("id")
-  Ids { cats, dogs, diet }
+// Fish has to go first, since it stands under diet.
+fn remove_diet(ids: Sample) {
+  for id in [ids.fish, ids.diet] { remove_heading(id) }
 }
-
-fn delete(id: Str) { expect delete_copy(copy_of(id)).status() == 204 }
 
 data Listed is Json { id: Text, version: Int }
 
@@ -28,11 +22,7 @@ fn listed_version(id: Str) -> Int {
   listed.first_where(it => it.id == id)?.version else 1
 }
 
-fn undo_version(id: Str, version: Int, by: Str = "bo", query: Str = "") -> Reply {
-  person(by).post("/deleted/{id}/undo?version={version}&{query}", "")
-}
-
-fn undo(id: Str, query: Str = "") -> Reply { undo_version(id, listed_version(id), query: query) }
+fn undo(id: Str, query: Str = "") -> Reply { post_undo(id, listed_version(id), query: query) }
 
 fn undo_dropping(id: Str) -> Reply { undo(id, query: "drop_lost=true") }
 
@@ -46,19 +36,20 @@ fn paths_at(route: Str) -> List<Text> {
 
 test "a deleted heading is listed with who deleted it, and is in no listing or new edition" {
   with_server(() => {
-    (ann, eve, ids) = (person("ann"), person("eve"), add_index())
+    (ann, eve, ids) = (person("ann"), person("eve"), add_sample())
     expect ann.get("/deleted").body == `{"headings":[]}`
-    expect ann.delete("/headings/{ids.dogs}?version=1").status() == 204
+    expect delete_version(ids.dogs, 1).status() == 204
     expect ann.get("/deleted").body
       == "\{\"headings\":[\{\"id\":\"{ids.dogs}\","
         + `"version":1,"path":["dogs"],"deleted_by":"ann"}]}`
 
-    expect paths_at("/headings") == ["cats", "cats/diet"] and copy_of(ids.dogs).status() == 404
+    expect paths_at("/headings") == ["cats", "cats/diet", "cats/diet/fish"]
+    expect copy_of(ids.dogs).status() == 404
     refused = eve.post("/publication", "")
     expect refused.status() == 409
     expect refused.json_at("missing") == `[{"heading":["cats","diet"],"see":"dogs"}]`
 
-    delete(ids.diet)
+    remove_diet(ids)
     expect ann.get("/deleted").text_at("headings.0.deleted_by") == "bo"
     expect eve.post("/publication", "").status() == 201
     expect ann.get("/publication").json_at("headings")
@@ -77,8 +68,8 @@ fn refusal_to_undo(id: Str) -> Text {
 
 test "a colleague undoes a deletion, just once, and gets a current copy" {
   with_server(() => {
-    ids = add_index()
-    expect person("ann").delete("/headings/{ids.dogs}?version=1").status() == 204
+    ids = add_sample()
+    expect delete_version(ids.dogs, 1).status() == 204
     back = undo(ids.dogs)
     expect back.status() == 200 and back.text_at("id") == ids.dogs
     expect back.json_at("parent") == "null" and back.json_at("locators") == `["2"]`
@@ -93,7 +84,7 @@ test "a colleague undoes a deletion, just once, and gets a current copy" {
 
 test "a copy from before a deletion is outdated after the undo" {
   with_server(() => {
-    held = copy_of(add_index().dogs)
+    held = copy_of(add_sample().dogs)
     expect delete_copy(held).status() == 204 and undo(held.text_at("id")).status() == 200
     expect refusal(delete_copy(held)) == "409 outdated_version"
     expect refusal(save_with(held, "locators", "[]")) == "409 outdated_version"
@@ -127,29 +118,29 @@ test "a late undo doesn't take back a colleague's later deletion" {
 
 test "a refused deletion isn't listed, the latest comes first, and a branch comes back from its top" {
   with_server(() => {
-    ids = add_index()
+    ids = add_sample()
     expect refusal(delete_copy(copy_of(ids.cats))) == "409 has_subheadings"
     expect paths_at("/deleted").is_empty() and undo(ids.cats).status() == 404
 
-    delete(ids.diet)
-    delete(ids.cats)
-    expect paths_at("/deleted") == ["cats", "cats/diet"]
+    remove_diet(ids)
+    remove_heading(ids.cats)
+    expect paths_at("/deleted") == ["cats", "cats/diet", "cats/diet/fish"]
     expect refusal_to_undo(ids.diet)
       == "409 missing_parent: its parent has been deleted, so undo that first"
 
     expect undo(ids.cats).status() == 200
     diet = undo(ids.diet)
-    expect diet.text_at("parent") == ids.cats and diet.json_at("locators") == `["10-12"]`
+    expect diet.text_at("parent") == ids.cats and diet.json_at("locators") == `["10-12","20"]`
     expect diet.json_at("see") == `["dogs"]`
   })
 }
 
 test "the list keeps the path that a heading had, and an undo follows its renamed parent" {
   with_server(() => {
-    ids = add_index()
-    delete(ids.diet)
+    ids = add_sample()
+    remove_diet(ids)
     renamed = save_with(copy_of(ids.cats), "term", `"felines"`)
-    expect paths_at("/deleted") == ["cats/diet"]
+    expect paths_at("/deleted") == ["cats/diet", "cats/diet/fish"]
     expect undo(ids.diet).json_at("path") == `["felines","diet"]`
     expect copy_of(ids.cats).body == renamed.body
   })
@@ -157,15 +148,15 @@ test "the list keeps the path that a heading had, and an undo follows its rename
 
 test "a heading can't come back while another has its term" {
   with_server(() => {
-    ids = add_index()
-    delete(ids.dogs)
-    successor = post_under(none, "dogs", ["7"])
+    ids = add_sample()
+    remove_heading(ids.dogs)
+    successor = post_heading("dogs", ["7"])
     expect successor.status() == 201
     expect refusal_to_undo(ids.dogs) == "409 term_taken: another heading has this term"
 
     expect save_with(successor, "term", `"hounds"`).status() == 200
     expect undo(ids.dogs).status() == 200
-    expect paths_at("/headings") == ["cats", "cats/diet", "dogs", "hounds"]
+    expect paths_at("/headings") == ["cats", "cats/diet", "cats/diet/fish", "dogs", "hounds"]
     expect copy_of(ids.dogs).json_at("locators") == `["2"]`
     expect copy_of(successor.text_at("id")).json_at("locators") == `["7"]`
   })
@@ -173,9 +164,9 @@ test "a heading can't come back while another has its term" {
 
 test "a heading can't come back on a fourth level" {
   with_server(() => {
-    ids = add_index()
-    delete(ids.diet)
-    expect refile(copy_of(ids.cats), post_under(ids.dogs, "foes").text_at("id")).status() == 200
+    ids = add_sample()
+    remove_diet(ids)
+    expect refile(copy_of(ids.cats), add_heading("foes", parent: ids.dogs)).status() == 200
     expect refusal_to_undo(ids.diet).starts_with("409 bad_nesting")
 
     expect refile(copy_of(ids.cats), ids.dogs).status() == 200
@@ -185,40 +176,42 @@ test "a heading can't come back on a fourth level" {
 
 test "a deleted heading is outside the quotas, and can't come back over one" {
   with_server(() => {
-    ids = List.filled_by(50, at => post_under(none, "h{at}", ["1-20000"]).text_at("id"))
-    delete(ids[0])
-    cats = post_under(none, "cats", ["1"])
+    ids = List.filled_by(50, at => add_heading("h{at}", ["1-20000"]))
+    remove_heading(ids[0])
+    cats = add_heading("cats", ["1"])
     expect refusal_to_undo(ids[0])
       == "409 conflict: the index's locators can cover at most 1,000,000 pages in all"
 
-    expect delete_copy(cats).status() == 204 and undo(ids[0]).status() == 200
+    remove_heading(cats)
+    expect undo(ids[0]).status() == 200
   })
 }
 
 test "a heading comes back moved once by each revision that it missed, and by no other" {
   with_server(() => {
-    ids = add_index()
+    (cats, _) = (add_heading("cats", ["1"]), add_heading("dogs", ["2"]))
+    diet = add_heading("diet", ["10-12"], see: ["dogs"], parent: cats)
     move_pages(1, shifted(0, 1))
     add_revision(2, shifted(current_layout(), 50))  // This one is superseded.
     add_revision(3, shifted(current_layout(), 2))
-    delete(ids.diet)
+    remove_heading(diet)
     expect post_apply(3).status() == 200
 
     move_pages(4, page_map(current_layout(), "4:4 5:5 13:7-8 14:9 15:18"))
     add_revision(5, shifted(current_layout(), 50))  // And this one is still waiting.
 
-    back = undo(ids.diet)
+    back = undo(diet)
     expect back.json_at("locators") == `["7-9","18"]` and back.int_at("layout") == current_layout()
     expect post_apply(4).status() == 200
-    delete(ids.diet)
-    expect undo(ids.diet).json_at("locators") == `["7-9","18"]`
+    remove_heading(diet)
+    expect undo(diet).json_at("locators") == `["7-9","18"]`
   })
 }
 
 test "a deleted heading doesn't hold up a revision, and its undo is refused if that lacks its page" {
   with_server(() => {
-    emus = post_under(none, "emus", ["3", "19-22"]).text_at("id")
-    delete(emus)
+    emus = add_heading("emus", ["3", "19-22"])
+    remove_heading(emus)
     move_pages(1, shifted(0, 1))
     expect refusal_to_undo(emus)
       == "409 unmapped_pages: revision 1 was applied since the deletion, and has no row for its page 21"
@@ -228,7 +221,7 @@ test "a deleted heading doesn't hold up a revision, and its undo is refused if t
 test "an undo names the pages that a revision lacked, and goes on without them if it's asked to" {
   with_server(() => {
     ids = add_sample()
-    for id in [ids.fish, ids.diet] { delete(id) }
+    remove_diet(ids)
     move_pages(1, page_map(0, "1:1 2:2 10:20 11:21 20:30"))
 
     lost = `[{"revision":1,"pages":["12"]}]`
@@ -246,7 +239,7 @@ test "an undo names the pages that a revision lacked, and goes on without them i
     expect back.status() == 200 and back.json_at("lost") == lost
     expect back.json_at("heading.locators") == `["20-21","30"]`
     expect back.json_at("heading.see") == `["dogs"]`
-    expect person("ann").put("/headings/{ids.diet}", back.json_at("heading")).status() == 200
+    expect put_heading(ids.diet, back.json_at("heading")).status() == 200
 
     fish = undo(ids.fish, query: "drop_lost=false")
     expect fish.status() == 200 and fish.json_at("locators") == `["21"]`
@@ -256,7 +249,7 @@ test "an undo names the pages that a revision lacked, and goes on without them i
 test "lost pages are numbered as they were before each revision, and may be all that a heading had" {
   with_server(() => {
     ids = add_sample()
-    for id in [ids.fish, ids.diet] { delete(id) }
+    remove_diet(ids)
     move_pages(1, page_map(0, "1:1 2:2 10:20-21 12:22 20:30"))
     move_pages(2, page_map(current_layout(), "1:1 2:2 20:5 22:7"))
 
@@ -271,7 +264,7 @@ test "lost pages are numbered as they were before each revision, and may be all 
     expect fish.json_at("lost") == `[{"revision":1,"pages":["11"]}]`
     expect fish.json_at("heading.locators") == "[]"
 
-    delete(ids.dogs)
+    remove_heading(ids.dogs)
     dogs = undo_dropping(ids.dogs)
     expect dogs.json_at("lost") == "[]" and dogs.json_at("heading.locators") == `["2"]`
   })
@@ -279,8 +272,8 @@ test "lost pages are numbered as they were before each revision, and may be all 
 
 test "lost pages are merged, and a range that loses one is split only where the rest have a gap" {
   with_server(() => {
-    emus = post_under(none, "emus", ["1-3", "4-7", "6", "8"]).text_at("id")
-    delete(emus)
+    emus = add_heading("emus", ["1-3", "4-7", "6", "8"])
+    remove_heading(emus)
     move_pages(1, page_map(0, "1:11 3:12 4:14 5:16"))
     back = undo_dropping(emus)
     expect back.json_at("lost") == `[{"revision":1,"pages":["2","6-8"]}]`
@@ -290,59 +283,57 @@ test "lost pages are merged, and a range that loses one is split only where the 
 
 test "a heading that comes back as a revision is applied has moved once" {
   with_server(() => {
-    diet = add_index().diet
-    delete(diet)
+    ids = add_sample()
+    remove_diet(ids)
     add_revision(1, shifted(0, 1))
-    version = listed_version(diet)
+    version = listed_version(ids.diet)
     (undone, applied) =
-      simulate(only: [], () => tasks.all(() => undo_version(diet, version), () => post_apply(1)))
+      simulate(only: [], () => tasks.all(() => post_undo(ids.diet, version), () => post_apply(1)))
     expect applied.status() == 200
-    expect undone.status() == 200 and copy_of(diet).json_at("locators") == `["11-13"]`
+    expect undone.status() == 200 and copy_of(ids.diet).json_at("locators") == `["11-13","21"]`
   })
 }
 
 test "the 101st deletion drops the oldest" {
   with_server(() => {
-    ids = List.filled_by(101, at => post_under(none, "h{at + 1}").text_at("id"))
-    for id in ids { delete(id) }
+    ids = List.filled_by(101, at => add_heading("h{at + 1}"))
+    for id in ids { remove_heading(id) }
     expect paths_at("/deleted") == List.filled_by(100, at => "h{101 - at}")
     expect undo(ids[0]).status() == 404 and undo(ids[1]).status() == 200
     expect paths_at("/deleted").size == 99
 
     // It's the order of the deletions that counts, and an undo makes room for one more.
-    delete(ids[1])
+    remove_heading(ids[1])
     expect paths_at("/deleted") == ["h2"] + List.filled_by(99, at => "h{101 - at}")
-    delete(post_under(none, "h102").text_at("id"))
+    remove_heading(add_heading("h102"))
     expect paths_at("/deleted") == ["h102", "h2"] + List.filled_by(98, at => "h{101 - at}")
   })
 }
 
 test "the list survives a crash and needs a token, and of two undos at once just one is done" {
   with_server(() => {
-    dogs = add_index().dogs
-    delete(dogs)
+    dogs = add_sample().dogs
+    remove_heading(dogs)
     kill()
     start([])
     expect paths_at("/deleted") == ["dogs"]
     expect anonymous().get("/deleted").status() == 401
     expect anonymous().post("/deleted/{dogs}/undo", "").status() == 401
 
-    replies = simulate(
-      only: [],
-      () => tasks.map_index(2, at => undo_version(dogs, 1, by: ["ann", "bo"][at])),
-    )
+    replies =
+      simulate(only: [], () => tasks.map_index(2, at => post_undo(dogs, 1, by: ["ann", "bo"][at])))
     expect replies.map(reply => reply.status()).sorted() == [200, 404]
-    expect paths_at("/headings") == ["cats", "cats/diet", "dogs"]
+    expect paths_at("/headings") == ["cats", "cats/diet", "cats/diet/fish", "dogs"]
   })
 }
 
 test "if a heading comes back as its parent is deleted, just one of those happens" {
   with_server(() => {
-    ids = add_index()
-    delete(ids.diet)
+    ids = add_sample()
+    remove_diet(ids)
     (cats, version) = (copy_of(ids.cats), listed_version(ids.diet))
     (deleted, undone) = simulate(only: [], () => {
-      tasks.all(() => delete_copy(cats), () => undo_version(ids.diet, version, by: "ann"))
+      tasks.all(() => delete_copy(cats), () => post_undo(ids.diet, version, by: "ann"))
     })
 
     if deleted.status() == 204 {
@@ -355,18 +346,18 @@ test "if a heading comes back as its parent is deleted, just one of those happen
 
 test "whatever fails in a deletion or an undo, the heading is in the index or on the list" {
   with_server(() => {
-    ids = add_index()
-    delete(ids.dogs)
-    diet = copy_of(ids.diet)
+    ids = add_sample()
+    remove_heading(ids.dogs)
+    fish = copy_of(ids.fish)
     (deleted, undone) = simulate(() => {
-      tasks.all(() => delete_copy(diet), () => undo_version(ids.dogs, 1, by: "ann"))
+      tasks.all(() => delete_copy(fish), () => post_undo(ids.dogs, 1, by: "ann"))
     })
 
     power_loss()
     start([])
     (in_index, on_list) = (paths_at("/headings"), paths_at("/deleted"))
-    expect (in_index + on_list).sorted() == ["cats", "cats/diet", "dogs"]
-    if deleted.end is :status(204) { expect on_list.has("cats/diet") }
+    expect (in_index + on_list).sorted() == ["cats", "cats/diet", "cats/diet/fish", "dogs"]
+    if deleted.end is :status(204) { expect on_list.has("cats/diet/fish") }
     if undone.end is :status(200) { expect in_index.has("dogs") }
   })
 }

@@ -1,6 +1,8 @@
 import tasks
 import server/scenarios { anonymous, kill, power_loss, start }
-import ./scenes { add_heading, person, refusal, with_server }
+import ./scenes {
+  add_heading, copy_of, delete_version, person, post_heading, put_heading, refusal, with_server,
+}
 
 with scenarios
 
@@ -16,8 +18,7 @@ test "a new heading is tidied, and its term stays taken after a crash" {
 
     kill()
     start([])
-    expect refusal(person("eve").post("/headings", `{"layout":0,"term":"cats"}`))
-      == "409 term_taken"
+    expect refusal(post_heading("cats", by: "eve")) == "409 term_taken"
   })
 }
 
@@ -57,7 +58,7 @@ test "a reference may be a path, and they're kept tidy, in reading order and wit
     expect added.json_at("see") == `["breeds",["cats","diet"],"dogs"]`
 
     sent = added.body.replace(`"breeds"`, `"cats and mice",["cats","diet","fish"],["cats"]`)
-    expect person("bo").put("/headings/{added.text_at("id")}", sent).json_at("see")
+    expect put_heading(added.text_at("id"), sent, by: "bo").json_at("see")
       == `["cats",["cats","diet"],["cats","diet","fish"],"cats and mice","dogs"]`
   })
 }
@@ -79,19 +80,15 @@ test "a path is one to three terms" {
   })
 }
 
-fn post_term(term: Str) -> scenarios.Reply {
-  person("ann").post("/headings", json.object().put("layout", 0).put("term", term).finish())
-}
-
 test "look-alike spellings are one term, as headings and as references" {
   with_server(() => {
-    expect post_term("New\u{a0} York").text_at("term") == "New York"
+    expect post_heading("New\u{a0} York").text_at("term") == "New York"
     for term in ["New \u{200b} York", "\u{feff}New York", "New Yo\u{ad}rk"] {
-      expect refusal(post_term(term)) == "409 term_taken"
+      expect refusal(post_heading(term)) == "409 term_taken"
     }
 
     gotham = add_heading("Gotham", see: ["New  York", "New\u{202f}York"])
-    expect person("ann").get(gotham).json_at("see") == `["New York"]`
+    expect copy_of(gotham).json_at("see") == `["New York"]`
     expect person("eve").post("/publication", "").status() == 201
   })
 }
@@ -99,14 +96,14 @@ test "look-alike spellings are one term, as headings and as references" {
 test "NFC and the length limit apply to a term once its look-alike spellings are tidied" {
   with_server(() => {
     padded = "a{" ".repeat(300)}b"
-    expect post_term("cafe\u{200b}\u{301}").text_at("term") == "caf\u{e9}"
-    expect post_term("ab").status() == 201 and post_term("a\u{200c}b").status() == 201
-    expect post_term(padded).text_at("term") == "a b"
-    expect post_term("\u{200b} \u{ad}").status() == 400 and post_term("a\tb").status() == 400
+    expect post_heading("cafe\u{200b}\u{301}").text_at("term") == "caf\u{e9}"
+    expect post_heading("ab").status() == 201 and post_heading("a\u{200c}b").status() == 201
+    expect post_heading(padded).text_at("term") == "a b"
+    expect post_heading("\u{200b} \u{ad}").status() == 400 and post_heading("a\tb").status() == 400
 
-    (ann, cats) = (person("ann"), add_heading("cats", see: [padded]))
-    held = ann.get(cats).body.replace("a b", padded).replace("cats", "c{padded}")
-    edited = ann.put(cats, held)
+    cats = add_heading("cats", see: [padded])
+    held = copy_of(cats).body.replace("a b", padded).replace("cats", "c{padded}")
+    edited = put_heading(cats, held)
     expect edited.text_at("term") == "ca b" and edited.json_at("see") == `["a b"]`
   })
 }
@@ -121,10 +118,8 @@ test "a heading can't be added without a known token" {
 
 test "colleagues read each other's headings, in alphabetical order and a page at a time" {
   with_server(() => {
-    (ann, bo) = (person("ann"), person("bo"))
-    added = ["fig", "Éclair", "apple", "Fig"].map(term => {
-      ann.post("/headings", json.object().put("layout", 0).put("term", term).finish())
-    })
+    bo = person("bo")
+    added = ["fig", "Éclair", "apple", "Fig"].map(term => post_heading(term))
 
     expect bo.get("/headings/{added[0].text_at("id")}").body == added[0].body
     expect refusal(bo.get("/headings/nothing")) == "404 not_found"
@@ -176,62 +171,58 @@ fn terms_in(reply: scenarios.Reply) -> List<Text> {
   List.filled_by(reply.int_at("headings.size"), at => reply.text_at("headings.{at}.term"))
 }
 
-fn add_cats() -> Text {
-  "/headings/{person("ann").post("/headings", `{"layout":0,"term":"cats","locators":["1"]}`).text_at("id")}"
-}
-
 fn cats_on(page: Int, version: Int) -> Text {
   `{"layout":0,"term":"cats","see":[],` + "\"version\":{version},\"locators\":[{page}]}"
 }
 
 test "an edit or a deletion from an outdated copy leaves a colleague's work alone" {
   with_server(() => {
-    (ann, bo, cats) = (person("ann"), person("bo"), add_cats())
-    saved = bo.put(cats, cats_on(2, version: 1))
+    cats = add_heading("cats", ["1"])
+    saved = put_heading(cats, cats_on(2, version: 1), by: "bo")
     expect saved.int_at("version") > 1 and saved.json_at("locators") == `["2"]`
 
     for version in [1, saved.int_at("version") + 1] {
-      expect refusal(ann.put(cats, cats_on(3, version))) == "409 outdated_version"
-      expect refusal(ann.delete("{cats}?version={version}")) == "409 outdated_version"
+      expect refusal(put_heading(cats, cats_on(3, version))) == "409 outdated_version"
+      expect refusal(delete_version(cats, version)) == "409 outdated_version"
     }
 
-    expect ann.delete(cats).status() == 400
-    expect ann.get(cats).body == saved.body
+    expect person("ann").delete("/headings/{cats}").status() == 400
+    expect copy_of(cats).body == saved.body
   })
 }
 
 test "a copy of a deleted heading neither brings it back nor overwrites its successor" {
   with_server(() => {
-    (ann, bo, cats) = (person("ann"), person("bo"), add_cats())
-    old_copy = ann.get(cats).body
-    expect bo.delete("{cats}?version=1").status() == 204
-    successor = add_cats()
-    expect refusal(ann.put(cats, old_copy)) == "404 not_found"
-    expect refusal(ann.put(successor, old_copy)) == "400 wrong_heading"
+    cats = add_heading("cats", ["1"])
+    old_copy = copy_of(cats).body
+    expect delete_version(cats, 1, by: "bo").status() == 204
+    successor = add_heading("cats", ["1"])
+    expect refusal(put_heading(cats, old_copy)) == "404 not_found"
+    expect refusal(put_heading(successor, old_copy)) == "400 wrong_heading"
   })
 }
 
 test "a heading can be renamed to a free term, and an edit has to be whole" {
   with_server(() => {
-    (ann, cats) = (person("ann"), add_cats())
-    expect ann.post("/headings", `{"layout":0,"term":"dogs"}`).status() == 201
-    current = ann.get(cats).body
-    expect refusal(ann.put(cats, current.replace("cats", "dogs"))) == "409 term_taken"
-    expect ann.put(cats, `{"layout":0,"version":1,"term":"felines"}`).status() == 400
-    expect ann.put(cats, current.replace("cats", "felines")).text_at("term") == "felines"
+    cats = add_heading("cats", ["1"])
+    expect post_heading("dogs").status() == 201
+    current = copy_of(cats).body
+    expect refusal(put_heading(cats, current.replace("cats", "dogs"))) == "409 term_taken"
+    expect put_heading(cats, `{"layout":0,"version":1,"term":"felines"}`).status() == 400
+    expect put_heading(cats, current.replace("cats", "felines")).text_at("term") == "felines"
   })
 }
 
 test "of several edits made at once from the same copy, exactly one is saved" {
   with_server(() => {
-    cats = add_cats()
+    cats = add_heading("cats", ["1"])
     names = ["ann", "bo", "eve"]
     replies = simulate(only: [], () => {
-      tasks.map_index(3, at => person(names[at]).put(cats, cats_on(10 + at, version: 1)))
+      tasks.map_index(3, at => put_heading(cats, cats_on(10 + at, version: 1), by: names[at]))
     })
 
     expect replies.map(reply => reply.status()).sorted() == [200, 409, 409]
-    expect replies.any(reply => reply.body == person("ann").get(cats).body)
+    expect replies.any(reply => reply.body == copy_of(cats).body)
   })
 }
 
@@ -239,7 +230,7 @@ test "of several headings added at once with one term, exactly one is saved" {
   with_server(() => {
     names = ["ann", "bo", "eve"]
     replies = simulate(only: [], () => {
-      tasks.map_index(3, at => person(names[at]).post("/headings", `{"layout":0,"term":"cats"}`))
+      tasks.map_index(3, at => post_heading("cats", by: names[at]))
     })
 
     expect replies.map(reply => reply.status()).sorted() == [201, 409, 409]
@@ -249,12 +240,12 @@ test "of several headings added at once with one term, exactly one is saved" {
 
 test "whatever fails, an addition, an edit or a deletion that was acknowledged is kept" {
   with_server(() => {
-    (ann, cats, dogs) = (person("ann"), add_cats(), add_heading("dogs"))
+    (ann, cats, dogs) = (person("ann"), add_heading("cats", ["1"]), add_heading("dogs"))
     (added, edited, deleted) = simulate(() => {
       tasks.all(
-        () => ann.post("/headings", `{"layout":0,"term":"ants"}`),
-        () => ann.put(cats, cats_on(2, version: 1)),
-        () => ann.delete("{dogs}?version=1"),
+        () => post_heading("ants"),
+        () => put_heading(cats, cats_on(2, version: 1)),
+        () => delete_version(dogs, 1),
       )
     })
 
@@ -267,7 +258,7 @@ test "whatever fails, an addition, an edit or a deletion that was acknowledged i
     if added.end is :status(201) { expect saved.has("ants") }
     if deleted.end is :status(204) { expect not saved.has("dogs") }
 
-    now = ann.get(cats)
+    now = copy_of(cats)
     if edited.end is :status(200) { expect now.body == edited.body }
     expect (now.int_at("version"), now.json_at("locators")) is (1, `["1"]`) | (2.., `["2"]`)
   })
@@ -275,10 +266,10 @@ test "whatever fails, an addition, an edit or a deletion that was acknowledged i
 
 test "page numbers have to say which layout they're in, and it has to be the index's" {
   with_server(() => {
-    (ann, cats) = (person("ann"), add_cats())
+    (ann, cats) = (person("ann"), add_heading("cats", ["1"]))
     expect ann.post("/headings", `{"term":"dogs","locators":[3]}`).text_at("field") == "layout"
     expect refusal(ann.post("/headings", `{"layout":1,"term":"dogs"}`)) == "409 outdated_layout"
-    other_layout = ann.get(cats).body.replace(`"layout":0`, `"layout":1`)
-    expect refusal(ann.put(cats, other_layout)) == "409 outdated_layout"
+    other_layout = copy_of(cats).body.replace(`"layout":0`, `"layout":1`)
+    expect refusal(put_heading(cats, other_layout)) == "409 outdated_layout"
   })
 }

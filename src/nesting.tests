@@ -1,7 +1,8 @@
 import tasks
 import server/scenarios { power_loss, start }
 import ./scenes {
-  Pets, add_pets, copy_of, delete_copy, person, post_under, refile, refusal, save_with, with_server,
+  Pets, add_heading, add_pets, copy_of, delete_copy, delete_version, person, post_heading,
+  put_heading, refile, refusal, save_with, with_server,
 }
 
 with scenarios
@@ -9,11 +10,11 @@ with scenarios
 test "a term need only be free among the headings with the same parent" {
   with_server(() => {
     pets = add_pets()
-    added = post_under(pets.dogs, "diet")
+    added = post_heading("diet", parent: pets.dogs)
     expect added.status() == 201 and added.text_at("parent") == pets.dogs
     expect added.json_at("path") == `["dogs","diet"]`
-    expect post_under(none, "diet").json_at("parent") == "null"
-    expect refusal(post_under(pets.cats, " diet ")) == "409 term_taken"
+    expect post_heading("diet").json_at("parent") == "null"
+    expect refusal(post_heading(" diet ", parent: pets.cats)) == "409 term_taken"
     expect refusal(save_with(copy_of(pets.breeds), "term", `"diet"`)) == "409 term_taken"
     expect save_with(copy_of(pets.breeds), "term", `"dogs"`).status() == 200
   })
@@ -22,9 +23,9 @@ test "a term need only be free among the headings with the same parent" {
 test "a new heading needs a parent that exists and is above the third level" {
   with_server(() => {
     pets = add_pets()
-    expect refusal(post_under(pets.siamese, "seal point")) == "409 bad_nesting"
+    expect refusal(post_heading("seal point", parent: pets.siamese)) == "409 bad_nesting"
     for id in ["", "cats"] {
-      expect refusal(post_under(id, "cats")) == "409 missing_parent"
+      expect refusal(post_heading("cats", parent: id)) == "409 missing_parent"
     }
 
     expect refusal(person("ann").post("/headings", `{"layout":1,"parent":"x","term":"a"}`))
@@ -37,11 +38,10 @@ test "a heading is deleted only once it has no subheadings, and then takes no mo
     pets = add_pets()
     breeds = copy_of(pets.breeds)
     expect refusal(delete_copy(breeds)) == "409 has_subheadings"
-    expect refusal(person("bo").delete("/headings/{pets.breeds}?version=2"))
-      == "409 outdated_version"
+    expect refusal(delete_version(pets.breeds, 2, by: "bo")) == "409 outdated_version"
     expect delete_copy(copy_of(pets.siamese)).status() == 204
     expect delete_copy(breeds).status() == 204
-    expect refusal(post_under(pets.breeds, "Manx")) == "409 missing_parent"
+    expect refusal(post_heading("Manx", parent: pets.breeds)) == "409 missing_parent"
   })
 }
 
@@ -72,7 +72,7 @@ test "a heading is refiled with all that's under it, and only its own copies are
 
     no_parent = copy_of(pets.breeds).body.replace("\"parent\":\"{pets.dogs}\",", "")
     expect not no_parent.contains("parent")
-    expect person("ann").put("/headings/{pets.breeds}", no_parent).text_at("parent") == pets.dogs
+    expect put_heading(pets.breeds, no_parent).text_at("parent") == pets.dogs
     expect refile(copy_of(pets.breeds), none).json_at("path") == `["breeds"]`
   })
 }
@@ -101,7 +101,7 @@ test "a refiling can't put a heading under itself, or any heading on a fourth le
 test "a refiling is refused for its version first, then its place, and then its term" {
   with_server(() => {
     pets = add_pets()
-    (outdated, other) = (copy_of(pets.breeds), post_under(pets.diet, "breeds"))
+    (outdated, other) = (copy_of(pets.breeds), post_heading("breeds", parent: pets.diet))
     breeds = refile(outdated, pets.cats)
     expect refusal(refile(outdated, "nothing")) == "409 outdated_version"
     expect refusal(refile(breeds, "nothing")) == "409 missing_parent"
@@ -112,7 +112,7 @@ test "a refiling is refused for its version first, then its place, and then its 
 
 test "of two headings that are refiled under each other at once, just one is" {
   with_server(() => {
-    held = [copy_of(add_pets().dogs), post_under(none, "emus")]
+    held = [copy_of(add_pets().dogs), post_heading("emus")]
     replies = simulate(only: [], () => {
       tasks.map_index(2, at => refile(held[at], held[1 - at].text_at("id")))
     })
@@ -125,9 +125,9 @@ test "of two headings that are refiled under each other at once, just one is" {
 test "whatever fails as a branch is refiled and added to at once, it never gets a fourth level" {
   with_server(() => {
     pets = add_pets()
-    (dogs, hounds) = (copy_of(pets.dogs), post_under(pets.dogs, "hounds").text_at("id"))
+    (dogs, hounds) = (copy_of(pets.dogs), add_heading("hounds", parent: pets.dogs))
     (refiled, added) = simulate(() => {
-      tasks.all(() => refile(dogs, pets.cats), () => post_under(hounds, "beagles"))
+      tasks.all(() => refile(dogs, pets.cats), () => post_heading("beagles", parent: hounds))
     })
 
     power_loss()
@@ -144,7 +144,7 @@ test "if a heading is deleted as another is added under it, just one of those ha
   with_server(() => {
     diet = copy_of(add_pets().diet)
     (deleted, added) = simulate(only: [], () => {
-      tasks.all(() => delete_copy(diet), () => post_under(diet.text_at("id"), "fish"))
+      tasks.all(() => delete_copy(diet), () => post_heading("fish", parent: diet.text_at("id")))
     })
 
     if deleted.status() == 204 {

@@ -2,8 +2,8 @@ import tasks
 import server/scenarios { Reply, kill, power_loss, start }
 import ./scenes {
   add_heading, add_pets, add_revision, add_sample, back_up, copy_of, current_layout, delete_copy,
-  move_pages, page_map, person, post_apply, post_under, refile, refusal, restore, save_with,
-  shifted, with_server,
+  delete_version, move_pages, page_map, person, post_apply, post_heading, put_heading, refile,
+  refusal, restore, save_with, shifted, with_server,
 }
 
 with scenarios
@@ -18,7 +18,7 @@ test "only an editor publishes, and the edition stays as it was until the next" 
     expect publish_as("ann").status() == 403 and ann.get("/publication").status() == 404
     expect publish_as("eve").body == `{"edition":1,"layout":0}`
 
-    expect ann.delete("{felines}?version=1").status() == 204
+    expect delete_version(felines, 1).status() == 204
     move_pages(1, shifted(0, 1))
     power_loss()
     start([])
@@ -57,21 +57,21 @@ test "a refusal names the headings at fault, and leaves the last edition in plac
     expect refusal(publish_as("eve")) == "409 faulty_references"
     expect ann.get("/publication").json_at("headings") == "[]"
 
-    expect ann.put(hounds, ann.get(hounds).body.replace(`["dogs"]`, "[]")).status() == 200
+    expect put_heading(hounds, copy_of(hounds).body.replace(`["dogs"]`, "[]")).status() == 200
     expect publish_as("eve").int_at("edition") == 2
   })
 }
 
 test "renaming a heading leaves references to its old term at fault" {
   with_server(() => {
-    (ann, cats) = (person("ann"), add_heading("cats", ["1"]))
+    cats = add_heading("cats", ["1"])
     _ = add_heading("felines", see: ["cats"])
-    expect ann.put(cats, ann.get(cats).body.replace("cats", "Cats")).status() == 200
+    expect put_heading(cats, copy_of(cats).body.replace("cats", "Cats")).status() == 200
     expect publish_as("eve").json_at("missing") == `[{"heading":"felines","see":"cats"}]`
   })
 }
 
-fn add_nutrition(see: Str) -> Reply { save_with(post_under(none, "nutrition"), "see", see) }
+fn add_nutrition(see: Str) -> Reply { save_with(post_heading("nutrition"), "see", see) }
 
 test "a reference finds a subheading only by its whole path, as it is now" {
   with_server(() => {
@@ -138,7 +138,7 @@ test "a target that's deleted during publication is either published or reported
     (ann, cats) = (person("ann"), add_heading("cats", ["1"]))
     _ = add_heading("felines", see: ["cats"])
     (published, deleted) = simulate(only: [], () => {
-      tasks.all(() => publish_as("eve"), () => ann.delete("{cats}?version=1"))
+      tasks.all(() => publish_as("eve"), () => delete_version(cats, 1))
     })
 
     expect deleted.status() == 204

@@ -1,6 +1,6 @@
 import server/scenarios { Reply }
 import ./scenes {
-  add_heading, add_pets, add_sample, copy_of, delete_copy, person, post_under, save_with,
+  add_heading, add_pets, add_sample, copy_of, delete_copy, person, post_heading, save_with,
   with_server,
 }
 
@@ -25,7 +25,7 @@ fn pages_from(first_cursor: Str, query: Str) -> List<List<Text>> {
 
 test "each heading is followed at once by its subheadings, wherever the pages break" {
   with_server(() => {
-    _ = post_under(add_pets().dogs, "diet")
+    _ = add_heading("diet", parent: add_pets().dogs)
     for term in ["diet", "Cats", "cats and mice"] { _ = add_heading(term) }
     in_order: List<Text> = [
       "Cats",
@@ -103,9 +103,9 @@ test "numbers go by their value, in the list, a search and an edition" {
 
 test "numbers go by their value in subheadings, references and faults" {
   with_server(() => {
-    moon = post_under(none, "moon").text_at("id")
+    moon = add_heading("moon")
     for term in ["11", "8"] {
-      saved = save_with(post_under(moon, term), "see", `["Luna 10","Luna 9"]`)
+      saved = save_with(post_heading(term, parent: moon), "see", `["Luna 10","Luna 9"]`)
       expect saved.json_at("see") == `["Luna 9","Luna 10"]`
     }
 
@@ -125,7 +125,7 @@ test "rarer capitals sort with their small letters, and still tell terms apart" 
     expect pages_from("", "starting_at={"Ƿ".percent_encode()}") == [in_order]
     expect pages_from("", "starting_at={"ⲡ".percent_encode()}") == [copy in_order[4..]]
 
-    expect post_under(none, "ƿulf").status() == 201
+    expect post_heading("ƿulf").status() == 201
     expect pages_from("", "limit=1").join([])[4..7] == ["ƿæter", "ƿulf", "Ƿulf"]
   })
 }

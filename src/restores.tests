@@ -1,33 +1,23 @@
 // What becomes of the copies that people hold, when the data is restored from a backup.
 import server/scenarios { Reply, send_sigterm, start }
 import ./scenes {
-  add_heading, back_up, current_layout, move_pages, person, post_apply, put_revision, refusal,
-  restore, shifted, with_server,
+  add_heading, back_up, copy_of, current_layout, delete_copy, move_pages, person, post_apply,
+  put_revision, refusal, restore, save_with, shifted, with_server,
 }
 
 with scenarios
 
-// Sends back the copy that's in `held`, with other locators.
-fn save(held: Reply, locators: Str) -> Reply {
-  body = held.body.replace(held.json_at("locators"), locators)
-  person("ann").put("/headings/{held.text_at("id")}", body)
-}
-
-fn delete(held: Reply) -> Reply {
-  person("ann").delete("/headings/{held.text_at("id")}?version={held.int_at("version")}")
-}
-
 test "a copy from an undone edit can't overwrite or delete a colleague's later work" {
   with_server(() => {
-    (ann, cats) = (person("ann"), add_heading("cats", ["1"]))
+    cats = add_heading("cats", ["1"])
     backup = back_up()
-    kept = save(ann.get(cats), "[1,2]")
+    kept = save_with(copy_of(cats), "locators", "[1,2]")
     restore(backup)
-    expect save(ann.get(cats), "[1,50]").status() == 200
+    expect save_with(copy_of(cats), "locators", "[1,50]").status() == 200
 
-    expect refusal(save(kept, "[1,2,3]")) == "409 outdated_version"
-    expect refusal(delete(kept)) == "409 outdated_version"
-    expect ann.get(cats).json_at("locators") == `["1","50"]`
+    expect refusal(save_with(kept, "locators", "[1,2,3]")) == "409 outdated_version"
+    expect refusal(delete_copy(kept)) == "409 outdated_version"
+    expect copy_of(cats).json_at("locators") == `["1","50"]`
   })
 }
 
@@ -35,11 +25,11 @@ test "a copy from an undone edit can't delete a heading that has since moved" {
   with_server(() => {
     cats = add_heading("cats", ["1"])
     backup = back_up()
-    kept = save(person("ann").get(cats), "[1,2]")
+    kept = save_with(copy_of(cats), "locators", "[1,2]")
     restore(backup)
     move_pages(1, shifted(0, 20))
 
-    expect refusal(delete(kept)) == "409 outdated_version"
+    expect refusal(delete_copy(kept)) == "409 outdated_version"
   })
 }
 
@@ -48,16 +38,16 @@ test "page numbers from an undone move are refused, though its revision's number
     (ann, cats) = (person("ann"), add_heading("cats", ["1"]))
     backup = back_up()
     move_pages(1, shifted(0, 10))
-    kept = ann.get(cats)
+    kept = copy_of(cats)
     restore(backup)
     move_pages(1, shifted(0, 20))
 
     undone = kept.int_at("layout")
     dogs = "\{\"layout\":{undone},\"term\":\"dogs\",\"locators\":[11]}"
-    expect refusal(save(kept, "[11]")) == "409 outdated_layout"
+    expect refusal(save_with(kept, "locators", "[11]")) == "409 outdated_layout"
     expect refusal(ann.post("/headings", dogs)) == "409 outdated_layout"
     expect refusal(put_revision(2, shifted(undone, 1))) == "409 outdated_layout"
-    expect ann.get(cats).json_at("locators") == `["21"]`
+    expect copy_of(cats).json_at("locators") == `["21"]`
   })
 }
 
@@ -79,7 +69,7 @@ test "a page map from an undone layout is told so, whatever its number" {
 
 test "a copy that's current in the backup is current again" {
   with_server(() => {
-    first = person("ann").get(add_heading("cats", ["1"]))
+    first = copy_of(add_heading("cats", ["1"]))
     backup = back_up()
     move_pages(1, shifted(0, 10))
     restore(backup)
@@ -88,7 +78,7 @@ test "a copy that's current in the backup is current again" {
 
     expect person("ann").get("/page-maps").body
       == `{"layout":0,"last_applied":0,"next_revision":1,"revisions":[]}`
-    expect save(first, "[1,2]").status() == 200
+    expect save_with(first, "locators", "[1,2]").status() == 200
   })
 }
 
@@ -96,12 +86,12 @@ test "a restart outdates nothing" {
   with_server(() => {
     (eve, cats) = (person("eve"), add_heading("cats", ["1"]))
     move_pages(1, shifted(0, 10))
-    kept = eve.get(cats)
+    kept = copy_of(cats)
     send_sigterm()
     start([])
 
     expect post_apply(1).json_at("already_applied") == "true"
-    expect save(kept, "[11,12]").status() == 200
+    expect save_with(kept, "locators", "[11,12]").status() == 200
     expect eve.post("/publication", "").status() == 201
     edition = eve.get("/publication")
     expect edition.int_at("last_applied") == 1 and edition.int_at("layout") == kept.int_at("layout")

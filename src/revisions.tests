@@ -1,8 +1,8 @@
 import tasks
 import server/scenarios { Reply, kill, power_loss, start }
 import ./scenes {
-  add_heading, add_revision, current_layout, page_map, person, post_apply, put_revision, refusal,
-  shifted, with_server,
+  add_heading, add_revision, copy_of, current_layout, delete_version, page_map, person, post_apply,
+  post_heading, put_heading, put_revision, refusal, shifted, with_server,
 }
 
 with scenarios
@@ -36,7 +36,7 @@ test "a revision needs the next number, the current layout and one row for each 
   })
 }
 
-fn locators_of(heading: Str) -> Text { person("ann").get(heading).json_at("locators") }
+fn locators_of(id: Str) -> Text { copy_of(id).json_at("locators") }
 
 fn applied_body(revision: Int, layout: Int, already_applied: Bool) -> Text {
   "\{\"revision\":{revision},\"layout\":{layout},\"already_applied\":{already_applied}}"
@@ -86,7 +86,7 @@ test "a revision that lacks a cited page moves nothing, and names the heading" {
     expect refused.json_at("headings.0.pages") == `["21-22","30"]`
     expect locators_of(cats) == `["1"]`
 
-    expect person("ann").delete("{dogs}?version=1").status() == 204
+    expect delete_version(dogs, 1).status() == 204
     expect post_apply(1).status() == 200 and locators_of(cats) == `["2"]`
   })
 }
@@ -100,8 +100,8 @@ test "a refusal lists every stranded heading once, each with its own pages" {
 
     refused = post_apply(1)
     named = List.filled_by(refused.int_at("headings.size"), at => {
-      path = "/headings/{refused.text_at("headings.{at}.id")}"
-      (path, refused.text_at("headings.{at}.term"), refused.json_at("headings.{at}.pages"))
+      id = refused.text_at("headings.{at}.id")
+      (id, refused.text_at("headings.{at}.term"), refused.json_at("headings.{at}.pages"))
     })
 
     expect named == [(dogs, "dogs", `["21-25"]`), (ants, "ants", `["21","20000"]`)]
@@ -110,32 +110,32 @@ test "a refusal lists every stranded heading once, each with its own pages" {
 
 test "a copy from before a move can't bring its page numbers back" {
   with_server(() => {
-    (ann, cats) = (person("ann"), add_heading("cats", ["1"]))
-    old_copy = ann.get(cats).body
+    cats = add_heading("cats", ["1"])
+    old_copy = copy_of(cats).body
     add_revision(1, shifted(0, 1))
     expect post_apply(1).status() == 200
 
-    version = ann.get(cats).int_at("version")
-    expect refusal(ann.put(cats, old_copy)) == "409 outdated_layout"
-    expect refusal(ann.put(cats, old_copy.replace(`"version":1`, "\"version\":{version}")))
+    version = copy_of(cats).int_at("version")
+    expect refusal(put_heading(cats, old_copy)) == "409 outdated_layout"
+    expect refusal(put_heading(cats, old_copy.replace(`"version":1`, "\"version\":{version}")))
       == "409 outdated_layout"
-    expect refusal(ann.put(cats, old_copy.replace(`"layout":0`, "\"layout\":{current_layout()}")))
-      == "409 outdated_version"
-    expect refusal(ann.post("/headings", `{"layout":0,"term":"dogs"}`)) == "409 outdated_layout"
-    expect ann.put(cats, ann.get(cats).body).json_at("locators") == `["2"]`
+    relabeled = old_copy.replace(`"layout":0`, "\"layout\":{current_layout()}")
+    expect refusal(put_heading(cats, relabeled)) == "409 outdated_version"
+    expect refusal(post_heading("dogs")) == "409 outdated_layout"
+    expect put_heading(cats, copy_of(cats).body).json_at("locators") == `["2"]`
   })
 }
 
 test "when two editors apply a revision during an edit, whatever is saved has moved once" {
   with_server(() => {
     cats = add_heading("cats", ["1"])
-    edited = person("ann").get(cats).body.replace(`["1"]`, `["5"]`)
+    edited = copy_of(cats).body.replace(`["1"]`, `["5"]`)
     add_revision(1, shifted(0, 1))
     (eve, flo, edit_reply) = simulate(only: [], () => {
       tasks.all(
         () => post_apply(1),
         () => post_apply(1, by: "flo"),
-        () => person("ann").put(cats, edited),
+        () => put_heading(cats, edited),
       )
     })
 
@@ -161,7 +161,7 @@ test "when two revisions are applied as a heading is added, one wins and moves a
     expect (shift, first.status(), second.status()) is (1, 200, 409) | (2, 409, 200)
     expect locators_of(cats) == "[\"{1 + shift}\"]"
     if added.status() == 201 {
-      expect locators_of("/headings/{added.text_at("id")}") == "[\"{5 + shift}\"]"
+      expect locators_of(added.text_at("id")) == "[\"{5 + shift}\"]"
     } else {
       expect refusal(added) == "409 outdated_layout"
     }

@@ -1,4 +1,7 @@
 // What the tests of the routes share. They run the real server on a simulated network and disk.
+//
+// A test knows a heading by its id. It keeps a reply only as a client's copy, to send back later.
+// A helper that returns the reply leaves it for the test to check, and the others expect success.
 import json
 import server/scenarios { Reply, TestClient, as_user, main_host, send_sigterm, start }
 import ./main
@@ -21,26 +24,40 @@ pub fn person(name: Str) -> TestClient {
 
 pub fn refusal(reply: Reply) -> Text { "{reply.status()} {reply.text_at("error")}" }
 
-// Adds a heading in layout 0, and returns its path.
-pub fn add_heading(term: Str, locators: List<Text> = [], see: List<Text> = []) -> Text {
-  body = json.object().put("layout", 0).put("term", term).put("locators", locators).put("see", see)
-  "/headings/{person("ann").post("/headings", body.finish()).text_at("id")}"
+// The heading is in layout 0, and the fields that it has nothing for are left out.
+pub fn post_heading(
+  term: Str,
+  locators: List<Text> = [],
+  see: List<Text> = [],
+  parent: Text? = none,
+  by: Str = "ann",
+) -> Reply {
+  var body = json.object().put("layout", 0).put("term", term)
+  if not locators.is_empty() { body = body.put("locators", locators) }
+  if not see.is_empty() { body = body.put("see", see) }
+  if parent is some(id) { body = body.put("parent", id) }
+  person(by).post("/headings", body.finish())
 }
 
-pub fn post_under(parent: Text?, term: Str, locators: List<Text> = []) -> Reply {
-  body = json.object().put("layout", 0).put("parent", parent).put("term", term)
-  person("ann").post("/headings", body.put("locators", locators).finish())
+// Returns the new heading's id.
+pub fn add_heading(
+  term: Str,
+  locators: List<Text> = [],
+  see: List<Text> = [],
+  parent: Text? = none,
+) -> Text {
+  post_heading(term, locators, see, parent).text_at("id")
 }
 
 // The ids of the headings in a small index with three levels.
 pub data Pets { cats: Text, dogs: Text, diet: Text, breeds: Text, siamese: Text }
 
 pub fn add_pets() -> Pets {
-  cats = post_under(none, "cats", ["1"]).text_at("id")
-  dogs = post_under(none, "dogs", ["2"]).text_at("id")
-  diet = post_under(cats, "diet", ["10-12"]).text_at("id")
-  breeds = post_under(cats, "breeds", ["5"]).text_at("id")
-  Pets { cats, dogs, diet, breeds, siamese: post_under(breeds, "Siamese", ["6"]).text_at("id") }
+  cats = add_heading("cats", ["1"])
+  dogs = add_heading("dogs", ["2"])
+  diet = add_heading("diet", ["10-12"], parent: cats)
+  breeds = add_heading("breeds", ["5"], parent: cats)
+  Pets { cats, dogs, diet, breeds, siamese: add_heading("Siamese", ["6"], parent: breeds) }
 }
 
 pub data Sample { cats: Text, dogs: Text, diet: Text, fish: Text }
@@ -48,26 +65,41 @@ pub data Sample { cats: Text, dogs: Text, diet: Text, fish: Text }
 // The main headings are cats and dogs. Under cats is diet, which refers to dogs, and under that is
 // fish.
 pub fn add_sample() -> Sample {
-  cats = post_under(none, "cats", ["1"]).text_at("id")
-  dogs = post_under(none, "dogs", ["2"]).text_at("id")
-  diet = save_with(post_under(cats, "diet", ["10-12", "20"]), "see", `["dogs"]`).text_at("id")
-  Sample { cats, dogs, diet, fish: post_under(diet, "fish", ["11"]).text_at("id") }
+  cats = add_heading("cats", ["1"])
+  dogs = add_heading("dogs", ["2"])
+  diet = add_heading("diet", ["10-12", "20"], parent: cats)
+  expect save_with(copy_of(diet), "see", `["dogs"]`).status() == 200  // So its version isn't 1.
+  Sample { cats, dogs, diet, fish: add_heading("fish", ["11"], parent: diet) }
 }
 
 pub fn copy_of(id: Str) -> Reply { person("ann").get("/headings/{id}") }
 
-// Sends back a copy, with the JSON of one field changed.
+pub fn put_heading(id: Str, body: Str, by: Str = "ann") -> Reply {
+  person(by).put("/headings/{id}", body)
+}
+
+// Has Bo send back a copy, with the JSON of one field changed.
 pub fn save_with(held: Reply, field: Str, value: Str) -> Reply {
   body = held.body.replace("\"{field}\":{held.json_at(field)}", "\"{field}\":{value}")
-  person("bo").put("/headings/{held.text_at("id")}", body)
+  put_heading(held.text_at("id"), body, by: "bo")
 }
 
 pub fn refile(held: Reply, parent: Text?) -> Reply {
   save_with(held, "parent", json.encode(parent))
 }
 
+pub fn delete_version(id: Str, version: Int, by: Str = "ann") -> Reply {
+  person(by).delete("/headings/{id}?version={version}")
+}
+
 pub fn delete_copy(held: Reply) -> Reply {
-  person("bo").delete("/headings/{held.text_at("id")}?version={held.int_at("version")}")
+  delete_version(held.text_at("id"), held.int_at("version"), by: "bo")
+}
+
+pub fn remove_heading(id: Str) { expect delete_copy(copy_of(id)).status() == 204 }
+
+pub fn post_undo(id: Str, version: Int, query: Str = "", by: Str = "bo") -> Reply {
+  person(by).post("/deleted/{id}/undo?version={version}&{query}", "")
 }
 
 pub fn current_layout() -> Int { person("ann").get("/page-maps").int_at("layout") }

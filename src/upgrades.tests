@@ -1,6 +1,8 @@
 // Opens data that earlier builds saved.
 import server/scenarios { Reply }
-import ./scenes { copy_of, delete_copy, person, post_apply, restore, with_server }
+import ./scenes {
+  copy_of, delete_copy, person, post_apply, post_undo, put_heading, restore, with_server,
+}
 
 with scenarios
 
@@ -28,23 +30,23 @@ fn with_files(files: [(Str, [u8])], scene: fn()) {
 
 fn with_old_data(scene: fn()) { with_files(old_files, scene) }
 
-fn heading_at(term: Str) -> Reply {
-  ann = person("ann")
-  ann.get("/headings/{ann.get("/headings?starting_at={term}").text_at("headings.0.id")}")
+// The id of the first main heading that doesn't sort before `start`.
+fn id_at(start: Str) -> Text {
+  person("ann").get("/headings?starting_at={start}").text_at("headings.0.id")
 }
 
 test "old data keeps its versions and its layout, so its copies and revisions are still current" {
   with_old_data(() => {
-    (eve, cats) = (person("eve"), heading_at("cats"))
+    (eve, cats) = (person("eve"), copy_of(id_at("cats")))
     for reply in [eve.get("/page-maps"), eve.get("/publication")] {
       expect reply.int_at("layout") == 2 and reply.int_at("last_applied") == 2
     }
 
     expect cats.int_at("version") == 2 and cats.int_at("layout") == 2
-    expect eve.put("/headings/{cats.text_at("id")}", cats.body).status() == 200
+    expect put_heading(cats.text_at("id"), cats.body, by: "eve").status() == 200
     expect post_apply(2).json_at("already_applied") == "true"
     expect post_apply(3).json_at("already_applied") == "false"
-    expect heading_at("cats").json_at("locators") == `["31"]`
+    expect copy_of(id_at("cats")).json_at("locators") == `["31"]`
   })
 }
 
@@ -58,13 +60,13 @@ test "an old heading keeps its spellings, even through a move, until it's next e
   with_old_data(() => {
     eve = person("eve")
     expect post_apply(3).status() == 200
-    (gotham, city) = (heading_at("Gotham"), heading_at("New"))
+    (gotham, city) = (copy_of(id_at("Gotham")), copy_of(id_at("New")))
     expect city.text_at("term") == "New\u{a0}York" and gotham.text_at("see.0") == "New\u{a0}York"
     expect eve.post("/publication", "").status() == 201
 
-    expect eve.put("/headings/{gotham.text_at("id")}", gotham.body).text_at("see.0") == "New York"
+    expect put_heading(gotham.text_at("id"), gotham.body, by: "eve").text_at("see.0") == "New York"
     expect eve.get("/faults").text_at("missing.0.heading") == "Gotham"
-    expect eve.put("/headings/{city.text_at("id")}", city.body).text_at("term") == "New York"
+    expect put_heading(city.text_at("id"), city.body, by: "eve").text_at("term") == "New York"
     expect eve.post("/publication", "").status() == 201
   })
 }
@@ -73,10 +75,10 @@ test "data from before subheadings keeps its references and its edition, and its
   with_files(flat_files, () => {
     (ann, id) = (person("ann"), "066463e5eb54e8573e190c6e8ecf643c")
     kept = "\{\"id\":\"{id}\"," + `"version":1,"layout":0,"term":"cats","locators":["1"],"see":[]}`
-    cats = heading_at("cats")
+    cats = copy_of(id_at("cats"))
     expect cats.json_at("parent") == "null" and cats.json_at("path") == `["cats"]`
-    expect ann.put("/headings/{id}", kept).status() == 200
-    expect heading_at("felines").json_at("see") == `["cats"]`
+    expect put_heading(id, kept).status() == 200
+    expect copy_of(id_at("felines")).json_at("see") == `["cats"]`
 
     edition = ann.get("/publication")
     expect edition.json_at("headings.0")
@@ -104,22 +106,22 @@ test "data from before numbers went by value is listed in today's order, and wha
     (listed, edition) = (ann.get("/headings"), ann.get("/publication"))
     expect listed.text_at("headings.0.term") == "Apollo 8"
     expect edition.text_at("headings.0.term") == "Apollo 11"
-    expect heading_at("moon").json_at("see") == `["Apollo 11","Apollo 8"]`
+    expect copy_of(id_at("moon")).json_at("see") == `["Apollo 11","Apollo 8"]`
 
     dogs = `{"version":184261606,"layout":640765531,"term":"dogs","locators":["2"],"see":[]}`
-    expect ann.put("/headings/066467a81e5c3825f288d2241324bad2", dogs).status() == 200
+    expect put_heading("066467a81e5c3825f288d2241324bad2", dogs).status() == 200
   })
 }
 
 test "a heading that an earlier build couldn't bring back comes back without its lost page" {
   with_files(apollo_files, () => {
-    (ann, deleted) = (person("ann"), person("ann").get("/deleted"))
+    deleted = person("ann").get("/deleted")
     for at in 0..2 { expect deleted.int_at("headings.{at}.version") == 1 }
 
-    undo = "/deleted/{deleted.text_at("headings.0.id")}/undo?version=1"
+    id = deleted.text_at("headings.0.id")
     lost = `[{"revision":1,"pages":["12"]}]`
-    expect ann.post(undo, "").json_at("lost") == lost
-    diet = ann.post("{undo}&drop_lost=true", "")
+    expect post_undo(id, 1).json_at("lost") == lost
+    diet = post_undo(id, 1, "drop_lost=true")
     expect diet.json_at("lost") == lost and diet.json_at("heading.locators") == `["20-21","30"]`
     expect diet.json_at("heading.see") == `["dogs"]`
   })
