@@ -2,8 +2,8 @@ import server/access_test { Customer }
 import server/request_search
 import server/scenarios { anonymous, kill, start }
 import ./scenes {
-  add_revision, current_layout, delete_version, move_pages, person, put_heading, shifted, token,
-  with_server,
+  add_revision, current_layout, delete_version, get, move_pages, person, post_publication,
+  put_heading, shifted, token, with_server,
 }
 
 with scenarios
@@ -32,7 +32,7 @@ fn set_up(name: Str) -> Customer {
   version = ann.post("/deleted/{spare}/undo?version=1", "").int_at("version")
   expect delete_version(spare, version).status() == 204
   move_pages(number, shifted(layout, 1))
-  expect eve.post("/publication", "").status() == 201
+  expect post_publication().status() == 201
 
   // A search can't guess a layout, so it needs a revision that's there to be applied.
   add_revision(number + 1, shifted(current_layout(), 1))
@@ -66,8 +66,8 @@ test "a restart withdraws a token, and one in both lists is an indexer's" {
   with_server(() => {
     kill()
     start(["INDEXER_TOKENS=eve:{token("eve")}"])
-    expect person("ann").get("/headings").status() == 401
-    expect person("eve").post("/publication", "").status() == 403
-    expect person("flo").post("/publication", "").status() == 201
+    expect get("/headings").status() == 401
+    expect post_publication().status() == 403
+    expect post_publication(by: "flo").status() == 201
   })
 }

@@ -1,10 +1,10 @@
-import json { Json }
 import tasks
 import server/scenarios { Reply, anonymous, kill, power_loss, start }
 import ./scenes {
   Sample, add_heading, add_revision, add_sample, copy_of, current_layout, delete_copy,
-  delete_version, move_pages, page_map, person, post_apply, post_heading, post_undo, put_heading,
-  refile, refusal, remove_heading, save_with, shifted, with_server,
+  delete_version, fields_in, get, move_pages, page_map, paths_in, person, post_apply, post_heading,
+  post_publication, post_undo, put_heading, refile, refusal, remove_heading, save_with, shifted,
+  with_server,
 }
 
 with scenarios
@@ -14,55 +14,45 @@ fn remove_diet(ids: Sample) {
   for id in [ids.fish, ids.diet] { remove_heading(id) }
 }
 
-data Listed is Json { id: Text, version: Int }
-
 // It's 1 for a heading that isn't on the list.
 fn listed_version(id: Str) -> Int {
-  listed = json.decode<List<Listed>>(person("eve").get("/deleted").json_at("headings"))
-  listed.first_where(it => it.id == id)?.version else 1
+  listed = person("eve").get("/deleted")
+  at = fields_in<Text>(listed, "id").find(id) else return 1
+  listed.int_at("headings.{at}.version")
 }
 
 fn undo(id: Str, query: Str = "") -> Reply { post_undo(id, listed_version(id), query: query) }
 
 fn undo_dropping(id: Str) -> Reply { undo(id, query: "drop_lost=true") }
 
-data Shown is Json { path: List<Text> }
-
-// The paths in a list of headings, each with slashes between its terms.
-fn paths_at(route: Str) -> List<Text> {
-  listed = json.decode<List<Shown>>(person("eve").get(route).json_at("headings"))
-  listed.map(it => it.path.join("/"))
-}
-
 test "a deleted heading is listed with who deleted it, and is in no listing or new edition" {
   with_server(() => {
-    (ann, eve, ids) = (person("ann"), person("eve"), add_sample())
-    expect ann.get("/deleted").body == `{"headings":[]}`
+    ids = add_sample()
+    expect get("/deleted").body == `{"headings":[]}`
     expect delete_version(ids.dogs, 1).status() == 204
-    expect ann.get("/deleted").body
+    expect get("/deleted").body
       == "\{\"headings\":[\{\"id\":\"{ids.dogs}\","
         + `"version":1,"path":["dogs"],"deleted_by":"ann"}]}`
 
-    expect paths_at("/headings") == ["cats", "cats/diet", "cats/diet/fish"]
+    expect paths_in(get("/headings")) == ["cats", "cats/diet", "cats/diet/fish"]
     expect copy_of(ids.dogs).status() == 404
-    refused = eve.post("/publication", "")
+    refused = post_publication()
     expect refused.status() == 409
     expect refused.json_at("missing") == `[{"heading":["cats","diet"],"see":"dogs"}]`
 
     remove_diet(ids)
-    expect ann.get("/deleted").text_at("headings.0.deleted_by") == "bo"
-    expect eve.post("/publication", "").status() == 201
-    expect ann.get("/publication").json_at("headings")
+    expect get("/deleted").text_at("headings.0.deleted_by") == "bo"
+    expect post_publication().status() == 201
+    expect get("/publication").json_at("headings")
       == `[{"term":"cats","locators":["1"],"see":[],"subheadings":[]}]`
   })
 }
 
 // Returns why the undo was refused, and expects that nothing changed.
 fn refusal_to_undo(id: Str) -> Text {
-  ann = person("ann")
-  before = (ann.get("/headings").body, ann.get("/deleted").body)
+  before = (get("/headings").body, get("/deleted").body)
   refused = undo(id)
-  expect (ann.get("/headings").body, ann.get("/deleted").body) == before
+  expect (get("/headings").body, get("/deleted").body) == before
   "{refusal(refused)}: {refused.text_at("message")}"
 }
 
@@ -75,8 +65,8 @@ test "a colleague undoes a deletion, just once, and gets a current copy" {
     expect back.json_at("parent") == "null" and back.json_at("locators") == `["2"]`
     expect back.body == copy_of(ids.dogs).body
 
-    expect paths_at("/deleted").is_empty()
-    expect person("eve").post("/publication", "").status() == 201
+    expect paths_in(get("/deleted")).is_empty()
+    expect post_publication().status() == 201
     expect undo(ids.dogs).status() == 404
     expect save_with(back, "locators", `["2","3"]`).status() == 200
   })
@@ -110,8 +100,8 @@ test "a late undo doesn't take back a colleague's later deletion" {
       expect ann.post("{route}{query}", "").status() == 400
     }
 
-    second = ann.get("/deleted").int_at("headings.0.version")
-    expect paths_at("/deleted") == ["dogs"] and second == again.int_at("version")
+    second = get("/deleted").int_at("headings.0.version")
+    expect paths_in(get("/deleted")) == ["dogs"] and second == again.int_at("version")
     expect ann.post("{route}?version={second}", "").status() == 200
   })
 }
@@ -120,11 +110,11 @@ test "a refused deletion isn't listed, the latest comes first, and a branch come
   with_server(() => {
     ids = add_sample()
     expect refusal(delete_copy(copy_of(ids.cats))) == "409 has_subheadings"
-    expect paths_at("/deleted").is_empty() and undo(ids.cats).status() == 404
+    expect paths_in(get("/deleted")).is_empty() and undo(ids.cats).status() == 404
 
     remove_diet(ids)
     remove_heading(ids.cats)
-    expect paths_at("/deleted") == ["cats", "cats/diet", "cats/diet/fish"]
+    expect paths_in(get("/deleted")) == ["cats", "cats/diet", "cats/diet/fish"]
     expect refusal_to_undo(ids.diet)
       == "409 missing_parent: its parent has been deleted, so undo that first"
 
@@ -140,7 +130,7 @@ test "the list keeps the path that a heading had, and an undo follows its rename
     ids = add_sample()
     remove_diet(ids)
     renamed = save_with(copy_of(ids.cats), "term", `"felines"`)
-    expect paths_at("/deleted") == ["cats/diet", "cats/diet/fish"]
+    expect paths_in(get("/deleted")) == ["cats/diet", "cats/diet/fish"]
     expect undo(ids.diet).json_at("path") == `["felines","diet"]`
     expect copy_of(ids.cats).body == renamed.body
   })
@@ -156,7 +146,7 @@ test "a heading can't come back while another has its term" {
 
     expect save_with(successor, "term", `"hounds"`).status() == 200
     expect undo(ids.dogs).status() == 200
-    expect paths_at("/headings") == ["cats", "cats/diet", "cats/diet/fish", "dogs", "hounds"]
+    expect paths_in(get("/headings")) == ["cats", "cats/diet", "cats/diet/fish", "dogs", "hounds"]
     expect copy_of(ids.dogs).json_at("locators") == `["2"]`
     expect copy_of(successor.text_at("id")).json_at("locators") == `["7"]`
   })
@@ -234,7 +224,7 @@ test "an undo names the pages that a revision lacked, and goes on without them i
       expect undo(ids.diet, query: "drop_lost={value}").status() == 400
     }
 
-    expect paths_at("/deleted") == ["cats/diet", "cats/diet/fish"]
+    expect paths_in(get("/deleted")) == ["cats/diet", "cats/diet/fish"]
     back = undo_dropping(ids.diet)
     expect back.status() == 200 and back.json_at("lost") == lost
     expect back.json_at("heading.locators") == `["20-21","30"]`
@@ -298,15 +288,15 @@ test "the 101st deletion drops the oldest" {
   with_server(() => {
     ids = List.filled_by(101, at => add_heading("h{at + 1}"))
     for id in ids { remove_heading(id) }
-    expect paths_at("/deleted") == List.filled_by(100, at => "h{101 - at}")
+    expect paths_in(get("/deleted")) == List.filled_by(100, at => "h{101 - at}")
     expect undo(ids[0]).status() == 404 and undo(ids[1]).status() == 200
-    expect paths_at("/deleted").size == 99
+    expect paths_in(get("/deleted")).size == 99
 
     // It's the order of the deletions that counts, and an undo makes room for one more.
     remove_heading(ids[1])
-    expect paths_at("/deleted") == ["h2"] + List.filled_by(99, at => "h{101 - at}")
+    expect paths_in(get("/deleted")) == ["h2"] + List.filled_by(99, at => "h{101 - at}")
     remove_heading(add_heading("h102"))
-    expect paths_at("/deleted") == ["h102", "h2"] + List.filled_by(98, at => "h{101 - at}")
+    expect paths_in(get("/deleted")) == ["h102", "h2"] + List.filled_by(98, at => "h{101 - at}")
   })
 }
 
@@ -316,14 +306,14 @@ test "the list survives a crash and needs a token, and of two undos at once just
     remove_heading(dogs)
     kill()
     start([])
-    expect paths_at("/deleted") == ["dogs"]
+    expect paths_in(get("/deleted")) == ["dogs"]
     expect anonymous().get("/deleted").status() == 401
     expect anonymous().post("/deleted/{dogs}/undo", "").status() == 401
 
     replies =
       simulate(only: [], () => tasks.map_index(2, at => post_undo(dogs, 1, by: ["ann", "bo"][at])))
     expect replies.map(reply => reply.status()).sorted() == [200, 404]
-    expect paths_at("/headings") == ["cats", "cats/diet", "cats/diet/fish", "dogs"]
+    expect paths_in(get("/headings")) == ["cats", "cats/diet", "cats/diet/fish", "dogs"]
   })
 }
 
@@ -355,7 +345,7 @@ test "whatever fails in a deletion or an undo, the heading is in the index or on
 
     power_loss()
     start([])
-    (in_index, on_list) = (paths_at("/headings"), paths_at("/deleted"))
+    (in_index, on_list) = (paths_in(get("/headings")), paths_in(get("/deleted")))
     expect (in_index + on_list).sorted() == ["cats", "cats/diet", "cats/diet/fish", "dogs"]
     if deleted.end is :status(204) { expect on_list.has("cats/diet/fish") }
     if undone.end is :status(200) { expect in_index.has("dogs") }

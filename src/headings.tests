@@ -1,7 +1,8 @@
 import tasks
 import server/scenarios { anonymous, kill, power_loss, start }
 import ./scenes {
-  add_heading, copy_of, delete_version, person, post_heading, put_heading, refusal, with_server,
+  add_heading, copy_of, delete_version, get, person, post_heading, post_publication, put_heading,
+  refusal, terms_in, with_server,
 }
 
 with scenarios
@@ -89,7 +90,7 @@ test "look-alike spellings are one term, as headings and as references" {
 
     gotham = add_heading("Gotham", see: ["New  York", "New\u{202f}York"])
     expect copy_of(gotham).json_at("see") == `["New York"]`
-    expect person("eve").post("/publication", "").status() == 201
+    expect post_publication().status() == 201
   })
 }
 
@@ -134,20 +135,18 @@ test "colleagues read each other's headings, in alphabetical order and a page at
 
 test "a doubled space or an invisible character doesn't put a heading out of order" {
   with_server(() => {
-    ann = person("ann")
     in_order: List<Text> = ["\u{200d}cats", "in\u{200c}dex", "ink", "New Delhi", "New York"]
     for term in in_order { _ = add_heading(term.replace(" York", "  York")) }
-    expect terms_in(ann.get("/headings")) == in_order
-    expect terms_in(ann.get("/headings?starting_at=%20ink")) == in_order[2..]
+    expect terms_in(get("/headings")) == in_order
+    expect terms_in(get("/headings?starting_at=%20ink")) == in_order[2..]
 
-    expect person("eve").post("/publication", "").status() == 201
-    expect terms_in(ann.get("/publication")) == in_order
+    expect post_publication().status() == 201
+    expect terms_in(get("/publication")) == in_order
   })
 }
 
 test "quotation marks and apostrophes don't count in the order, but still tell terms apart" {
   with_server(() => {
-    ann = person("ann")
     for term in [
       "zoo", "“Ode to Joy”", "olive", "O’Brien", "oboe", "oak", "ʿAlī", "Adams", "Ode to Joy",
     ] {
@@ -157,18 +156,14 @@ test "quotation marks and apostrophes don't count in the order, but still tell t
     in_order: List<Text> = [
       "Adams", "ʿAlī", "oak", "oboe", "O’Brien", "Ode to Joy", "“Ode to Joy”", "olive", "zoo",
     ]
-    expect terms_in(ann.get("/headings")) == in_order
+    expect terms_in(get("/headings")) == in_order
     for start in ["obrien", "O%27Brien"] {
-      expect terms_in(ann.get("/headings?starting_at={start}")) == in_order[4..]
+      expect terms_in(get("/headings?starting_at={start}")) == in_order[4..]
     }
 
-    expect person("eve").post("/publication", "").status() == 201
-    expect terms_in(ann.get("/publication")) == in_order
+    expect post_publication().status() == 201
+    expect terms_in(get("/publication")) == in_order
   })
-}
-
-fn terms_in(reply: scenarios.Reply) -> List<Text> {
-  List.filled_by(reply.int_at("headings.size"), at => reply.text_at("headings.{at}.term"))
 }
 
 fn cats_on(page: Int, version: Int) -> Text {
@@ -234,13 +229,13 @@ test "of several headings added at once with one term, exactly one is saved" {
     })
 
     expect replies.map(reply => reply.status()).sorted() == [201, 409, 409]
-    expect terms_in(person("ann").get("/headings")) == ["cats"]
+    expect terms_in(get("/headings")) == ["cats"]
   })
 }
 
 test "whatever fails, an addition, an edit or a deletion that was acknowledged is kept" {
   with_server(() => {
-    (ann, cats, dogs) = (person("ann"), add_heading("cats", ["1"]), add_heading("dogs"))
+    (cats, dogs) = (add_heading("cats", ["1"]), add_heading("dogs"))
     (added, edited, deleted) = simulate(() => {
       tasks.all(
         () => post_heading("ants"),
@@ -253,7 +248,7 @@ test "whatever fails, an addition, an edit or a deletion that was acknowledged i
     power_loss()
     start([])
 
-    saved = terms_in(ann.get("/headings"))
+    saved = terms_in(get("/headings"))
     expect saved.has("emus")
     if added.end is :status(201) { expect saved.has("ants") }
     if deleted.end is :status(204) { expect not saved.has("dogs") }

@@ -1,7 +1,7 @@
 import tasks
 import server/scenarios { power_loss, start }
 import ./scenes {
-  Pets, add_heading, add_pets, copy_of, delete_copy, delete_version, person, post_heading,
+  Pets, add_heading, add_pets, copy_of, delete_copy, delete_version, get, person, post_heading,
   put_heading, refile, refusal, save_with, with_server,
 }
 
@@ -80,7 +80,7 @@ test "a heading is refiled with all that's under it, and only its own copies are
 test "a refiling can't put a heading under itself, or any heading on a fourth level" {
   with_server(() => {
     Pets { cats, dogs, diet, breeds, siamese } = add_pets()
-    before = person("ann").get("/headings").body
+    before = get("/headings").body
     for (id, parent) in [
       (dogs, dogs),
       (cats, breeds),
@@ -93,7 +93,7 @@ test "a refiling can't put a heading under itself, or any heading on a fourth le
       expect refusal(refile(copy_of(id), parent)) == "409 bad_nesting"
     }
 
-    expect person("ann").get("/headings").body == before
+    expect get("/headings").body == before
     expect refile(copy_of(dogs), diet).json_at("path") == `["cats","diet","dogs"]`
   })
 }
@@ -133,7 +133,7 @@ test "whatever fails as a branch is refiled and added to at once, it never gets 
     power_loss()
     start([])
     is_refiled = copy_of(hounds).json_at("path") == `["cats","dogs","hounds"]`
-    is_added = person("ann").get("/headings").int_at("headings.size") == 7
+    is_added = get("/headings").int_at("headings.size") == 7
     expect not (is_refiled and is_added)
     if refiled.end is :status(200) { expect is_refiled }
     if added.end is :status(201) { expect is_added }

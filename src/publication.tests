@@ -2,28 +2,25 @@ import tasks
 import server/scenarios { Reply, kill, power_loss, start }
 import ./scenes {
   add_heading, add_pets, add_revision, add_sample, back_up, copy_of, current_layout, delete_copy,
-  delete_version, move_pages, page_map, person, post_apply, post_heading, put_heading, refile,
-  refusal, restore, save_with, shifted, with_server,
+  delete_version, get, move_pages, page_map, person, post_apply, post_heading, post_publication,
+  put_heading, refile, refusal, restore, save_with, shifted, with_server,
 }
 
 with scenarios
 
-fn publish_as(name: Str) -> Reply { person(name).post("/publication", "") }
-
 test "only an editor publishes, and the edition stays as it was until the next" {
   with_server(() => {
-    ann = person("ann")
     felines = add_heading("Felines", see: ["cats"])
     _ = add_heading("cats", ["3-4"])
-    expect publish_as("ann").status() == 403 and ann.get("/publication").status() == 404
-    expect publish_as("eve").body == `{"edition":1,"layout":0}`
+    expect post_publication(by: "ann").status() == 403 and get("/publication").status() == 404
+    expect post_publication().body == `{"edition":1,"layout":0}`
 
     expect delete_version(felines, 1).status() == 204
     move_pages(1, shifted(0, 1))
     power_loss()
     start([])
 
-    first = ann.get("/publication")
+    first = get("/publication")
     expect first.int_at("layout") == 0 and first.text_at("published_by") == "eve"
     expect first.int_at("last_applied") == 0
     expect first.json_at("headings.0")
@@ -31,34 +28,33 @@ test "only an editor publishes, and the edition stays as it was until the next" 
     expect first.json_at("headings.1")
       == `{"term":"Felines","locators":[],"see":["cats"],"subheadings":[]}`
 
-    expect publish_as("flo").body == "\{\"edition\":2,\"layout\":{current_layout()}}"
-    expect ann.get("/publication").json_at("headings")
+    expect post_publication(by: "flo").body == "\{\"edition\":2,\"layout\":{current_layout()}}"
+    expect get("/publication").json_at("headings")
       == `[{"term":"cats","locators":["4-5"],"see":[],"subheadings":[]}]`
   })
 }
 
 test "a refusal names the headings at fault, and leaves the last edition in place" {
   with_server(() => {
-    ann = person("ann")
-    expect publish_as("eve").status() == 201
+    expect post_publication().status() == 201
     _ = add_heading("cats", see: ["felines"])
     _ = add_heading("dogs", see: ["hounds"])
     hounds = add_heading("hounds", ["7"], see: ["dogs"])
 
-    refused = publish_as("eve")
+    refused = post_publication()
     expect refusal(refused) == "409 faulty_references"
-    for reply in [refused, ann.get("/faults")] {
+    for reply in [refused, get("/faults")] {
       expect reply.json_at("missing") == `[{"heading":"cats","see":"felines"}]`
       expect reply.json_at("circular")
         == `[{"heading":"dogs","see":"hounds"},{"heading":"hounds","see":"dogs"}]`
     }
 
     _ = add_heading("felines", ["2"])
-    expect refusal(publish_as("eve")) == "409 faulty_references"
-    expect ann.get("/publication").json_at("headings") == "[]"
+    expect refusal(post_publication()) == "409 faulty_references"
+    expect get("/publication").json_at("headings") == "[]"
 
     expect put_heading(hounds, copy_of(hounds).body.replace(`["dogs"]`, "[]")).status() == 200
-    expect publish_as("eve").int_at("edition") == 2
+    expect post_publication().int_at("edition") == 2
   })
 }
 
@@ -67,7 +63,7 @@ test "renaming a heading leaves references to its old term at fault" {
     cats = add_heading("cats", ["1"])
     _ = add_heading("felines", see: ["cats"])
     expect put_heading(cats, copy_of(cats).body.replace("cats", "Cats")).status() == 200
-    expect publish_as("eve").json_at("missing") == `[{"heading":"felines","see":"cats"}]`
+    expect post_publication().json_at("missing") == `[{"heading":"felines","see":"cats"}]`
   })
 }
 
@@ -77,11 +73,11 @@ test "a reference finds a subheading only by its whole path, as it is now" {
   with_server(() => {
     pets = add_pets()
     nutrition = add_nutrition(`["dogs",["cats"," diet"],["dogs"],"breeds"]`)
-    refused = publish_as("eve")
+    refused = post_publication()
     expect refusal(refused) == "409 faulty_references"
     expect refused.json_at("missing") == `[{"heading":"nutrition","see":"breeds"}]`
     expect save_with(nutrition, "see", `[["cats","diet"],"dogs"]`).status() == 200
-    expect publish_as("eve").status() == 201
+    expect post_publication().status() == 201
 
     changed = match each("refile it", "rename its parent") {
       "refile it" => refile(copy_of(pets.diet), pets.dogs)
@@ -89,7 +85,8 @@ test "a reference finds a subheading only by its whole path, as it is now" {
     }
 
     expect changed.status() == 200
-    expect publish_as("eve").json_at("missing") == `[{"heading":"nutrition","see":["cats","diet"]}]`
+    expect post_publication().json_at("missing")
+      == `[{"heading":"nutrition","see":["cats","diet"]}]`
   })
 }
 
@@ -98,14 +95,14 @@ test "a circle may go through a subheading, but a reference to the heading above
     pets = add_pets()
     nutrition = add_nutrition(`[["cats","diet"]]`)
     expect save_with(copy_of(pets.diet), "see", `["nutrition"]`).status() == 200
-    refused = publish_as("eve")
+    refused = post_publication()
     expect refusal(refused) == "409 faulty_references"
     expect refused.json_at("circular")
       == `[{"heading":["cats","diet"],"see":"nutrition"},`
         + `{"heading":"nutrition","see":["cats","diet"]}]`
 
     expect save_with(nutrition, "see", `["cats"]`).status() == 200
-    expect publish_as("eve").status() == 201
+    expect post_publication().status() == 201
   })
 }
 
@@ -126,7 +123,7 @@ test "a revision moves every level once, and the edition has each heading under 
 
     add_revision(2, page_map(0, rows.join(" ")))
     for _ in 0..2 { expect post_apply(2).status() == 200 }
-    expect publish_as("eve").status() == 201
+    expect post_publication().status() == 201
     breeds = entry_json("breeds", "105", [entry_json("Siamese", "106")])
     cats = entry_json("cats", "101", [breeds, entry_json("diet", "110-112")])
     expect eve.get("/publication").json_at("headings") == "[{cats},{entry_json("dogs", "102")}]"
@@ -135,18 +132,17 @@ test "a revision moves every level once, and the edition has each heading under 
 
 test "a target that's deleted during publication is either published or reported" {
   with_server(() => {
-    (ann, cats) = (person("ann"), add_heading("cats", ["1"]))
+    cats = add_heading("cats", ["1"])
     _ = add_heading("felines", see: ["cats"])
     (published, deleted) = simulate(only: [], () => {
-      tasks.all(() => publish_as("eve"), () => delete_version(cats, 1))
+      tasks.all(() => post_publication(), () => delete_version(cats, 1))
     })
 
     expect deleted.status() == 204
     if published.status() == 201 {
-      expect ann.get("/publication").int_at("headings.size") == 2
+      expect get("/publication").int_at("headings.size") == 2
     } else {
-      expect published.text_at("missing.0.see") == "cats"
-        and ann.get("/publication").status() == 404
+      expect published.text_at("missing.0.see") == "cats" and get("/publication").status() == 404
     }
   })
 }
@@ -154,19 +150,19 @@ test "a target that's deleted during publication is either published or reported
 test "whatever fails during publication, a whole edition is left, and the new one if acknowledged" {
   with_server(() => {
     _ = add_heading("cats", ["1"])
-    expect publish_as("eve").status() == 201
+    expect post_publication().status() == 201
     _ = add_heading("felines", see: ["cats"])
-    reply = simulate(() => publish_as("flo"))
+    reply = simulate(() => post_publication(by: "flo"))
 
     power_loss()
     start([])
-    kept = person("ann").get("/publication")
+    kept = get("/publication")
     expect (kept.int_at("edition"), kept.int_at("headings.size")) is (1, 1) | (2, 2)
     if reply.end is :status(201) { expect kept.int_at("edition") == 2 }
   })
 }
 
-fn read_draft() -> Text { person("ann").get("/faults").text_at("draft") }
+fn read_draft() -> Text { get("/faults").text_at("draft") }
 
 fn publish_draft(draft: Str) -> Reply { person("eve").post("/publication?draft={draft}", "") }
 
@@ -188,7 +184,7 @@ test "a draft is published until a heading changes, whatever is uploaded, publis
     expect refusal(publish_draft(second)) == "409 outdated_draft"
     edition = eve.get("/publication")
     expect edition.int_at("edition") == 2 and edition.json_at("headings.1.locators") == `["2"]`
-    expect publish_as("eve").status() == 201
+    expect post_publication().status() == 201
   })
 }
 
@@ -221,7 +217,7 @@ test "a heading that's added as a draft is published isn't in the edition" {
       tasks.all(() => publish_draft(draft), () => add_heading("half done"))
     })
 
-    edition = person("ann").get("/publication")
+    edition = get("/publication")
     if published.status() == 201 {
       expect edition.int_at("headings.size") == 1
     } else {

@@ -1,16 +1,10 @@
-import server/scenarios { Reply }
+import server/scenarios
 import ./scenes {
-  add_heading, add_pets, add_sample, copy_of, delete_copy, person, post_heading, save_with,
-  with_server,
+  add_heading, add_pets, add_sample, copy_of, delete_copy, get, paths_in, person, post_heading,
+  post_publication, save_with, terms_in, with_server,
 }
 
 with scenarios
-
-fn paths_in(reply: Reply) -> List<Text> {
-  List.filled_by(reply.int_at("headings.size"), at => {
-    json.decode<List<Text>>(reply.json_at("headings.{at}.path")).join(", ")
-  })
-}
 
 // Follows `next` from this cursor to the end of the list.
 fn pages_from(first_cursor: Str, query: Str) -> List<List<Text>> {
@@ -30,13 +24,13 @@ test "each heading is followed at once by its subheadings, wherever the pages br
     in_order: List<Text> = [
       "Cats",
       "cats",
-      "cats, breeds",
-      "cats, breeds, Siamese",
-      "cats, diet",
+      "cats/breeds",
+      "cats/breeds/Siamese",
+      "cats/diet",
       "cats and mice",
       "diet",
       "dogs",
-      "dogs, diet",
+      "dogs/diet",
     ]
 
     for limit in 1..=10 {
@@ -52,7 +46,7 @@ test "a cursor keeps its place when its heading, and the one above that, are del
     cursor = person("bo").get("/headings?limit=3").text_at("next")
     for id in [pets.siamese, pets.breeds] {
       expect delete_copy(copy_of(id)).status() == 204
-      expect pages_from(cursor, "limit=9") == [["cats, diet", "dogs"]]
+      expect pages_from(cursor, "limit=9") == [["cats/diet", "dogs"]]
     }
   })
 }
@@ -61,8 +55,7 @@ test "of a cursor and `starting_at` the later one counts, and a made-up cursor s
   with_server(() => {
     _ = add_pets()
     cursor = person("bo").get("/headings?limit=2").text_at("next")
-    expect pages_from(cursor, "starting_at=cats")
-      == [["cats, breeds, Siamese", "cats, diet", "dogs"]]
+    expect pages_from(cursor, "starting_at=cats") == [["cats/breeds/Siamese", "cats/diet", "dogs"]]
     expect pages_from(cursor, "starting_at=cow") == [["dogs"]]
     for made_up in ["junk", "%21", codec.base64_url("[]"), codec.base64_url(`[""]`)] {
       expect pages_from(made_up, "limit=2") == pages_from("", "limit=2")
@@ -70,16 +63,7 @@ test "of a cursor and `starting_at` the later one counts, and a made-up cursor s
   })
 }
 
-data Published is json.Json { term: Text }
-
-// The main headings of a new edition.
-fn published_terms() -> List<Text> {
-  expect person("eve").post("/publication", "").status() == 201
-  headings = person("bo").get("/publication").json_at("headings")
-  json.decode<List<Published>>(headings).map(it => it.term)
-}
-
-const sample_paths: List<Text> = ["cats", "cats, diet", "cats, diet, fish", "dogs"]
+const sample_paths: List<Text> = ["cats", "cats/diet", "cats/diet/fish", "dogs"]
 
 test "numbers go by their value, in the list, a search and an edition" {
   with_server(() => {
@@ -96,7 +80,8 @@ test "numbers go by their value, in the list, a search and an edition" {
 
     for at in [6, 4, 3, 2, 1, 0, 5] { _ = add_heading(in_order[at]) }
     expect pages_from("", "limit=1").join([]) == in_order + sample_paths
-    expect published_terms() == in_order + ["cats", "dogs"]
+    expect post_publication().status() == 201
+    expect terms_in(get("/publication")) == in_order + ["cats", "dogs"]
     expect pages_from("", "starting_at=Apollo%209") == [in_order[4..] + sample_paths]
   })
 }
@@ -109,7 +94,7 @@ test "numbers go by their value in subheadings, references and faults" {
       expect saved.json_at("see") == `["Luna 9","Luna 10"]`
     }
 
-    expect pages_from("", "limit=1").join([]) == ["moon", "moon, 8", "moon, 11"]
+    expect pages_from("", "limit=1").join([]) == ["moon", "moon/8", "moon/11"]
     expect person("bo").get("/faults").json_at("missing.0")
       == `{"heading":["moon","8"],"see":"Luna 9"}`
   })
@@ -121,7 +106,8 @@ test "rarer capitals sort with their small letters, and still tell terms apart" 
     in_order: List<Text> = ["ƿæter", "Ƿulf", "ƿynn", "ⲁⲅⲁⲡⲏ", "Ⲡⲁⲩⲗⲟⲥ", "ⲣⲱⲙⲉ"]
     for term in in_order.reversed() { _ = add_heading(term) }
     expect pages_from("", "limit=1").join([]) == sample_paths + in_order
-    expect published_terms() == ["cats", "dogs"] + in_order
+    expect post_publication().status() == 201
+    expect terms_in(get("/publication")) == ["cats", "dogs"] + in_order
     expect pages_from("", "starting_at={"Ƿ".percent_encode()}") == [in_order]
     expect pages_from("", "starting_at={"ⲡ".percent_encode()}") == [copy in_order[4..]]
 

@@ -1,8 +1,8 @@
 // What becomes of the copies that people hold, when the data is restored from a backup.
 import server/scenarios { Reply, send_sigterm, start }
 import ./scenes {
-  add_heading, back_up, copy_of, current_layout, delete_copy, move_pages, person, post_apply,
-  put_revision, refusal, restore, save_with, shifted, with_server,
+  add_heading, back_up, copy_of, current_layout, delete_copy, get, move_pages, person, post_apply,
+  post_publication, put_revision, refusal, restore, save_with, shifted, with_server,
 }
 
 with scenarios
@@ -76,7 +76,7 @@ test "a copy that's current in the backup is current again" {
     send_sigterm()
     start([])
 
-    expect person("ann").get("/page-maps").body
+    expect get("/page-maps").body
       == `{"layout":0,"last_applied":0,"next_revision":1,"revisions":[]}`
     expect save_with(first, "locators", "[1,2]").status() == 200
   })
@@ -92,7 +92,7 @@ test "a restart outdates nothing" {
 
     expect post_apply(1).json_at("already_applied") == "true"
     expect save_with(kept, "locators", "[11,12]").status() == 200
-    expect eve.post("/publication", "").status() == 201
+    expect post_publication().status() == 201
     edition = eve.get("/publication")
     expect edition.int_at("last_applied") == 1 and edition.int_at("layout") == kept.int_at("layout")
   })

@@ -1,24 +1,23 @@
 import tasks
 import server/scenarios { Reply, kill, power_loss, start }
 import ./scenes {
-  add_heading, add_revision, copy_of, current_layout, delete_version, page_map, person, post_apply,
-  post_heading, put_heading, put_revision, refusal, shifted, with_server,
+  add_heading, add_revision, copy_of, current_layout, delete_version, get, page_map, person,
+  post_apply, post_heading, put_heading, put_revision, refusal, shifted, with_server,
 }
 
 with scenarios
 
 test "an editor uploads a revision, which everyone can read and nobody can replace" {
   with_server(() => {
-    ann = person("ann")
     sent = `{"from_layout":0,"pages":[{"old":1,"new":"1"},{"old":2,"new":"2-3"}]}`
     expect put_revision(1, sent, by: "ann").status() == 403
     expect put_revision(1, sent).status() == 201
     expect put_revision(1, sent).status() == 200
     expect refusal(put_revision(1, shifted(0, 1), by: "flo")) == "409 revision_taken"
 
-    expect ann.get("/page-maps/1").body == sent
-    expect ann.get("/page-maps/2").status() == 404
-    listed = ann.get("/page-maps")
+    expect get("/page-maps/1").body == sent
+    expect get("/page-maps/2").status() == 404
+    listed = get("/page-maps")
     expect listed.int_at("next_revision") == 2 and listed.int_at("revisions.0.revision") == 1
   })
 }
@@ -72,7 +71,7 @@ test "of two revisions from one layout, only one is ever applied" {
     expect post_apply(chosen).status() == 200
     expect refusal(post_apply(other, by: "flo")) == "409 outdated_layout"
     expect locators_of(cats) == "[\"{1 + chosen}\"]"
-    expect person("ann").get("/page-maps").text_at("revisions.{other - 1}.status") == "superseded"
+    expect get("/page-maps").text_at("revisions.{other - 1}.status") == "superseded"
   })
 }
 
@@ -157,7 +156,7 @@ test "when two revisions are applied as a heading is added, one wins and moves a
       )
     })
 
-    shift = person("ann").get("/page-maps").int_at("last_applied")
+    shift = get("/page-maps").int_at("last_applied")
     expect (shift, first.status(), second.status()) is (1, 200, 409) | (2, 409, 200)
     expect locators_of(cats) == "[\"{1 + shift}\"]"
     if added.status() == 201 {
@@ -178,7 +177,7 @@ test "whatever fails as two editors upload one number, the one who was acknowled
     start([])
     for at, reply in replies {
       if reply.end is :status(200) | :status(201) {
-        expect person("ann").get("/page-maps/1").text_at("pages.0.new") == "{1 + at}"
+        expect get("/page-maps/1").text_at("pages.0.new") == "{1 + at}"
       }
     }
   })
@@ -190,7 +189,7 @@ test "whatever fails during a move, all headings move or none, and a retry leave
     add_revision(1, shifted(0, 1))
     replies = simulate(() => tasks.map_index(2, at => post_apply(1, by: ["eve", "flo"][at])))
 
-    has_moved = person("ann").get("/page-maps").int_at("last_applied") == 1
+    has_moved = get("/page-maps").int_at("last_applied") == 1
     expect has_moved or not replies.any(reply => reply.end is :status(200))
     expect locators_of(cats) + locators_of(dogs)
       == if has_moved { `["2"]["3-4"]` } else { `["1"]["2-3"]` }

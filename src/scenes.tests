@@ -2,7 +2,7 @@
 //
 // A test knows a heading by its id. It keeps a reply only as a client's copy, to send back later.
 // A helper that returns the reply leaves it for the test to check, and the others expect success.
-import json
+import json { Json }
 import server/scenarios { Reply, TestClient, as_user, main_host, send_sigterm, start }
 import ./main
 
@@ -21,6 +21,8 @@ pub fn token(name: Str) -> Text { "a-long-test-token-for-{name}" }
 pub fn person(name: Str) -> TestClient {
   as_user(name).with_header("authorization", "Bearer {token(name)}")
 }
+
+pub fn get(route: Str) -> Reply { person("ann").get(route) }
 
 pub fn refusal(reply: Reply) -> Text { "{reply.status()} {reply.text_at("error")}" }
 
@@ -72,7 +74,7 @@ pub fn add_sample() -> Sample {
   Sample { cats, dogs, diet, fish: add_heading("fish", ["11"], parent: diet) }
 }
 
-pub fn copy_of(id: Str) -> Reply { person("ann").get("/headings/{id}") }
+pub fn copy_of(id: Str) -> Reply { get("/headings/{id}") }
 
 pub fn put_heading(id: Str, body: Str, by: Str = "ann") -> Reply {
   person(by).put("/headings/{id}", body)
@@ -102,7 +104,19 @@ pub fn post_undo(id: Str, version: Int, query: Str = "", by: Str = "bo") -> Repl
   person(by).post("/deleted/{id}/undo?version={version}&{query}", "")
 }
 
-pub fn current_layout() -> Int { person("ann").get("/page-maps").int_at("layout") }
+// One field of each of a reply's `headings`.
+pub fn fields_in<T: Json + Owned>(reply: Reply, field: Str) -> List<T> {
+  json.parse(reply.body).at("headings").items().map(heading => heading.at(field).decode<T>())
+}
+
+pub fn terms_in(reply: Reply) -> List<Text> { fields_in<Text>(reply, "term") }
+
+// Each path has slashes between its terms.
+pub fn paths_in(reply: Reply) -> List<Text> {
+  fields_in<List<Text>>(reply, "path").map(path => path.join("/"))
+}
+
+pub fn current_layout() -> Int { get("/page-maps").int_at("layout") }
 
 // Each of the rows is an old page and where it went, as in "9:19 10:20-21".
 pub fn page_map(from_layout: Int, rows: Str) -> Text {
@@ -136,6 +150,8 @@ pub fn move_pages(number: Int, map: Str) {
   add_revision(number, map)
   expect post_apply(number).status() == 200
 }
+
+pub fn post_publication(by: Str = "eve") -> Reply { person(by).post("/publication", "") }
 
 // Every file on the server's disk, by its path.
 pub type Backup = Map<Text, List<u8>>

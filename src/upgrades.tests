@@ -1,7 +1,8 @@
 // Opens data that earlier builds saved.
 import server/scenarios { Reply }
 import ./scenes {
-  copy_of, delete_copy, person, post_apply, post_undo, put_heading, restore, with_server,
+  copy_of, delete_copy, get, person, post_apply, post_publication, post_undo, put_heading, restore,
+  with_server,
 }
 
 with scenarios
@@ -32,7 +33,7 @@ fn with_old_data(scene: fn()) { with_files(old_files, scene) }
 
 // The id of the first main heading that doesn't sort before `start`.
 fn id_at(start: Str) -> Text {
-  person("ann").get("/headings?starting_at={start}").text_at("headings.0.id")
+  get("/headings?starting_at={start}").text_at("headings.0.id")
 }
 
 test "old data keeps its versions and its layout, so its copies and revisions are still current" {
@@ -52,7 +53,7 @@ test "old data keeps its versions and its layout, so its copies and revisions ar
 
 test "old headings are listed in today's order" {
   with_old_data(() => {
-    expect person("ann").get("/headings").text_at("headings.3.term") == "“Ode”"
+    expect get("/headings").text_at("headings.3.term") == "“Ode”"
   })
 }
 
@@ -62,48 +63,47 @@ test "an old heading keeps its spellings, even through a move, until it's next e
     expect post_apply(3).status() == 200
     (gotham, city) = (copy_of(id_at("Gotham")), copy_of(id_at("New")))
     expect city.text_at("term") == "New\u{a0}York" and gotham.text_at("see.0") == "New\u{a0}York"
-    expect eve.post("/publication", "").status() == 201
+    expect post_publication().status() == 201
 
     expect put_heading(gotham.text_at("id"), gotham.body, by: "eve").text_at("see.0") == "New York"
     expect eve.get("/faults").text_at("missing.0.heading") == "Gotham"
     expect put_heading(city.text_at("id"), city.body, by: "eve").text_at("term") == "New York"
-    expect eve.post("/publication", "").status() == 201
+    expect post_publication().status() == 201
   })
 }
 
 test "data from before subheadings keeps its references and its edition, and its copies are current" {
   with_files(flat_files, () => {
-    (ann, id) = (person("ann"), "066463e5eb54e8573e190c6e8ecf643c")
+    id = "066463e5eb54e8573e190c6e8ecf643c"
     kept = "\{\"id\":\"{id}\"," + `"version":1,"layout":0,"term":"cats","locators":["1"],"see":[]}`
     cats = copy_of(id_at("cats"))
     expect cats.json_at("parent") == "null" and cats.json_at("path") == `["cats"]`
     expect put_heading(id, kept).status() == 200
     expect copy_of(id_at("felines")).json_at("see") == `["cats"]`
 
-    edition = ann.get("/publication")
+    edition = get("/publication")
     expect edition.json_at("headings.0")
       == `{"term":"cats","locators":["1"],"see":[],"subheadings":[]}`
     expect edition.json_at("headings.1")
       == `{"term":"felines","locators":[],"see":["cats"],"subheadings":[]}`
-    expect person("eve").post("/publication", "").status() == 201
+    expect post_publication().status() == 201
   })
 }
 
 test "data from before deletions were listed opens with an empty list" {
   with_files(nested_files, () => {
-    (ann, diet) = (person("ann"), "066464b4c7091026c726c2abb8c841be")
-    expect ann.get("/deleted").body == `{"headings":[]}`
-    expect ann.get("/headings").int_at("headings.size") == 2
+    diet = "066464b4c7091026c726c2abb8c841be"
+    expect get("/deleted").body == `{"headings":[]}`
+    expect get("/headings").int_at("headings.size") == 2
 
     expect delete_copy(copy_of(diet)).status() == 204
-    expect ann.get("/deleted").json_at("headings.0.path") == `["cats","diet"]`
+    expect get("/deleted").json_at("headings.0.path") == `["cats","diet"]`
   })
 }
 
 test "data from before numbers went by value is listed in today's order, and what's saved keeps its own" {
   with_files(apollo_files, () => {
-    ann = person("ann")
-    (listed, edition) = (ann.get("/headings"), ann.get("/publication"))
+    (listed, edition) = (get("/headings"), get("/publication"))
     expect listed.text_at("headings.0.term") == "Apollo 8"
     expect edition.text_at("headings.0.term") == "Apollo 11"
     expect copy_of(id_at("moon")).json_at("see") == `["Apollo 11","Apollo 8"]`
@@ -115,7 +115,7 @@ test "data from before numbers went by value is listed in today's order, and wha
 
 test "a heading that an earlier build couldn't bring back comes back without its lost page" {
   with_files(apollo_files, () => {
-    deleted = person("ann").get("/deleted")
+    deleted = get("/deleted")
     for at in 0..2 { expect deleted.int_at("headings.{at}.version") == 1 }
 
     id = deleted.text_at("headings.0.id")
