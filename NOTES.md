@@ -46,8 +46,8 @@
   `heading` and then by `see`) are all in that order.
 - A saved edition, or a heading's list of references, keeps the order that it was saved in.
 - A cursor stands for a place in reading order, so it still works once its heading is gone. A
-  heading whose path changes between two pages may be on both or on neither. Any other text, such as
-  a cursor from before there were subheadings, gets the first page.
+  heading whose path changes between two batches may be in both or in neither. Any other text, such
+  as a cursor from before there were subheadings, gets the first batch.
 - A heading may have locators, references, both or neither. A chain of references is no fault. A
   circle is one even if its headings have locators too, and so is a heading that refers to itself.
 - A refused publication names just the headings on a circle, and not one that only leads into it.

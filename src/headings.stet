@@ -9,7 +9,7 @@ import ./nesting
 import ./pages { Locator }
 import ./paths { Name, TermPath, TypedName }
 import ./quotas
-import ./reading_order
+import ./batches
 import ./state { database, Entry, Heading, State }
 import ./terms { Term, Typed }
 
@@ -52,19 +52,19 @@ fn view(state: State, id: Str, heading: Heading) -> HeadingView {
   }
 }
 
-type PageSize = Int where 1 <= it <= 1000
+type BatchSize = Int where 1 <= it <= 1000
 
 // `starting_at` skips the main headings that sort before it, and `cursor` is an earlier `next`.
-data Wanted is http.Query { starting_at: Term? = none, cursor: Text = "", limit: PageSize = 100 }
+data Wanted is http.Query { starting_at: Term? = none, cursor: Text = "", limit: BatchSize = 100 }
 
 data HeadingList { layout: Int, headings: List<HeadingView>, next: Text? }
 HeadingList is Json { writes_null = true }
 
 fn list(_: SignedIn<Text>, request: Request, wanted: Wanted) -> HeadingList {
   database.read(request, state => {
-    page = reading_order.page(state, wanted.starting_at, wanted.cursor, wanted.limit)
-    headings = page.rows.map(((id, heading)) => view(state, id, heading))
-    HeadingList { layout: state.layout.stamp, headings, next: page.next }
+    batch = batches.read(state, wanted.starting_at, wanted.cursor, wanted.limit)
+    headings = batch.rows.map(((id, heading)) => view(state, id, heading))
+    HeadingList { layout: state.layout.stamp, headings, next: batch.next }
   })
 }
 

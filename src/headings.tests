@@ -117,7 +117,7 @@ test "a heading can't be added without a known token" {
   })
 }
 
-test "colleagues read each other's headings, in alphabetical order and a page at a time" {
+test "colleagues read each other's headings, in alphabetical order and a batch at a time" {
   with_server(() => {
     bo = person("bo")
     added = ["fig", "Éclair", "apple", "Fig"].map(term => post_heading(term))

@@ -457,14 +457,14 @@ fn published_under(headings: [ModelHeading], parent: Text?) -> json.RawJson {
   }))
 }
 
-// Reads the whole list, in pages of a random size.
+// Reads the whole list, in batches of a random size.
 fn Model.read_list(edit self) -> List<HeadingCopy> {
   var listed = List<HeadingCopy>(), cursor: Text = ""
   loop {
-    page = person("ann").get("/headings?limit={1 + @rng.below(8)}&cursor={cursor}")
-    listed.append(json.decode_strict<List<HeadingCopy>>(page.json_at("headings")))
-    if page.json_at("next") == "null" { return listed }
-    cursor = page.text_at("next")
+    batch = person("ann").get("/headings?limit={1 + @rng.below(8)}&cursor={cursor}")
+    listed.append(json.decode_strict<List<HeadingCopy>>(batch.json_at("headings")))
+    if batch.json_at("next") == "null" { return listed }
+    cursor = batch.text_at("next")
   }
 }
 

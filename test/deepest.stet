@@ -22,7 +22,7 @@ data Reference is Json { heading: List<Text>, see: List<Text> }
 data Faults is Json { circular: List<Reference> }
 data Checked is Json { draft: Text }
 data Listed is Json { id: Text, path: List<Text> }
-data Page is Json { headings: List<Listed>, next: Text? }
+data Batch is Json { headings: List<Listed>, next: Text? }
 data Entry is Json { term: Text, locators: List<Text>, subheadings: List<Entry> }
 data Edition is Json { headings: List<Entry> }
 
@@ -56,14 +56,14 @@ fn save(api: web.Client, heading: Heading) -> Heading {
 fn check_list(api: web.Client) {
   var count = 0, cursor: Text = ""
   loop {
-    page = call<Page>(api, "GET", "/headings?limit=1000&cursor={cursor}", 200)
-    for heading in page.headings {
+    batch = call<Batch>(api, "GET", "/headings?limit=1000&cursor={cursor}", 200)
+    for heading in batch.headings {
       expected = if count < 2 { copy path(0)[..count + 1] } else { path(count - 2) }
       if heading.path != expected { panic("heading {count} is out of place") }
       count += 1
     }
 
-    cursor = page.next else break
+    cursor = batch.next else break
   }
 
   if count != leaf_count + 2 { panic("some headings aren't listed") }
@@ -99,7 +99,7 @@ fn main() {
   one_too_many = json.encode(Heading { parent: some(top.id), term: "a", locators: [] })
   _ = call<json.Tree>(api, "POST", "/headings", 409, one_too_many)
 
-  first = call<Page>(api, "GET", "/headings?limit=3", 200).headings[2].id
+  first = call<Batch>(api, "GET", "/headings?limit=3", 200).headings[2].id
   driver.delete(api, first, version: 1)
 
   timed("refile them and put them back", () => {

@@ -1,4 +1,4 @@
-// Goes through the headings in reading order, a page at a time.
+// Goes through the headings in reading order, a batch at a time.
 import codec
 import json
 import ./nesting
@@ -6,21 +6,21 @@ import ./paths { TermPath }
 import ./state { Entry, Heading, sibling_group, State }
 import ./terms { Term }
 
-// A page of large headings ends early, so that no reply is huge.
-const max_page_bytes = 1 << 20
+// A batch of large headings ends early, so that no reply is huge.
+const max_batch_bytes = 1 << 20
 
-pub data Page { rows: List<(Text, Heading)> = [], bytes: Int = 0, next: Text? = none }
+pub data Batch { rows: List<(Text, Heading)> = [], bytes: Int = 0, next: Text? = none }
 
 // Skips the main headings that sort before `starting_at`, and everything up to the cursor.
-pub fn page(state: State, starting_at: Term?, cursor: Str, limit: Int) -> Page {
+pub fn read(state: State, starting_at: Term?, cursor: Str, limit: Int) -> Batch {
   start = starting_at.map(term => terms.sort_key(term).0) else ""
-  var page = Page {}
-  page.fill(state, parent: none, start, passed: read_cursor(cursor), limit)
-  page
+  var batch = Batch {}
+  batch.fill(state, parent: none, start, passed: read_cursor(cursor), limit)
+  batch
 }
 
 // Adds all that stands under `parent` and comes after `passed`, which is a path from there down.
-fn Page.fill(edit self, state: State, parent: Text?, start: Str, passed: [Term], limit: Int) {
+fn Batch.fill(edit self, state: State, parent: Text?, start: Str, passed: [Term], limit: Int) {
   group = sibling_group(parent)
   (letters, term) = passed.first().map(first => terms.sort_key(first)) else ("", "")
   siblings = state.headings.all_by(it => it.term).under(group)
@@ -35,9 +35,9 @@ fn Page.fill(edit self, state: State, parent: Text?, start: Str, passed: [Term],
   }
 }
 
-// If there's no room for the heading, this ends the page instead. There's always room for one.
-fn Page.add(edit self, state: State, id: Str, take heading: Heading, limit: Int) {
-  if @rows.last() is some((_, last)) and (@rows.size >= limit or @bytes >= max_page_bytes) {
+// If there's no room for the heading, this ends the batch instead. There's always room for one.
+fn Batch.add(edit self, state: State, id: Str, take heading: Heading, limit: Int) {
+  if @rows.last() is some((_, last)) and (@rows.size >= limit or @bytes >= max_batch_bytes) {
     @next = cursor_at(nesting.path_of(state, last))
     return
   }
@@ -54,7 +54,7 @@ fn weight(entry: Entry) -> Int {
 // A cursor has a path and not an id, so it keeps its place if its heading is refiled or deleted.
 fn cursor_at(path: TermPath) -> Text { codec.base64_url(json.encode(path)) }
 
-// Anything that isn't a cursor gets the first page, which repeats headings but skips none.
+// Anything that isn't a cursor gets the first batch, which repeats headings but skips none.
 fn read_cursor(cursor: Str) -> List<Term> {
   bytes = codec.from_base64_exact(cursor, codec.base64_url_safe) else return []
   json.try_decode<TermPath>(bytes.utf8() else return []) else []
