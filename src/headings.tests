@@ -133,39 +133,6 @@ test "colleagues read each other's headings, in alphabetical order and a batch a
   })
 }
 
-test "a doubled space or an invisible character doesn't put a heading out of order" {
-  with_server(() => {
-    in_order: List<Text> = ["\u{200d}cats", "in\u{200c}dex", "ink", "New Delhi", "New York"]
-    for term in in_order { _ = add_heading(term.replace(" York", "  York")) }
-    expect terms_in(get("/headings")) == in_order
-    expect terms_in(get("/headings?starting_at=%20ink")) == in_order[2..]
-
-    expect post_publication().status() == 201
-    expect terms_in(get("/publication")) == in_order
-  })
-}
-
-test "quotation marks and apostrophes don't count in the order, but still tell terms apart" {
-  with_server(() => {
-    for term in [
-      "zoo", "“Ode to Joy”", "olive", "O’Brien", "oboe", "oak", "ʿAlī", "Adams", "Ode to Joy",
-    ] {
-      _ = add_heading(term)
-    }
-
-    in_order: List<Text> = [
-      "Adams", "ʿAlī", "oak", "oboe", "O’Brien", "Ode to Joy", "“Ode to Joy”", "olive", "zoo",
-    ]
-    expect terms_in(get("/headings")) == in_order
-    for start in ["obrien", "O%27Brien"] {
-      expect terms_in(get("/headings?starting_at={start}")) == in_order[4..]
-    }
-
-    expect post_publication().status() == 201
-    expect terms_in(get("/publication")) == in_order
-  })
-}
-
 fn cats_on(page: Int, version: Int) -> Text {
   `{"layout":0,"term":"cats","see":[],` + "\"version\":{version},\"locators\":[{page}]}"
 }

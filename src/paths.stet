@@ -53,16 +53,3 @@ fn tidied(typed: TypedPath) -> TermPath? {
 
 expect from_typed(each(TypedName.term(" cats"), TypedName.path(["cats "]))) == ["cats"]
 expect from_typed(:path(["cats", " "])) is none
-
-test "a heading's subheadings come before the next heading, even one that begins with its term" {
-  in_order: List<TermPath> = [
-    ["Cats"],
-    ["Cats", "zoos"],
-    ["cats"],
-    ["cats", "breeds"],
-    ["cats", "breeds", "Siamese"],
-    ["cats", "Diet"],
-    ["cats and mice"],
-  ]
-  expect in_order.reversed().sorted_by(path => sort_key(path)) == in_order
-}

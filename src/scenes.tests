@@ -116,6 +116,17 @@ pub fn paths_in(reply: Reply) -> List<Text> {
   fields_in<List<Text>>(reply, "path").map(path => path.join("/"))
 }
 
+// Follows `next` from this cursor to the end of the list, and returns the paths in each batch.
+pub fn batches_from(first_cursor: Str, query: Str) -> List<List<Text>> {
+  var batches = List<List<Text>>(), cursor: Text = first_cursor
+  loop {
+    reply = person("bo").get("/headings?{query}&cursor={cursor}")
+    batches.push(paths_in(reply))
+    if reply.json_at("next") == "null" { return batches }
+    cursor = reply.text_at("next")
+  }
+}
+
 pub fn current_layout() -> Int { get("/page-maps").int_at("layout") }
 
 // Each of the rows is an old page and where it went, as in "9:19 10:20-21".

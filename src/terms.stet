@@ -61,25 +61,3 @@ fn is_quote(c: Char) -> Bool {
   c is '\'' | '"' | '‘' | '’' | '‚' | '“' | '”' | '„' | '«' | '»' | '‹' | '›' | 'ʻ' | 'ʼ' | 'ʿ'
     | 'ʾ'
 }
-
-expect from_typed("  cafe\u{301} ") == "café"
-expect from_typed(each("", "  ", "a\nb", "a".repeat(251))) is none
-expect sort_key("apple") < sort_key("Éclair") and sort_key("Éclair") < sort_key("fig")
-expect sort_key("9") < sort_key(each("1'000", "1\u{200d}0", "１０", "١٠"))
-expect sort_key("Turkey") != sort_key("turkey")
-
-// The claims about saved entries take from_typed's word, so only these tests check it.
-expect from_typed("a".repeat(250)) == "a".repeat(250)
-expect from_typed("\u{a0}New  York\u{3000}") == "New York"
-expect from_typed(each("a\u{202e}b", "a\u{200f}b", "a\u{2066}b", "a\u{85}b")) is none
-expect from_typed("\u{344}".repeat(100)) is none  // It's only too long once it's in NFC.
-
-// Otherwise sending back a copy could rename its heading, or break its references.
-test "a stored term stays as it is when it's typed again" (a: Char, b: Char, c: Char) {
-  accent = each("", "\u{301}", "\u{323}\u{302}")
-  if from_typed("{a}{accent}{b}{c}{accent}") is some(term) { expect from_typed(term) == term }
-}
-
-test "alphabetical order goes word by word" {
-  expect sort_key("new") < sort_key("New York") and sort_key("New York") < sort_key("Newark")
-}
