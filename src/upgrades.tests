@@ -1,4 +1,5 @@
-// Opens data that earlier builds saved.
+// Opens data that earlier builds saved. Each folder is named for the change that came just after
+// the build that wrote it.
 import server/scenarios { Reply }
 import ./scenes {
   copy_of, delete_copy, get, person, post_apply, post_publication, post_undo, put_heading, restore,
@@ -9,27 +10,25 @@ with scenarios
 
 // From when versions and layouts counted in ones. It has four headings on page 21, where revision 2
 // moved them, an edition of those, and revision 3 waiting.
-const old_files = embed "../test/old_data/"
+const before_random_stamps = embed "../test/data_before_random_stamps/"
 
 // From just before subheadings. It has cats, felines with a reference to cats, and their edition.
-const flat_files = embed "../test/flat_data/"
+const before_subheadings = embed "../test/data_before_subheadings/"
 
 // From just before deletions were listed. It has cats, and diet under that. Dogs was deleted.
-const nested_files = embed "../test/nested_data/"
+const before_undos = embed "../test/data_before_undos/"
 
 // From just before numbers went by their value. The sample index, Apollo 8, Apollo 11 and moon,
 // which refers to those two, were published. Then fish and diet were deleted, and a revision was
 // applied that lacked page 12.
-const apollo_files = embed "../test/apollo_data/"
+const before_numeric_order = embed "../test/data_before_numeric_order/"
 
-fn with_files(files: [(Str, [u8])], scene: fn()) {
+fn with_data(files: [(Str, [u8])], scene: fn()) {
   with_server(() => {
     restore(Map.of(files, ((name, bytes)) => ("data/{name}", copy bytes)))
     scene()
   })
 }
-
-fn with_old_data(scene: fn()) { with_files(old_files, scene) }
 
 // The id of the first main heading that doesn't sort before `start`.
 fn id_at(start: Str) -> Text {
@@ -37,7 +36,7 @@ fn id_at(start: Str) -> Text {
 }
 
 test "old data keeps its versions and its layout, so its copies and revisions are still current" {
-  with_old_data(() => {
+  with_data(before_random_stamps, () => {
     (eve, cats) = (person("eve"), copy_of(id_at("cats")))
     for reply in [eve.get("/page-maps"), eve.get("/publication")] {
       expect reply.int_at("layout") == 2 and reply.int_at("last_applied") == 2
@@ -52,13 +51,13 @@ test "old data keeps its versions and its layout, so its copies and revisions ar
 }
 
 test "old headings are listed in today's order" {
-  with_old_data(() => {
+  with_data(before_random_stamps, () => {
     expect get("/headings").text_at("headings.3.term") == "“Ode”"
   })
 }
 
 test "an old heading keeps its spellings, even through a move, until it's next edited" {
-  with_old_data(() => {
+  with_data(before_random_stamps, () => {
     eve = person("eve")
     expect post_apply(3).status() == 200
     (gotham, city) = (copy_of(id_at("Gotham")), copy_of(id_at("New")))
@@ -73,7 +72,7 @@ test "an old heading keeps its spellings, even through a move, until it's next e
 }
 
 test "data from before subheadings keeps its references and its edition, and its copies are current" {
-  with_files(flat_files, () => {
+  with_data(before_subheadings, () => {
     id = "066463e5eb54e8573e190c6e8ecf643c"
     kept = "\{\"id\":\"{id}\"," + `"version":1,"layout":0,"term":"cats","locators":["1"],"see":[]}`
     cats = copy_of(id_at("cats"))
@@ -91,7 +90,7 @@ test "data from before subheadings keeps its references and its edition, and its
 }
 
 test "data from before deletions were listed opens with an empty list" {
-  with_files(nested_files, () => {
+  with_data(before_undos, () => {
     diet = "066464b4c7091026c726c2abb8c841be"
     expect get("/deleted").body == `{"headings":[]}`
     expect get("/headings").int_at("headings.size") == 2
@@ -102,7 +101,7 @@ test "data from before deletions were listed opens with an empty list" {
 }
 
 test "data from before numbers went by value is listed in today's order, and what's saved keeps its own" {
-  with_files(apollo_files, () => {
+  with_data(before_numeric_order, () => {
     (listed, edition) = (get("/headings"), get("/publication"))
     expect listed.text_at("headings.0.term") == "Apollo 8"
     expect edition.text_at("headings.0.term") == "Apollo 11"
@@ -114,7 +113,7 @@ test "data from before numbers went by value is listed in today's order, and wha
 }
 
 test "a heading that an earlier build couldn't bring back comes back without its lost page" {
-  with_files(apollo_files, () => {
+  with_data(before_numeric_order, () => {
     deleted = get("/deleted")
     for at in 0..2 { expect deleted.int_at("headings.{at}.version") == 1 }
 
