@@ -1,3 +1,4 @@
+import json
 import tasks
 import server/scenarios { Reply, anonymous, kill, power_loss, start }
 import ./scenes {
@@ -268,6 +269,24 @@ test "lost pages are merged, and a range that loses one is split only where the 
     back = undo_dropping(emus)
     expect back.json_at("lost") == `[{"revision":1,"pages":["2","6-8"]}]`
     expect back.json_at("heading.locators") == `["11-12","14","16"]`
+  })
+}
+
+test "an undo that drops its lost pages still needs its term to be free" {
+  with_server(() => {
+    dogs = add_heading("dogs", ["2", "7"])
+    remove_heading(dogs)
+    move_pages(1, page_map(0, "2:3"))
+    body = json.object().put("layout", current_layout()).put("term", "dogs")
+    successor = person("ann").post("/headings", body.finish())
+    expect refusal(undo(dogs)) == "409 unmapped_pages"
+    refused = undo_dropping(dogs)
+    expect refusal(refused) == "409 term_taken" and not refused.body.contains("lost")
+
+    expect save_with(successor, "term", `"hounds"`).status() == 200
+    back = undo_dropping(dogs)
+    expect back.status() == 200 and back.json_at("lost") == `[{"revision":1,"pages":["7"]}]`
+    expect back.json_at("heading.locators") == `["3"]`
   })
 }
 

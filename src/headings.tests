@@ -2,7 +2,7 @@ import tasks
 import server/scenarios { anonymous, kill, power_loss, start }
 import ./scenes {
   add_heading, copy_of, delete_version, get, person, post_heading, post_publication, put_heading,
-  refusal, terms_in, with_server,
+  refusal, save_with, terms_in, with_server,
 }
 
 with scenarios
@@ -172,6 +172,22 @@ test "a heading can be renamed to a free term, and an edit has to be whole" {
     expect refusal(put_heading(cats, current.replace("cats", "dogs"))) == "409 term_taken"
     expect put_heading(cats, `{"layout":0,"version":1,"term":"felines"}`).status() == 400
     expect put_heading(cats, current.replace("cats", "felines")).text_at("term") == "felines"
+  })
+}
+
+test "a late repeat of an addition makes a second heading, unless it has the same idempotency key" {
+  with_server(() => {
+    (keyed, body) =
+      (person("ann").with_header("Idempotency-Key", "k1"), `{"layout":0,"term":"cats"}`)
+    added = keyed.post("/headings", body)
+    expect save_with(added, "term", `"felines"`).status() == 200
+
+    repeated = keyed.post("/headings", body)
+    expect repeated.status() == 201 and repeated.body == added.body
+    expect terms_in(get("/headings")) == ["felines"]
+
+    expect person("ann").post("/headings", body).status() == 201
+    expect terms_in(get("/headings")) == ["cats", "felines"]
   })
 }
 

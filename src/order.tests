@@ -211,3 +211,15 @@ test "rarer capitals sort with their small letters, and still tell terms apart" 
     expect batches_from("", "limit=1").join([])[4..7] == ["ƿæter", "ƿulf", "Ƿulf"]
   })
 }
+
+test "Æ, Ø and ß sort as AE, O and SS" with scenarios {
+  with_server(() => {
+    in_order: List<Text> = [
+      "Adams", "Æsop", "Africa", "oak", "Ørsted", "Oslo", "Strasbourg", "Straße", "Strauss",
+    ]
+
+    for term in in_order.reversed() { _ = add_heading(term) }
+    expect terms_in(get("/headings")) == in_order
+    expect terms_in(get("/headings?starting_at=aes")) == in_order[1..]
+  })
+}

@@ -67,6 +67,20 @@ test "renaming a heading leaves references to its old term at fault" {
   })
 }
 
+test "a reference leads to whichever heading takes its term after a rename" {
+  with_server(() => {
+    metal = add_heading("Mercury", ["5"])
+    _ = add_heading("quicksilver", see: ["Mercury"])
+    expect save_with(copy_of(metal), "term", `"Mercury (metal)"`).status() == 200
+    expect refusal(post_publication()) == "409 faulty_references"
+
+    _ = add_heading("Mercury", ["90"])
+    expect post_publication().status() == 201
+    expect get("/publication").json_at("headings.2")
+      == `{"term":"quicksilver","locators":[],"see":["Mercury"],"subheadings":[]}`
+  })
+}
+
 fn add_nutrition(see: Str) -> Reply { save_with(post_heading("nutrition"), "see", see) }
 
 test "a reference finds a subheading only by its whole path, as it is now" {

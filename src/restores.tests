@@ -1,8 +1,9 @@
 // What becomes of the copies that people hold, when the data is restored from a backup.
 import server/scenarios { Reply, send_sigterm, start }
 import ./scenes {
-  add_heading, back_up, copy_of, current_layout, delete_copy, get, move_pages, person, post_apply,
-  post_publication, put_revision, refusal, restore, save_with, shifted, with_server,
+  add_heading, add_revision, back_up, copy_of, current_layout, delete_copy, delete_version, get,
+  move_pages, page_map, person, post_apply, post_publication, post_undo, put_revision, refusal,
+  restore, save_with, shifted, with_server,
 }
 
 with scenarios
@@ -64,6 +65,35 @@ test "a page map from an undone layout is told so, whatever its number" {
     // From a layout that's only past, the number is still looked at first.
     expect refusal(put_revision(1, shifted(0, 1))) == "409 revision_taken"
     expect refusal(put_revision(3, shifted(0, 1))) == "409 wrong_number"
+  })
+}
+
+test "a late apply applies whichever table has its number after a restore" {
+  with_server(() => {
+    (cats, backup) = (add_heading("cats", ["1"]), back_up())
+    move_pages(1, page_map(0, "1:5"))
+    restore(backup)
+    add_revision(1, page_map(0, "1:9"))
+
+    for already_applied in ["false", "true"] {
+      resent = post_apply(1)
+      expect resent.status() == 200 and resent.json_at("already_applied") == already_applied
+    }
+
+    expect copy_of(cats).json_at("locators") == `["9"]`
+  })
+}
+
+test "an undo can't tell apart two deletions of one version, across a restore" {
+  with_server(() => {
+    (dogs, backup) = (add_heading("dogs", ["2"]), back_up())
+    expect delete_version(dogs, 1, by: "ann").status() == 204
+    first = get("/deleted").int_at("headings.0.version")
+    restore(backup)
+    expect delete_version(dogs, 1, by: "bo").status() == 204
+
+    back = post_undo(dogs, first, by: "ann")
+    expect back.status() == 200 and back.json_at("locators") == `["2"]`
   })
 }
 
