@@ -1,8 +1,9 @@
 // An indexer's changes to one heading. One that's made from a copy says which version that was, and
 // which layout its page numbers are in, and is refused if either is outdated.
 import error
+import ./catch_up { CaughtUp, Loss }
 import ./deletions
-import ./layouts { Loss }
+import ./layouts
 import ./nesting
 import ./stamps
 import ./state { Entry, Heading, State, term_key }
@@ -103,7 +104,7 @@ pub fn undo(edit state: State, id: Str, version: Int, drop_lost: Bool) -> Undone
       == ((old state).deleted.row(id) is some(listed)
         and listed.heading.version == version
         and (drop_lost
-          or layouts.can_be_moved_since(
+          or catch_up.can_be_moved_since(
             old state,
             listed.last_applied,
             listed.heading.entry.locators,
@@ -119,7 +120,7 @@ pub fn undo(edit state: State, id: Str, version: Int, drop_lost: Bool) -> Undone
 
   claim if succeeds {
     (old state).deleted.row(id) is some(listed)
-      and layouts.names_lost(
+      and catch_up.names_lost(
         old state,
         listed.last_applied,
         (old state).layout.revision,
@@ -134,7 +135,7 @@ pub fn undo(edit state: State, id: Str, version: Int, drop_lost: Bool) -> Undone
       and back.entry.term == listed.heading.entry.term
       and back.entry.see == listed.heading.entry.see
       and back.version > listed.heading.version
-      and layouts.is_moved_since(
+      and catch_up.is_moved_since(
         old state,
         listed.last_applied,
         listed.heading.entry.locators,
@@ -161,7 +162,7 @@ pub fn undo(edit state: State, id: Str, version: Int, drop_lost: Bool) -> Undone
   }
 
   Heading { entry, parent, .. } = deletion.heading
-  (locators, lost) = layouts.moved_since(state, deletion.last_applied, entry.locators)
+  CaughtUp { locators, lost } = catch_up.moved_since(state, deletion.last_applied, entry.locators)
   if not lost.is_empty() and not drop_lost { return Undone { heading: none, lost } }
 
   // `check_place` would refuse this too, but in words about a field that an undo doesn't have.

@@ -3,13 +3,13 @@ import error
 import json { Json }
 import server/http { Created, Reply, Request, Response, SignedIn }
 import server/verbs { Verbs }
+import ./batches
+import ./catch_up { Loss }
 import ./edits { Undone }
-import ./layouts { Loss }
 import ./nesting
 import ./pages { Locator }
 import ./paths { Name, TermPath, TypedName }
 import ./quotas
-import ./batches
 import ./state { database, Entry, Heading, State }
 import ./terms { Term, Typed }
 

@@ -8,6 +8,7 @@ import ./page_maps { PageMap }
 import ./pages { Locator, Page }
 import ./quotas
 import ./state { database, Revision, State }
+import ./uploads
 
 pub fn add_routes(edit router: http.Router<Text>) {
   claim before http.Router.adds(_, route, _) { route.entry is :staff or not route.writes }
@@ -52,7 +53,7 @@ fn list(_: SignedIn<Text>, request: Request) -> RevisionList {
   database.read(request, state => RevisionList {
     layout: state.layout.stamp,
     last_applied: state.layout.revision,
-    next_revision: layouts.next_number(state),
+    next_revision: uploads.next_number(state),
     revisions: state.revisions.all().map(row => view(state, row.key(), row.value())),
   })
 }
@@ -99,13 +100,13 @@ fn read_map(rows: [Row]) -> PageMap {
 }
 
 fn upload(editor: Staff<Text>, request: Request, number: Int, sent: PageTable) -> Response {
-  claim before layouts.upload(_, saved_number, from_layout, saved) {
+  claim before uploads.upload(_, saved_number, from_layout, saved) {
     saved_number == number and from_layout == sent.from_layout and is_as_sent(saved, sent.pages)
   }
 
   map = read_map(sent.pages)
   database.write(request, editor, (state, _) => {
-    is_new = layouts.upload(edit state, number, sent.from_layout, map)
+    is_new = uploads.upload(edit state, number, sent.from_layout, map)
     saved = state.revisions.get(number) else panic("the revision was just uploaded")
     http.json_of(if is_new { 201 } else { 200 }, view(state, number, saved))
   })
