@@ -7,6 +7,7 @@ import server/config
 import server/http
 import server/saved_state
 import ./access
+import ./deleted_headings
 import ./headings
 import ./publication
 import ./revisions
@@ -18,6 +19,7 @@ fn add_routes(edit router: http.Router<Text>) {
   }
 
   headings.add_routes(edit router)
+  deleted_headings.add_routes(edit router)
   revisions.add_routes(edit router)
   publication.add_routes(edit router)
   router.health("/healthz", () => true)

@@ -1,4 +1,3 @@
-import json
 import tasks
 import server/scenarios { Reply, anonymous, kill, power_loss, start }
 import ./scenes {
@@ -22,9 +21,11 @@ fn listed_version(id: Str) -> Int {
   listed.int_at("headings.{at}.version")
 }
 
-fn undo(id: Str, query: Str = "") -> Reply { post_undo(id, listed_version(id), query: query) }
+fn undo_listed(id: Str, query: Str = "") -> Reply {
+  post_undo(id, listed_version(id), query: query)
+}
 
-fn undo_dropping(id: Str) -> Reply { undo(id, query: "drop_lost=true") }
+fn undo_dropping(id: Str) -> Reply { undo_listed(id, query: "drop_lost=true") }
 
 test "a deleted heading is listed with who deleted it, and is in no listing or new edition" {
   with_server(() => {
@@ -52,7 +53,7 @@ test "a deleted heading is listed with who deleted it, and is in no listing or n
 // Returns why the undo was refused, and expects that nothing changed.
 fn refusal_to_undo(id: Str) -> Text {
   before = (get("/headings").body, get("/deleted").body)
-  refused = undo(id)
+  refused = undo_listed(id)
   expect (get("/headings").body, get("/deleted").body) == before
   "{refusal(refused)}: {refused.text_at("message")}"
 }
@@ -61,14 +62,14 @@ test "a colleague undoes a deletion, just once, and gets a current copy" {
   with_server(() => {
     ids = add_sample()
     expect delete_version(ids.dogs, 1).status() == 204
-    back = undo(ids.dogs)
+    back = undo_listed(ids.dogs)
     expect back.status() == 200 and back.text_at("id") == ids.dogs
     expect back.json_at("parent") == "null" and back.json_at("locators") == `["2"]`
     expect back.body == copy_of(ids.dogs).body
 
     expect paths_in(get("/deleted")).is_empty()
     expect post_publication().status() == 201
-    expect undo(ids.dogs).status() == 404
+    expect undo_listed(ids.dogs).status() == 404
     expect save_with(back, "locators", `["2","3"]`).status() == 200
   })
 }
@@ -76,7 +77,7 @@ test "a colleague undoes a deletion, just once, and gets a current copy" {
 test "a copy from before a deletion is outdated after the undo" {
   with_server(() => {
     held = copy_of(add_sample().dogs)
-    expect delete_copy(held).status() == 204 and undo(held.text_at("id")).status() == 200
+    expect delete_copy(held).status() == 204 and undo_listed(held.text_at("id")).status() == 200
     expect refusal(delete_copy(held)) == "409 outdated_version"
     expect refusal(save_with(held, "locators", "[]")) == "409 outdated_version"
   })
@@ -111,7 +112,7 @@ test "a refused deletion isn't listed, the latest comes first, and a branch come
   with_server(() => {
     ids = add_sample()
     expect refusal(delete_copy(copy_of(ids.cats))) == "409 has_subheadings"
-    expect paths_in(get("/deleted")).is_empty() and undo(ids.cats).status() == 404
+    expect paths_in(get("/deleted")).is_empty() and undo_listed(ids.cats).status() == 404
 
     remove_diet(ids)
     remove_heading(ids.cats)
@@ -119,8 +120,8 @@ test "a refused deletion isn't listed, the latest comes first, and a branch come
     expect refusal_to_undo(ids.diet)
       == "409 missing_parent: its parent has been deleted, so undo that first"
 
-    expect undo(ids.cats).status() == 200
-    diet = undo(ids.diet)
+    expect undo_listed(ids.cats).status() == 200
+    diet = undo_listed(ids.diet)
     expect diet.text_at("parent") == ids.cats and diet.json_at("locators") == `["10-12","20"]`
     expect diet.json_at("see") == `["dogs"]`
   })
@@ -132,7 +133,7 @@ test "the list keeps the path that a heading had, and an undo follows its rename
     remove_diet(ids)
     renamed = save_with(copy_of(ids.cats), "term", `"felines"`)
     expect paths_in(get("/deleted")) == ["cats/diet", "cats/diet/fish"]
-    expect undo(ids.diet).json_at("path") == `["felines","diet"]`
+    expect undo_listed(ids.diet).json_at("path") == `["felines","diet"]`
     expect copy_of(ids.cats).body == renamed.body
   })
 }
@@ -146,7 +147,7 @@ test "a heading can't come back while another has its term" {
     expect refusal_to_undo(ids.dogs) == "409 term_taken: another heading has this term"
 
     expect save_with(successor, "term", `"hounds"`).status() == 200
-    expect undo(ids.dogs).status() == 200
+    expect undo_listed(ids.dogs).status() == 200
     expect paths_in(get("/headings")) == ["cats", "cats/diet", "cats/diet/fish", "dogs", "hounds"]
     expect copy_of(ids.dogs).json_at("locators") == `["2"]`
     expect copy_of(successor.text_at("id")).json_at("locators") == `["7"]`
@@ -161,7 +162,7 @@ test "a heading can't come back on a fourth level" {
     expect refusal_to_undo(ids.diet).starts_with("409 bad_nesting")
 
     expect refile(copy_of(ids.cats), ids.dogs).status() == 200
-    expect undo(ids.diet).json_at("path") == `["dogs","cats","diet"]`
+    expect undo_listed(ids.diet).json_at("path") == `["dogs","cats","diet"]`
   })
 }
 
@@ -174,7 +175,7 @@ test "a deleted heading is outside the quotas, and can't come back over one" {
       == "409 conflict: the index's locators can cover at most 1,000,000 pages in all"
 
     remove_heading(cats)
-    expect undo(ids[0]).status() == 200
+    expect undo_listed(ids[0]).status() == 200
   })
 }
 
@@ -191,11 +192,11 @@ test "a heading comes back moved once by each revision that it missed, and by no
     move_pages(4, page_map(current_layout(), "4:4 5:5 13:7-8 14:9 15:18"))
     add_revision(5, shifted(current_layout(), 50))  // And this one is still waiting.
 
-    back = undo(diet)
+    back = undo_listed(diet)
     expect back.json_at("locators") == `["7-9","18"]` and back.int_at("layout") == current_layout()
     expect post_apply(4).status() == 200
     remove_heading(diet)
-    expect undo(diet).json_at("locators") == `["7-9","18"]`
+    expect undo_listed(diet).json_at("locators") == `["7-9","18"]`
   })
 }
 
@@ -217,12 +218,12 @@ test "an undo names the pages that a revision lacked, and goes on without them i
 
     lost = `[{"revision":1,"pages":["12"]}]`
     for query in ["", "drop_lost=false"] {
-      refused = undo(ids.diet, query: query)
+      refused = undo_listed(ids.diet, query: query)
       expect refusal(refused) == "409 unmapped_pages" and refused.json_at("lost") == lost
     }
 
     for value in ["yes", "", "1", "0", "on", "TRUE"] {
-      expect undo(ids.diet, query: "drop_lost={value}").status() == 400
+      expect undo_listed(ids.diet, query: "drop_lost={value}").status() == 400
     }
 
     expect paths_in(get("/deleted")) == ["cats/diet", "cats/diet/fish"]
@@ -232,7 +233,7 @@ test "an undo names the pages that a revision lacked, and goes on without them i
     expect back.json_at("heading.see") == `["dogs"]`
     expect put_heading(ids.diet, back.json_at("heading")).status() == 200
 
-    fish = undo(ids.fish, query: "drop_lost=false")
+    fish = undo_listed(ids.fish, query: "drop_lost=false")
     expect fish.status() == 200 and fish.json_at("locators") == `["21"]`
   })
 }
@@ -245,7 +246,7 @@ test "lost pages are numbered as they were before each revision, and may be all 
     move_pages(2, page_map(current_layout(), "1:1 2:2 20:5 22:7"))
 
     lost = `[{"revision":1,"pages":["11"]},{"revision":2,"pages":["21","30"]}]`
-    refused = undo(ids.diet)
+    refused = undo_listed(ids.diet)
     expect refusal(refused) == "409 unmapped_pages" and refused.json_at("lost") == lost
     expect refusal(undo_dropping(ids.fish)) == "409 missing_parent"
 
@@ -279,7 +280,7 @@ test "an undo that drops its lost pages still needs its term to be free" {
     move_pages(1, page_map(0, "2:3"))
     body = json.object().put("layout", current_layout()).put("term", "dogs")
     successor = person("ann").post("/headings", body.finish())
-    expect refusal(undo(dogs)) == "409 unmapped_pages"
+    expect refusal(undo_listed(dogs)) == "409 unmapped_pages"
     refused = undo_dropping(dogs)
     expect refusal(refused) == "409 term_taken" and not refused.body.contains("lost")
 
@@ -308,7 +309,7 @@ test "the 101st deletion drops the oldest" {
     ids = List.filled_by(101, at => add_heading("h{at + 1}"))
     for id in ids { remove_heading(id) }
     expect paths_in(get("/deleted")) == List.filled_by(100, at => "h{101 - at}")
-    expect undo(ids[0]).status() == 404 and undo(ids[1]).status() == 200
+    expect undo_listed(ids[0]).status() == 404 and undo_listed(ids[1]).status() == 200
     expect paths_in(get("/deleted")).size == 99
 
     // It's the order of the deletions that counts, and an undo makes room for one more.
