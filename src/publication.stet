@@ -10,7 +10,7 @@ import ./pages { Locator }
 import ./paths { Name }
 import ./quotas
 import ./references { Faults, Reference }
-import ./state { database, Edition, Entry, Heading, Line, State }
+import ./state { database, Edition, Heading, Line, State }
 import ./terms { Term }
 
 pub fn add_routes(edit router: http.Router<Text>) {
@@ -27,18 +27,18 @@ pub fn add_routes(edit router: http.Router<Text>) {
 // the editor named a draft, and the index isn't that.
 fn publish(edit state: State, draft: Text?, editor: Str, now: Moment) -> Faults {
   claim succeeds
-    == (draft is none or draft == drafts.name_of((old state).layout, entries_of(old state)))
-  claim if succeeds { result == references.faults(entries_of(old state)) }
+    == (draft is none or draft == drafts.name_of((old state).layout, listings_of(old state)))
+  claim if succeeds { result == references.faults(listings_of(old state)) }
   claim if succeeds {
-    result.is_empty() == references.is_sound(entries_of(old state))
+    result.is_empty() == references.is_sound(listings_of(old state))
   }
 
   claim if fails or not result.is_empty() { identical(state, old state) }
   claim if succeeds and result.is_empty() {
     state.editions.row(state.last_edition) is some(edition)
-      and outlines.listings_in(edition.entries) == entries_of(old state)
+      and outlines.listings_in(edition.lines) == listings_of(old state)
       and edition.layout == (old state).layout
-      and references.is_sound(outlines.listings_in(edition.entries))
+      and references.is_sound(outlines.listings_in(edition.lines))
       and edition.published_by == editor
       and edition.published_at == now
       and state.last_edition == (old state).last_edition + 1
@@ -47,13 +47,13 @@ fn publish(edit state: State, draft: Text?, editor: Str, now: Moment) -> Faults 
   // What's saved is the draft that was named.
   claim if succeeds and result.is_empty() and draft is some(named) {
     state.editions.row(state.last_edition) is some(edition)
-      and named == drafts.name_of(edition.layout, outlines.listings_in(edition.entries))
+      and named == drafts.name_of(edition.layout, outlines.listings_in(edition.lines))
   }
 
   // The headings, the revisions and the layout stay as they were.
   claim state.differs_only_in_editions(old state)
 
-  listings = entries_of(state)
+  listings = listings_of(state)
   if draft is some(named) and named != drafts.name_of(state.layout, listings) {
     fail error.conflict("this isn't a draft of the index as it stands", code: "outdated_draft")
   }
@@ -61,19 +61,19 @@ fn publish(edit state: State, draft: Text?, editor: Str, now: Moment) -> Faults 
   faults = references.faults(listings)
   if not faults.is_empty() { return faults }
 
-  entries = outlines.lines_of(listings)
+  lines = outlines.lines_of(listings)
   state.editions.remove(state.last_edition)
   state.last_edition += 1
-  edition = Edition { layout: state.layout, published_by: editor, published_at: now, entries }
+  edition = Edition { layout: state.layout, published_by: editor, published_at: now, lines }
   state.editions.insert(state.last_edition, edition)
   faults
 }
 
 // What every heading says, in reading order.
-fn entries_of(state: State) -> List<Listing> {
-  claim every entry: Listing {
-    result.has(entry) == any id: Text {
-      state.headings.row(id) is some(heading) and is_listing_of(state, heading, entry)
+fn listings_of(state: State) -> List<Listing> {
+  claim every listing: Listing {
+    result.has(listing) == any id: Text {
+      state.headings.row(id) is some(heading) and is_listing_of(state, heading, listing)
     }
   }
 
@@ -81,25 +81,25 @@ fn entries_of(state: State) -> List<Listing> {
 
   headings = state.headings.all().values()
   spec all = headings
-  var entries = List<Listing>()
+  var listings = List<Listing>()
   for at, heading in take headings {
-    invariant entries.size == at
-    invariant every done in 0..at { is_listing_of(state, all[done], entries[done]) }
+    invariant listings.size == at
+    invariant every done in 0..at { is_listing_of(state, all[done], listings[done]) }
 
-    entries.push(listing(state, heading))
+    listings.push(listing_of(state, heading))
   }
 
-  entries.sort_by(entry => paths.sort_key(entry.path))
-  entries
+  listings.sort_by(listing => paths.sort_key(listing.path))
+  listings
 }
 
-spec fn is_listing_of(state: State, heading: Heading, entry: Listing) -> Bool {
-  nesting.is_path_of(state, heading, entry.path)
-    and entry.locators == heading.entry.locators
-    and entry.see == heading.entry.see
+spec fn is_listing_of(state: State, heading: Heading, listing: Listing) -> Bool {
+  nesting.is_path_of(state, heading, listing.path)
+    and listing.locators == heading.entry.locators
+    and listing.see == heading.entry.see
 }
 
-fn listing(state: State, take heading: Heading) -> Listing {
+fn listing_of(state: State, take heading: Heading) -> Listing {
   claim is_listing_of(state, old heading, result)
 
   path = nesting.path_of(state, heading)
@@ -122,7 +122,7 @@ data FaultsView is Json { draft: Text, missing: List<ReferenceView>, circular: L
 // Indexers can't publish, but they're the ones who mend the faults.
 fn list_faults(_: SignedIn<Text>, request: Request) -> FaultsView {
   database.read(request, state => {
-    listings = entries_of(state)
+    listings = listings_of(state)
     Faults { missing, circular } = references.faults(listings)
     draft = drafts.name_of(state.layout, listings)
     FaultsView { draft, missing: view_references(missing), circular: view_references(circular) }
@@ -161,25 +161,25 @@ fn create(editor: Staff<Text>, request: Request, checked: Checked) -> Response {
   })
 }
 
-data EntryView is Json {
+data PublishedHeading is Json {
   term: Term,
   locators: List<Locator>,
   see: List<Name>,
-  subheadings: List<EntryView>,
+  subheadings: List<PublishedHeading>,
 }
 
 // A heading has under it all the lines that follow, up to the next at its own level.
-fn view_entries(lines: [Line]) -> List<EntryView> {
-  var views = List<EntryView>(), rest = lines
+fn view_lines(lines: [Line]) -> List<PublishedHeading> {
+  var views = List<PublishedHeading>(), rest = lines
   while rest.first() is some(Line { level, entry }) {
     below = rest[1..]
     end = below.find_where(it => it.level <= level) else below.size
-    views.push(EntryView {
+    views.push(PublishedHeading {
       term: entry.term,
       locators: entry.locators,
       see: entry.see.map(paths.name_of),
       // allow(may-not-terminate): each call goes down a level, and there are only three
-      subheadings: view_entries(below[..end]),
+      subheadings: view_lines(below[..end]),
     })
 
     rest = below[end..]
@@ -194,12 +194,12 @@ data EditionView is Json {
   last_applied: Int,
   published_by: Text,
   published_at: Moment,
-  headings: List<EntryView>,
+  headings: List<PublishedHeading>,
 }
 
 fn show(_: SignedIn<Text>, request: Request) -> Response {
   database.read(request, state => {
-    Edition { layout, published_by, published_at, entries } =
+    Edition { layout, published_by, published_at, lines } =
       error.found(state.editions.get(state.last_edition))
     edition = EditionView {
       edition: state.last_edition,
@@ -207,7 +207,7 @@ fn show(_: SignedIn<Text>, request: Request) -> Response {
       last_applied: layout.revision,
       published_by,
       published_at,
-      headings: view_entries(entries),
+      headings: view_lines(lines),
     }
 
     http.json(200, json.encode_deep(edition) catch _ { panic("there are just three levels") })

@@ -6,12 +6,12 @@ fn path(name: Str) -> TermPath { name.split('/').map(term => terms.Term(term)) }
 
 // Reads an index such as "a>b>c b", in which a refers to b and to c, and lists its faults that way.
 fn faults_in(index: Str) -> (Text, Text) {
-  entries = index.words().map(word => {
+  listings = index.words().map(word => {
     names = word.split('>').list()
     Listing { path: path(names[0]), locators: [], see: names[1..].map(name => path(name)) }
   })
 
-  found = faults(entries)
+  found = faults(listings)
   (shown(found.missing), shown(found.circular))
 }
 
@@ -55,7 +55,7 @@ fn leads_to(references: [(Int, Int)], from: Int, to: Int) -> Bool {
 test "a reference is called circular just if it can lead back" (drawn: List<(Name, Name)>) {
   references =
     drawn.map(((heading, see)) => (Int(heading), Int(see))).sorted_by(((heading, _)) => heading)
-  entries = List.filled_by(7, name => Listing {
+  listings = List.filled_by(7, name => Listing {
     path: path("{name}"),
     locators: [],
     see: references.filter(((heading, _)) => heading == name).map(((_, see)) => path("{see}")),
@@ -64,7 +64,7 @@ test "a reference is called circular just if it can lead back" (drawn: List<(Nam
   expected = references
     .filter(((heading, see)) => leads_to(references, see, heading))
     .map(((heading, see)) => Reference { heading: path("{heading}"), see: path("{see}") })
-  expect faults(entries) == Faults { missing: [], circular: expected }
+  expect faults(listings) == Faults { missing: [], circular: expected }
 }
 
 // With a few references from each heading, there are chains, and circles of many sizes.
@@ -73,10 +73,10 @@ test "in a larger index with missing targets, just the faults are named" (seed: 
   rng.shuffle(edit names)
   headings = names[..32]
 
-  var entries = List<Listing>(), references = List<(Int, Int)>()
+  var listings = List<Listing>(), references = List<(Int, Int)>()
   for heading in headings {
     targets = List.filled_by(rng.below(4), _ => rng.below(36))
-    entries.push(Listing {
+    listings.push(Listing {
       path: path("{heading}"),
       locators: [],
       see: targets.map(see => path("{see}")),
@@ -92,5 +92,5 @@ test "in a larger index with missing targets, just the faults are named" (seed: 
     if leads_to(references, see, heading) { expected.circular.push(named) }
   }
 
-  expect faults(entries) == expected
+  expect faults(listings) == expected
 }

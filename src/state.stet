@@ -102,7 +102,10 @@ pub Layout is store.Row {
 pub data Revision { from_layout: Int, map: PageMap, is_applied: Bool = false }
 
 // The index as it was published. Later edits and moves don't touch it.
-pub data Edition { layout: Layout, published_by: Text, published_at: Moment, entries: List<Line> }
+pub data Edition { layout: Layout, published_by: Text, published_at: Moment, lines: List<Line> }
+
+// Earlier builds saved the lines under this name.
+pub Edition is store.Row { lines as "entries" }
 
 pub type State {
   // by id
@@ -219,7 +222,7 @@ pub State is saved_state.Stored {
 
     editions_are_sound = editions.all_changes(before.editions, (_, _, new_edition) => {
       edition = new_edition else return true
-      references.faults(outlines.listings_in(edition.entries)).is_empty()
+      references.faults(outlines.listings_in(edition.lines)).is_empty()
     })
 
     kept_sound = tx.keeps_rule("an edition has no faulty references", editions_are_sound)

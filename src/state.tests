@@ -98,7 +98,7 @@ test "a revision, old or new, can't be marked applied unless the layout moves to
 }
 
 fn add_edition(edit state: State, see: List<TermPath>) {
-  entries: List<Line> = [
+  lines: List<Line> = [
     Line { level: 1, entry: Entry { term: "cats", locators: [], see: [] } },
     Line { level: 2, entry: Entry { term: "diet", locators: [], see } },
   ]
@@ -106,7 +106,7 @@ fn add_edition(edit state: State, see: List<TermPath>) {
     layout: state.layout,
     published_by: "eve",
     published_at: Moment.epoch(),
-    entries,
+    lines,
   })
 }
 
