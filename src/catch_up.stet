@@ -5,7 +5,7 @@ import ./pages { Locator, Page }
 import ./state { State }
 
 // The pages of a deleted heading that a revision had no row for, as they were numbered before it.
-pub data Loss is Json { revision: Int, pages: List<Locator> }
+pub data Loss is Json { revision: Int, pages: List<Locator> } where not pages.is_empty()
 
 pub data CaughtUp { locators: List<Locator>, lost: List<Loss> }
 

@@ -3,7 +3,7 @@ import json { Json }
 import server/http { Request, Response, SignedIn }
 import server/verbs { Verbs }
 import ./catch_up { Loss }
-import ./edits { Undone }
+import ./edits { Undone, WouldLosePages }
 import ./headings { HeadingView }
 import ./paths { TermPath }
 import ./quotas
@@ -38,7 +38,6 @@ type TrueOrFalse = Text where it == "true" or it == "false", "must be true or fa
 data Undoing is http.Query { version: Int, drop_lost: TrueOrFalse = "false" }
 
 data HeadingAndLost is Json { heading: HeadingView, lost: List<Loss> }
-data LostPages is Json { error: Text = "unmapped_pages", message: Text, lost: List<Loss> }
 
 fn undo(caller: SignedIn<Text>, request: Request, id: Str, asked: Undoing) -> Response {
   claim before edits.undo(_, undone_id, version, may_drop) {
@@ -47,8 +46,16 @@ fn undo(caller: SignedIn<Text>, request: Request, id: Str, asked: Undoing) -> Re
 
   drop_lost = asked.drop_lost == "true"
   database.write(request, caller, (state, _) => {
-    Undone { heading, lost } = edits.undo(edit state, id, asked.version, drop_lost)
-    back = headings.view(state, id, heading else return refusal_for(lost))
+    Undone { heading, lost } = edits.undo(
+      edit state,
+      id,
+      asked.version,
+      drop_lost,
+    ) catch WouldLosePages(refused) {
+      return refusal_for(refused)
+    }
+
+    back = headings.view(state, id, heading)
     if drop_lost {
       return http.json_of(200, HeadingAndLost { heading: back, lost })
     }
@@ -57,8 +64,11 @@ fn undo(caller: SignedIn<Text>, request: Request, id: Str, asked: Undoing) -> Re
   })
 }
 
-fn refusal_for(take lost: List<Loss>) -> Response {
-  (number, page) = (lost[0].revision, lost[0].pages[0].first)
+data Refusal is Json { error: Text = "unmapped_pages", message: Text, lost: List<Loss> }
+
+fn refusal_for(take refused: WouldLosePages) -> Response {
+  // The message names the first lost page. Neither list can be empty, as their types say.
+  (number, page) = (refused.lost[0].revision, refused.lost[0].pages[0].first)
   message = "revision {number} was applied since the deletion, and has no row for its page {page}"
-  http.json(409, json.encode(LostPages { message, lost }))
+  http.json(409, json.encode(Refusal { message, lost: take refused.lost }))
 }

@@ -6,7 +6,7 @@ import ./deletions
 import ./layouts
 import ./nesting
 import ./stamps
-import ./state { Entry, Heading, State, term_key }
+import ./state { Deletion, Entry, Heading, State, term_key }
 import ./terms { Term }
 
 pub fn add(edit state: State, id: Str, layout: Int, parent: Text?, entry: Entry) -> Heading {
@@ -92,61 +92,30 @@ pub fn remove(edit state: State, id: Str, version: Int, deleted_by: Str) {
   state.remove_heading(id)
 }
 
-// There's no heading if the undo was refused for the pages that it would have lost.
-pub data Undone { heading: Heading?, lost: List<Loss> }
+pub data Undone { heading: Heading, lost: List<Loss> }
+
+// Refuses an undo that would lose these pages, and wasn't asked to drop them.
+pub data WouldLosePages { lost: List<Loss> } where not lost.is_empty()
 
 // Puts back the heading that was deleted at this version. It gets a new one, so that a copy from
 // before the deletion can't be saved, and a late repeat of the deletion or the undo is refused.
 pub fn undo(edit state: State, id: Str, version: Int, drop_lost: Bool) -> Undone {
-  claim if succeeds { (old state).deleted.row(id)?.heading.version == version }
-  claim if nesting.is_sound(old state) {
-    (succeeds and result.heading is not none)
-      == ((old state).deleted.row(id) is some(listed)
-        and listed.heading.version == version
-        and (drop_lost
-          or catch_up.can_be_moved_since(
-            old state,
-            listed.last_applied,
-            listed.heading.entry.locators,
-          ))
-        and nesting.has_room(old state, id, listed.heading.parent)
-        and is_free(old state, id, listed.heading.parent, listed.heading.entry.term))
-  }
+  claim if nesting.is_sound(old state) { succeeds == can_undo(old state, id, version, drop_lost) }
+  claim if succeeds { is_brought_back(old state, id, version, result.heading) }
 
   // It drops no page unless it's asked to, and names every one that it drops or is refused for.
   claim if succeeds {
-    (result.heading is not none) == (drop_lost or result.lost.is_empty())
+    (drop_lost or result.lost.is_empty()) and names_lost_pages(old state, id, version, result.lost)
   }
 
-  claim if succeeds {
-    (old state).deleted.row(id) is some(listed)
-      and catch_up.names_lost(
-        old state,
-        listed.last_applied,
-        (old state).layout.revision,
-        listed.heading.entry.locators,
-        result.lost,
-      )
-  }
-
-  claim if succeeds and result.heading is some(back) {
-    (old state).deleted.row(id) is some(listed)
-      and back.parent == listed.heading.parent
-      and back.entry.term == listed.heading.entry.term
-      and back.entry.see == listed.heading.entry.see
-      and back.version > listed.heading.version
-      and catch_up.is_moved_since(
-        old state,
-        listed.last_applied,
-        listed.heading.entry.locators,
-        back.entry.locators,
-      )
+  claim if fails WouldLosePages { lost } {
+    not drop_lost and names_lost_pages(old state, id, version, lost)
   }
 
   // It replaces no heading, and a second undo finds nothing to bring back.
-  claim if succeeds and result.heading is some(back) {
+  claim if succeeds {
     (old state).headings.row(id) is none
-      and state.headings.row(id) == back
+      and state.headings.row(id) == result.heading
       and state.deleted.row(id) is none
   } else {
     identical(state, old state)
@@ -163,7 +132,7 @@ pub fn undo(edit state: State, id: Str, version: Int, drop_lost: Bool) -> Undone
 
   Heading { entry, parent, .. } = deletion.heading
   CaughtUp { locators, lost } = catch_up.moved_since(state, deletion.last_applied, entry.locators)
-  if not lost.is_empty() and not drop_lost { return Undone { heading: none, lost } }
+  if not lost.is_empty() and not drop_lost { fail WouldLosePages { lost } }
 
   // `check_place` would refuse this too, but in words about a field that an undo doesn't have.
   if parent is some(parent_id) and not state.headings.has(parent_id) {
@@ -176,6 +145,34 @@ pub fn undo(edit state: State, id: Str, version: Int, drop_lost: Bool) -> Undone
   state.remove_deletion(id)
   state.insert_heading(id, heading)
   Undone { heading, lost }
+}
+
+spec fn can_undo(state: State, id: Str, version: Int, drop_lost: Bool) -> Bool {
+  Deletion { heading, last_applied, .. } = state.deleted.row(id) else return false
+  heading.version == version
+    and (drop_lost or catch_up.can_be_moved_since(state, last_applied, heading.entry.locators))
+    and nesting.has_room(state, id, heading.parent)
+    and is_free(state, id, heading.parent, heading.entry.term)
+}
+
+// `back` is the heading that was deleted at this version, with a higher one and its pages moved.
+spec fn is_brought_back(state: State, id: Str, version: Int, back: Heading) -> Bool {
+  Deletion { heading, last_applied, .. } = state.deleted.row(id) else return false
+  heading.version == version
+    and back.version > version
+    and back.parent == heading.parent
+    and back.entry.term == heading.entry.term
+    and back.entry.see == heading.entry.see
+    and catch_up.is_moved_since(state, last_applied, heading.entry.locators, back.entry.locators)
+}
+
+// `lost` is just what the heading that was deleted at this version has lost since.
+spec fn names_lost_pages(state: State, id: Str, version: Int, lost: [Loss]) -> Bool {
+  Deletion { heading, last_applied, .. } = state.deleted.row(id) else return false
+  heading.version == version
+    and catch_up.names_lost(
+      state, last_applied, state.layout.revision, heading.entry.locators, lost,
+    )
 }
 
 // No heading but the one with this id has the term under this parent.

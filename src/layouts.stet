@@ -12,7 +12,10 @@ import ./terms { Term }
 // A heading that cites pages which a revision has no row for.
 pub data Stranded is Json { id: Text, term: Term, path: TermPath, pages: List<Locator> }
 
-pub type Outcome = applied | already_applied | stranded(List<Stranded>)
+// Refuses a revision that lacks some of these headings' pages.
+pub data WouldStrand { headings: List<Stranded> }
+
+pub type Outcome = applied | already_applied
 
 // Moves every heading to the revision's layout, or else changes nothing.
 pub fn apply(edit state: State, number: Int) -> Outcome {
@@ -22,9 +25,7 @@ pub fn apply(edit state: State, number: Int) -> Outcome {
   }
 
   claim if fails or result is not :applied { identical(state, old state) }
-  claim if succeeds and result is not :stranded(_) {
-    state.revisions.row(number)?.is_applied == true
-  }
+  claim if succeeds { state.revisions.row(number)?.is_applied == true }
 
   claim if succeeds and result is :applied {
     (old state).revisions.row(number) is some(revision)
@@ -34,7 +35,7 @@ pub fn apply(edit state: State, number: Int) -> Outcome {
       and all_are_moved(revision.map, old state, state)
   }
 
-  claim if succeeds and result is :stranded(headings) {
+  claim if fails WouldStrand { headings } {
     (old state).revisions.row(number) is some(revision)
       and names_stranded(revision.map, old state, headings)
   }
@@ -49,7 +50,11 @@ pub fn apply(edit state: State, number: Int) -> Outcome {
   claim if (old state).revisions.row(number) is some(revision)
       and not revision.is_applied
       and revision.from_layout == (old state).layout.stamp {
-    succeeds and (result is :applied) == covers_index(revision.map, old state)
+    if covers_index(revision.map, old state) {
+      succeeds and result is :applied
+    } else {
+      fails WouldStrand(_)
+    }
   }
 
   revision = error.found(state.revisions.get(number))
@@ -60,7 +65,7 @@ pub fn apply(edit state: State, number: Int) -> Outcome {
   }
 
   stranded = stranded_by(state, revision.map)
-  if not stranded.is_empty() { return :stranded(stranded) }
+  if not stranded.is_empty() { fail WouldStrand { headings: stranded } }
 
   move_headings(edit state, revision.map)
   state.revisions.put(number, Revision { ..revision, is_applied: true })

@@ -23,18 +23,20 @@ pub fn add_routes(edit router: http.Router<Text>) {
   })
 }
 
-// Replaces the last edition with the index as it stands, unless it returns some faults. It fails if
-// the editor named a draft, and the index isn't that.
-fn publish(edit state: State, draft: Text?, editor: Str, now: Moment) -> Faults {
-  claim succeeds
-    == (draft is none or draft == drafts.name_of((old state).layout, listings_of(old state)))
-  claim if succeeds { result == references.faults(listings_of(old state)) }
-  claim if succeeds {
-    result.is_empty() == references.is_sound(listings_of(old state))
+// Replaces the last edition with the index as it stands. It's refused if the editor named another
+// draft, or else with the `Faults` of an index that has any.
+fn publish(edit state: State, draft: Text?, editor: Str, now: Moment) {
+  claim if draft is some(named)
+      and named != drafts.name_of((old state).layout, listings_of(old state)) {
+    fails error.Error(_)
+  } else if references.is_sound(listings_of(old state)) {
+    succeeds
+  } else {
+    fails Faults(found) and found == references.faults(listings_of(old state))
   }
 
-  claim if fails or not result.is_empty() { identical(state, old state) }
-  claim if succeeds and result.is_empty() {
+  claim if fails { identical(state, old state) }
+  claim if succeeds {
     state.editions.row(state.last_edition) is some(edition)
       and outlines.listings_in(edition.lines) == listings_of(old state)
       and edition.layout == (old state).layout
@@ -45,7 +47,7 @@ fn publish(edit state: State, draft: Text?, editor: Str, now: Moment) -> Faults 
   }
 
   // What's saved is the draft that was named.
-  claim if succeeds and result.is_empty() and draft is some(named) {
+  claim if succeeds and draft is some(named) {
     state.editions.row(state.last_edition) is some(edition)
       and named == drafts.name_of(edition.layout, outlines.listings_in(edition.lines))
   }
@@ -59,14 +61,13 @@ fn publish(edit state: State, draft: Text?, editor: Str, now: Moment) -> Faults 
   }
 
   faults = references.faults(listings)
-  if not faults.is_empty() { return faults }
+  if not faults.is_empty() { fail faults }
 
   lines = outlines.lines_of(listings)
   state.editions.remove(state.last_edition)
   state.last_edition += 1
   edition = Edition { layout: state.layout, published_by: editor, published_at: now, lines }
   state.editions.insert(state.last_edition, edition)
-  faults
 }
 
 // What every heading says, in reading order.
@@ -131,13 +132,6 @@ fn list_faults(_: SignedIn<Text>, request: Request) -> FaultsView {
 
 data Published is Json { edition: Int, layout: Int }
 
-data Refused is Json {
-  error: Text = "faulty_references",
-  message: Text = "these see-references lead to a missing heading or around in a circle",
-  missing: List<ReferenceView>,
-  circular: List<ReferenceView>,
-}
-
 data Checked { draft: Text? = none }
 
 // So `?draft=`, as from a script whose variable wasn't set, is refused like any other wrong draft.
@@ -147,18 +141,24 @@ fn create(editor: Staff<Text>, request: Request, checked: Checked) -> Response {
   claim before publish(_, draft, _, _) { draft == checked.draft }
 
   database.write(request, editor, (state, tx) => {
-    faults = publish(edit state, checked.draft, tx.user_id, tx.now)
-    if not faults.is_empty() {
-      refused = Refused {
-        missing: view_references(faults.missing),
-        circular: view_references(faults.circular),
-      }
-
-      return http.json(409, json.encode(refused))
+    publish(edit state, checked.draft, tx.user_id, tx.now) catch Faults(faults) {
+      return refusal_for(faults)
     }
 
     http.json_of(201, Published { edition: state.last_edition, layout: state.layout.stamp })
   })
+}
+
+data Refusal is Json {
+  error: Text = "faulty_references",
+  message: Text = "these see-references lead to a missing heading or around in a circle",
+  missing: List<ReferenceView>,
+  circular: List<ReferenceView>,
+}
+
+fn refusal_for(faults: Faults) -> Response {
+  (missing, circular) = (view_references(faults.missing), view_references(faults.circular))
+  http.json(409, json.encode(Refusal { missing, circular }))
 }
 
 data PublishedHeading is Json {

@@ -3,7 +3,7 @@ import error
 import json { Json }
 import server/http { Request, Response, SignedIn, Staff }
 import server/verbs { Verbs }
-import ./layouts { Stranded }
+import ./layouts { Stranded, WouldStrand }
 import ./page_maps { PageMap }
 import ./pages { Locator, Page }
 import ./quotas
@@ -113,23 +113,26 @@ fn upload(editor: Staff<Text>, request: Request, number: Int, sent: PageTable) -
 }
 
 data Applied is Json { revision: Int, layout: Int, already_applied: Bool }
-data UnmappedPages is Json { error: Text, message: Text, headings: List<Stranded> }
 
 fn apply(editor: Staff<Text>, request: Request, number: Int) -> Response {
   claim before layouts.apply(_, applied) { applied == number }
 
   database.write(request, editor, (state, _) => {
-    outcome = layouts.apply(edit state, number)
-    if outcome is :stranded(headings) {
-      message = "these headings cite pages that the revision has no row for"
-      return http.json(409, json.encode(UnmappedPages {
-        error: "unmapped_pages",
-        message,
-        headings,
-      }))
+    outcome = layouts.apply(edit state, number) catch WouldStrand(refused) {
+      return refusal_for(refused)
     }
 
     already_applied = outcome is :already_applied
     http.json_of(200, Applied { revision: number, layout: state.layout.stamp, already_applied })
   })
+}
+
+data Refusal is Json {
+  error: Text = "unmapped_pages",
+  message: Text = "these headings cite pages that the revision has no row for",
+  headings: List<Stranded>,
+}
+
+fn refusal_for(take refused: WouldStrand) -> Response {
+  http.json(409, json.encode(Refusal { headings: take refused.headings }))
 }
