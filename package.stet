@@ -6,7 +6,7 @@ limits src/main.stet
   may read $BACKUP_SENT
   // `including` lets an operator link a subfolder to another disk, which they name in MORE_DATA.
   may edit ($DATA or data) including $MORE_DATA
-  // One of State.rules is only proved, so nothing would check a change that skipped its proof.
+  // Some of State.rules are only proved, so nothing would check a change that skipped its proof.
   nobody may use saved_state.Tx.skip_proof
   // So a route can't go around the tests of version and layout in src/edits.
   only src/edits may use src/state.State.insert_heading, src/state.State.remove_heading
