@@ -1,12 +1,13 @@
 // Runs the built server with the longest paths that the quotas allow. One main heading has one
 // subheading, and all the rest stand under that, in one circle of references.
-import exec
 import json { Json }
 import tasks
 import web
-import ./driver { call, scattered, start, term, timed }
+import ./driver { call, start, term, timed }
+import ./full_index { pieces_of, range_of }
 
 const leaf_count = 49_998
+const range_size = 19  // That leaves room in the quota for the two headings that cite every page.
 
 data Heading is Json {
   id: Text? = none,
@@ -18,23 +19,18 @@ data Heading is Json {
   see: List<List<Text>> = [],
 }
 
-data Reference is Json { heading: List<Text>, see: List<Text> }
-data Faults is Json { circular: List<Reference> }
-data Checked is Json { draft: Text }
 data Listed is Json { id: Text, path: List<Text> }
 data Batch is Json { headings: List<Listed>, next: Text? }
-data Entry is Json { term: Text, locators: List<Text>, subheadings: List<Entry> }
-data Edition is Json { headings: List<Entry> }
+data Published is Json { term: Text, locators: List<Text>, subheadings: List<Published> }
+data Edition is Json { headings: List<Published> }
 
 fn path(number: Int) -> List<Text> { [term(0), term(0), term(number)] }
-
-fn first_page(number: Int) -> Int { 10_001 + number % 500 * 20 }
 
 fn leaf(parent: Text?, number: Int) -> Heading {
   Heading {
     parent: some(parent),
     term: term(number),
-    locators: ["{first_page(number)}-{first_page(number) + 18}"],
+    locators: [range_of(number, range_size)],
     see: [path((number + 1) % leaf_count)],
   }
 }
@@ -74,10 +70,9 @@ fn check_edition(api: web.Client) {
   [top] = edition.headings else panic("there isn't one main heading")
   [middle] = top.subheadings else panic("there isn't one heading under that")
   if middle.subheadings.size != leaf_count { panic("some headings are lost") }
-  for number, entry in middle.subheadings {
-    pages = List.filled_by(19, at => scattered(first_page(number) + at)).sorted()
-    locators = pages.map(page => "{page}")
-    if entry != (Entry { term: term(number), locators, subheadings: [] }) {
+  for number, published in middle.subheadings {
+    locators = pieces_of(number, range_size)
+    if published != (Published { term: term(number), locators, subheadings: [] }) {
       panic("heading {number} is wrong")
     }
   }
@@ -111,39 +106,13 @@ fn main() {
     _ = call<Heading>(api, "POST", "/deleted/{first}/undo?version=1", 200)
   })
 
-  timed("refuse the circle", () => {
-    listed = call<Faults>(api, "GET", "/faults", 200)
-    refused = call<Faults>(api, "POST", "/publication", 409)
-    if refused.circular.size != leaf_count or listed != refused {
-      panic("the circle isn't named in full")
-    }
-  })
-
+  full_index.refuse_circle<List<Text>>(api, leaf_count)
   _ = save(api, Heading { ..last, see: [] })
 
-  timed("refuse an empty page map", () => {
-    _ = call<json.Tree>(api, "PUT", "/page-maps/1", 201, `{"from_layout":0,"pages":[]}`)
-    _ = call<json.Tree>(api, "POST", "/page-maps/1/apply", 409)
-  })
-
-  timed("move the pages", () => {
-    _ = call<json.Tree>(api, "PUT", "/page-maps/2", 201, driver.scattering_map())
-    _ = call<json.Tree>(api, "POST", "/page-maps/2/apply", 200)
-  })
-
-  timed("publish", () => { _ = call<json.Tree>(api, "POST", "/publication", 201) })
-  draft = call<Checked>(api, "GET", "/faults", 200).draft
-
-  timed("restart after a kill", () => {
-    _ = exec.stop(server, :kill, 0s)
-    server = start()
-  })
-
-  timed("publish a draft", () => {
-    _ = call<json.Tree>(api, "POST", "/publication?draft={draft}", 201)
-  })
+  full_index.move_pages(api)
+  full_index.publish_around_restart(api, edit server)
 
   timed("list them", () => check_list(api))
   timed("read the edition", () => check_edition(api))
-  if exec.stop(server, :term, 30s) is not :exited(0) { panic("the server didn't stop cleanly") }
+  driver.stop(server)
 }

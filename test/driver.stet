@@ -22,13 +22,19 @@ pub fn start() -> exec.Child {
   server
 }
 
-pub fn call<T: Json + Owned>(
-  api: web.Client,
-  method: Str,
-  path: Url,
-  status: Int,
-  body: Str = "",
-) -> T {
+pub fn kill_and_restart(edit server: exec.Child) {
+  timed("restart after a kill", () => {
+    _ = exec.stop(server, :kill, 0s)
+    server = start()
+  })
+}
+
+pub fn stop(take server: exec.Child) {
+  if exec.stop(server, :term, 30s) is not :exited(0) { panic("the server didn't stop cleanly") }
+}
+
+// Panics unless the response has this status.
+fn send(api: web.Client, method: Str, path: Url, status: Int, body: Str = "") -> web.Response {
   request = web.Request {
     method,
     body: :bytes("application/json", body),
@@ -41,11 +47,22 @@ pub fn call<T: Json + Owned>(
     panic("{method} {path} got {response.status}: {response.lossy_text().first_bytes(200)}")
   }
 
+  response
+}
+
+pub fn call<T: Json + Owned>(
+  api: web.Client,
+  method: Str,
+  path: Url,
+  status: Int,
+  body: Str = "",
+) -> T {
+  response = send(api, method, path, status, body)
   json.decode<T>(response.body)
 }
 
 pub fn delete(api: web.Client, id: Str, version: Int) {
-  _ = api.request("/headings/{id}?version={version}", web.Request { method: "DELETE" })
+  _ = send(api, "DELETE", "/headings/{id}?version={version}", 204)  // That has no body to read.
 }
 
 pub fn timed<E>(step: Str, run: fn() fails E) {
@@ -61,11 +78,3 @@ pub fn client() -> web.Client {
 
 // Letters outside ASCII are the slowest to sort.
 pub fn term(number: Int) -> Text { "Ệ".repeat(81) + number.zero_pad(7) }
-
-// Sends neighboring pages far apart, so that every range falls into single pages.
-pub fn scattered(page: Int) -> Int { page * 7 % page_count + 1 }
-
-pub fn scattering_map() -> Text {
-  rows = List.filled_by(page_count, at => "\{\"old\":{at + 1},\"new\":{scattered(at + 1)}}")
-  "\{\"from_layout\":0,\"pages\":[{rows.join(",")}]}"
-}

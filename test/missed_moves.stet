@@ -1,6 +1,5 @@
 // Runs the built server with a full list of deleted headings, each of which cites as many pages as
 // a whole index may. One of them comes back after it has missed many moves of every page.
-import exec
 import json { Json }
 import ./driver { call, page_count, start, term, timed }
 
@@ -42,10 +41,7 @@ fn main() {
     }
   })
 
-  timed("restart after a kill", () => {
-    _ = exec.stop(server, :kill, 0s)
-    server = start()
-  })
+  driver.kill_and_restart(edit server)
 
   timed("undo the oldest deletion", () => {
     listed = call<DeletedList>(api, "GET", "/deleted", 200).headings
@@ -56,5 +52,5 @@ fn main() {
     }
   })
 
-  if exec.stop(server, :term, 30s) is not :exited(0) { panic("the server didn't stop cleanly") }
+  driver.stop(server)
 }
