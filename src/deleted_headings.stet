@@ -3,7 +3,7 @@ import json { Json }
 import server/http { Request, Response, SignedIn }
 import server/verbs { Verbs }
 import ./catch_up { Loss }
-import ./edits { Undone, WouldLosePages }
+import ./edits { WouldLosePages }
 import ./headings { HeadingView }
 import ./paths { TermPath }
 import ./quotas
@@ -46,18 +46,13 @@ fn undo(caller: SignedIn<Text>, request: Request, id: Str, asked: Undoing) -> Re
 
   drop_lost = asked.drop_lost == "true"
   database.write(request, caller, (state, _) => {
-    Undone { heading, lost } = edits.undo(
-      edit state,
-      id,
-      asked.version,
-      drop_lost,
-    ) catch WouldLosePages(refused) {
+    undone = edits.undo(edit state, id, asked.version, drop_lost) catch WouldLosePages(refused) {
       return refusal_for(refused)
     }
 
-    back = headings.view(state, id, heading)
+    back = headings.view(state, id, undone.heading)
     if drop_lost {
-      return http.json_of(200, HeadingAndLost { heading: back, lost })
+      return http.json_of(200, HeadingAndLost { heading: back, lost: take undone.lost })
     }
 
     http.json_of(200, back)
